@@ -1,0 +1,52 @@
+// Makes a year's true prices. The same year always gets the same ones.
+import math { tau }
+import random
+import ./calendar { Year, day_count, last_day }
+import ./goods { Good, Price }
+
+const shortages_a_year = 4
+
+// The market day around which a good tends to be dearest.
+table high_season(good: Good) -> Int {
+  :onions  => 8
+  :candles => 25
+  :wool    => 19
+}
+
+// One price for each market day. The seasons give a pattern to learn, and the shortages give the
+// ball something to hunt for.
+pub fn prices(year: Year, good: Good) -> List<Price> {
+  var rng = random.stream(year, Int(good))
+  var levels = List<F64>(), drift = 0.0
+  for day in 0..day_count {
+    drift = drift * 0.45 + (rng.float() - 0.5) * 0.4
+    season = (tau * F64(day - high_season(good)) / F64(last_day)).cos()
+    levels.push(0.33 + 0.14 * season + drift)
+  }
+
+  // Each quarter of the year has one shortage.
+  for quarter in 0..shortages_a_year {
+    levels[2 + quarter * 6 + rng.below(6)] = 0.68 + 0.32 * rng.float()
+  }
+
+  // The year opens cheaply, so that the first few questions are likely to find a trade.
+  levels[0] = 0.08 + 0.12 * rng.float()
+  levels.map(level => price_at(good, level))
+}
+
+// A level of 0 is the good's cheapest price, and 1 is its dearest.
+fn price_at(good: Good, level: F64) -> Price {
+  span = good.dearest - good.cheapest
+  good.cheapest + (level * F64(span)).round().to_int_clamped(0, span)
+}
+
+test "every market has a price within the good's range" (year: Year, good: Good) {
+  expect prices(year, good).size == day_count
+  expect prices(year, good).all(price => good.cheapest <= price <= good.dearest)
+}
+
+test "every year has shortages to find" (year: Year, good: Good) {
+  expect prices(year, good).count(price => price >= price_at(good, 0.68)) >= 4
+}
+
+expect prices(1750, :wool) != prices(1751, :wool)

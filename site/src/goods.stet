@@ -1,0 +1,25 @@
+// The three goods. All money is in whole pennies.
+import json { Json }
+
+pub type Price = Int where 1 <= it <= 200
+
+// Each good has a power of two of possible prices, so a band always halves exactly. `storage` is
+// the cost of keeping one unit for a fortnight, and `supply` is how many units each market has for
+// sale.
+pub table Good | label: Str | unit: Str | cheapest: Price | dearest: Price | storage: Int
+    | supply: Int {
+  onions  | "Onions"  | "sack"  | 9  | 40  | 1 | 20
+  candles | "Candles" | "crate" | 17 | 80  | 1 | 10
+  wool    | "Wool"    | "bale"  | 33 | 160 | 3 | 6
+}
+
+pub Good is Json
+
+// Names an amount, as in "3 bales of wool".
+pub fn Good.amount(self, quantity: Int) -> Text {
+  "{quantity.with_noun(@unit, "{@unit}s")} of {@name}"
+}
+
+expect Good.wool.amount(1) == "1 bale of wool"
+expect Good.onions.amount(20) == "20 sacks of onions"
+expect Good.all.map(good => good.dearest - good.cheapest + 1) == [32, 64, 128]
