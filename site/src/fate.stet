@@ -16,6 +16,9 @@ table high_season(good: Good) -> Int {
 // One price for each market day. The seasons give a pattern to learn, and the shortages give the
 // ball something to hunt for.
 pub fn prices(year: Year, good: Good) -> List<Price> {
+  claim result.size == day_count
+  claim every price in result { good.cheapest <= price <= good.dearest }
+
   var rng = random.stream(year, Int(good))
   var levels = List<F64>(), drift = 0.0
   for day in 0..day_count {

@@ -1,0 +1,88 @@
+// The year's true prices, and what the ball has told of each. A true price is private to this
+// file, which gives it out only once its market day has come.
+import ./band { Band }
+import ./calendar { Day, Year, day_count, last_day }
+import ./fate
+import ./goods { Good, Price }
+
+type Forecast { price: Price, band: Band }
+  // Every band contains the true price.
+  claim @band.low <= @price <= @band.high
+
+const forecast_count = 3 * day_count
+
+pub type Prophecy { forecasts: List<Forecast>, pub readonly today: Day }
+  claim @forecasts.size == forecast_count
+
+fn position(good: Good, day: Day) -> Int { Int(good) * day_count + day }
+
+pub fn Prophecy.new(year: Year) -> Prophecy {
+  claim result.today == 0
+
+  forecasts = unseen(year, :onions) + unseen(year, :candles) + unseen(year, :wool)
+  Prophecy { forecasts, today: 0 }
+}
+
+fn unseen(year: Year, good: Good) -> List<Forecast> {
+  claim result.size == day_count
+
+  band = Band { low: good.cheapest, high: good.dearest }
+  fate.prices(year, good).map(price => Forecast { price, band })
+}
+
+// Only claims can call this, so no code can peek through it.
+pub spec fn Prophecy.truth(self, good: Good, day: Day) -> Int {
+  @forecasts[position(good, day)].price
+}
+
+// The future is the same as it was in `earlier`, and no band has widened at either end.
+pub spec fn Prophecy.follows_from(self, earlier: Prophecy) -> Bool {
+  every good: Good {
+    every day: Day {
+      @truth(good, day) == earlier.truth(good, day)
+        and @band(good, day).low >= earlier.band(good, day).low
+        and @band(good, day).high <= earlier.band(good, day).high
+    }
+  }
+}
+
+// A past day keeps the band that it had when it arrived.
+pub fn Prophecy.band(self, good: Good, day: Day) -> Band {
+  claim result.low <= @truth(good, day) <= result.high
+
+  @forecasts[position(good, day)].band
+}
+
+pub fn Prophecy.price_on(self, good: Good, day: Day) -> Price? {
+  claim if day <= @today { result == @truth(good, day) } else { result is none }
+
+  if day > @today { return none }
+  @forecasts[position(good, day)].price
+}
+
+pub fn Prophecy.price_today(self, good: Good) -> Price {
+  claim result == @truth(good, @today)
+
+  @forecasts[position(good, @today)].price
+}
+
+// Receives one detail, which halves that band and no other.
+pub fn Prophecy.sharpen(edit self, good: Good, day: Day) {
+  claim @follows_from(old self) and @today == old @today
+  claim @band(good, day) == (old self).band(good, day).half_with(@truth(good, day))
+  claim every other: Good {
+    every date: Day {
+      (other, date) == (good, day) or @band(other, date) == (old self).band(other, date)
+    }
+  }
+
+  Forecast { price, band } = @forecasts[position(good, day)]
+  @forecasts[position(good, day)] = Forecast { price, band: band.half_with(price) }
+}
+
+pub fn Prophecy.pass_fortnight(edit self) {
+  proved require @today < last_day
+  claim @follows_from(old self) and @today == old @today + 1
+
+  @today += 1
+}
