@@ -1,0 +1,49 @@
+// The purse, the storehouse and the ledger.
+import ./calendar { Day }
+import ./goods { Good }
+import ./lot { Lot, Sale }
+import ./prophecy { Prophecy }
+
+pub const opening_purse = 200
+
+pub type Books {
+  pub readonly purse: Int,
+  pub readonly lots: List<Lot>,
+  pub readonly sales: List<Sale>,
+}
+  // Nobody goes into debt, and every penny is accounted for.
+  claim @purse >= 0
+  claim @purse + @lots.sum(lot => lot.cost()) == opening_purse + @sales.sum(sale => sale.profit())
+
+pub fn Books.new() -> Books { Books { purse: opening_purse, lots: [], sales: [] } }
+
+// How much of a good the market still has for sale today.
+pub fn Books.for_sale(self, good: Good, today: Day) -> Int {
+  bought = @lots.filter(lot => lot.deal.good == good and lot.deal.bought == today)
+  good.supply - bought.sum(lot => Int(lot.quantity))
+}
+
+pub fn Books.buy(edit self, lot: Lot) {
+  proved require lot.cost() <= @purse
+
+  @purse -= lot.cost()
+  @lots.push(lot)
+}
+
+pub fn Books.sell(edit self, index: Int, prophecy: Prophecy) {
+  proved require 0 <= index < @lots.size and prophecy.today <= @lots[index].deal.due
+
+  lot = @lots.remove(index)
+  sale = Sale { lot, day: prophecy.today, price: prophecy.price_today(lot.deal.good) }
+  @purse += sale.takings()
+  @sales.push(sale)
+}
+
+pub fn Books.sell_due(edit self, prophecy: Prophecy) {
+  proved require every lot in @lots { lot.deal.due >= prophecy.today }
+  claim every lot in @lots { lot.deal.due > prophecy.today }
+
+  while @lots.find_where(lot => lot.deal.due == prophecy.today) is some(index) {
+    @sell(index, prophecy)
+  }
+}

@@ -1,0 +1,57 @@
+// The sums for one trade. Storage is paid in advance, so a lot never costs anything later.
+import ./band { Band }
+import ./calendar { Day }
+import ./goods { Good, Price }
+
+// No market has more than 20 of a good for sale.
+pub type Quantity = Int where 1 <= it <= 20
+
+// A chance to buy on one day and sell on a later one. `band` is what's known of the later price.
+pub data Deal { good: Good, bought: Day, due: Day, price: Price, band: Band } where bought < due
+
+// What one unit costs to buy and to keep until `day`.
+pub fn Deal.unit_cost(self, day: Day) -> Int { @price + @good.storage * (day - @bought) }
+
+// The least and the most that one unit can make.
+pub fn Deal.worst(self) -> Int { @band.low - @unit_cost(@due) }
+pub fn Deal.best(self) -> Int { @band.high - @unit_cost(@due) }
+
+// The most units that the purse can pay for, of those that are for sale.
+pub fn Deal.most(self, purse: Int, for_sale: Int) -> Quantity? {
+  claim if result is some(most) { most <= for_sale and most * @unit_cost(@due) <= purse }
+
+  Quantity.of(min(min(for_sale, @good.supply), purse / @unit_cost(@due)))
+}
+
+pub data Lot { deal: Deal, quantity: Quantity }
+
+pub fn Lot.cost(self) -> Int { @quantity * @deal.unit_cost(@deal.due) }
+
+// What the lot makes if it's sold on `day` at `price`, after storage.
+pub fn Lot.profit(self, day: Day, price: Price) -> Int {
+  @quantity * price - @quantity * @deal.unit_cost(day)
+}
+
+pub data Sale { lot: Lot, day: Day, price: Price }
+
+pub fn Sale.profit(self) -> Int { @lot.profit(@day, @price) }
+
+// What goes into the purse: the price of the goods, and a refund of any storage that wasn't used.
+pub fn Sale.takings(self) -> Int {
+  claim result == @lot.cost() + @profit()
+
+  @lot.quantity * (@price + @lot.deal.good.storage * (@lot.deal.due - @day))
+}
+
+test "a lot's sums include its storage" {
+  deal = Deal { good: :wool, bought: 2, due: 5, price: 50, band: Band { low: 49, high: 64 } }
+  lot = Lot { deal, quantity: 4 }
+  expect (deal.worst(), deal.best(), lot.cost()) == (-10, 5, 236)
+  expect deal.most(236, 6) == 4 and deal.most(235, 6) == 3 and deal.most(236, 2) == 2
+  expect deal.most(58, 6) is none and deal.most(236, 0) is none
+
+  on_time = Sale { lot, day: 5, price: 60 }
+  expect (on_time.takings(), on_time.profit()) == (240, 4)
+  early = Sale { lot, day: 3, price: 45 }
+  expect (early.takings(), early.profit()) == (204, -32)
+}
