@@ -23,11 +23,11 @@ pub fn Books.for_sale(self, good: Good, today: Day) -> Int {
   good.supply - bought.sum(lot => Int(lot.quantity))
 }
 
-pub fn Books.buy(edit self, lot: Lot) {
-  proved require lot.cost() <= @purse
+pub fn Books.buy(edit self, lots: [Lot]) {
+  proved require lots.sum(lot => lot.cost()) <= @purse
 
-  @purse -= lot.cost()
-  @lots.push(lot)
+  @purse -= lots.sum(lot => lot.cost())
+  @lots.extend(lots)
 }
 
 pub fn Books.sell(edit self, index: Int, prophecy: Prophecy) {

@@ -2,6 +2,7 @@
 import json { Json }
 import ./books { Books }
 import ./calendar { Day, Year, last_day }
+import ./clerk { Orders }
 import ./goods { Good }
 import ./lot { Deal, Lot, Quantity }
 import ./prophecy { Prophecy }
@@ -13,6 +14,7 @@ pub type Move =
   | ask(Good, Day)
   | buy(Good, due: Day, quantity: Quantity)
   | sell(index: Int)
+  | instruct(Orders)
   | next_market
 
 pub Move is Json
@@ -21,9 +23,25 @@ pub type Game {
   pub readonly prophecy: Prophecy,
   pub readonly books: Books,
   pub readonly details_left: Int,
+  pub readonly orders: Orders = :any_profit,
 }
   // No lot is kept past the day that its storage was paid up to.
   claim every lot in @books.lots { lot.deal.due > @prophecy.today }
+  // What a buyer was told of the selling price is true.
+  claim every lot in @books.lots { is_honest(lot.deal, @prophecy) }
+  // The clerk holds only lots whose bands guaranteed a profit after storage.
+  claim every lot in @books.lots { lot.buyer == :player or lot.deal.worst() > 0 }
+  // No trade of the clerk's has ever cost the player money.
+  claim every sale in @books.sales { sale.trader() == :player or sale.profit() > 0 }
+
+spec fn is_honest(deal: Deal, prophecy: Prophecy) -> Bool {
+  deal.price == prophecy.truth(deal.good, deal.bought)
+    and deal.band.low <= prophecy.truth(deal.good, deal.due) <= deal.band.high
+}
+
+spec fn Game.offers(self, deal: Deal) -> Bool {
+  deal.bought == @today() and is_honest(deal, @prophecy)
+}
 
 pub fn Game.new(year: Year) -> Game {
   Game { prophecy: Prophecy(year), books: Books(), details_left: speed }
@@ -40,15 +58,50 @@ pub fn Game.can_ask(self, good: Good, day: Day) -> Bool {
   @details_left > 0 and @today() < day <= @horizon() and not @prophecy.band(good, day).is_exact()
 }
 
-// Buying today to sell on `due`, if the ball can see that day.
-pub fn Game.deal(self, good: Good, due: Day) -> Deal? {
-  if not (@today() < due <= @horizon()) { return none }
+// The ways to buy a good today, one for each day that the ball can see.
+pub fn Game.deals(self, good: Good) -> List<Deal> {
+  claim every deal in result { @offers(deal) }
+
   price = @prophecy.price_today(good)
-  Deal { good, bought: @today(), due, price, band: @prophecy.band(good, due) }
+  var deals = List<Deal>()
+  for due in @today() + 1..=@horizon() {
+    deals.push(Deal { good, bought: @today(), due, price, band: @prophecy.band(good, due) })
+  }
+
+  deals
 }
 
-pub fn Game.most(self, deal: Deal) -> Quantity? {
-  deal.most(@books.purse, @books.for_sale(deal.good, @today()))
+pub fn Game.most(self, deal: Deal) -> Quantity? { @most_with(@books.purse, deal) }
+
+fn Game.most_with(self, purse: Int, deal: Deal) -> Quantity? {
+  deal.most(purse, @books.for_sale(deal.good, @today()))
+}
+
+// What the clerk would buy if the market closed now. He spends what the player has left, on his
+// best deal first, and takes at most one lot of each good.
+pub fn Game.clerk_plan(self) -> List<Lot> {
+  claim every lot in result { lot.deal.worst() > 0 and lot.buyer == :clerk }
+  claim every lot in result { @offers(lot.deal) }
+  claim result.sum(lot => lot.cost()) <= @books.purse
+
+  var deals = @deals(:onions) + @deals(:candles) + @deals(:wool)
+  var plan = List<Lot>(), purse = @books.purse
+  while clerk.choose(deals, @orders) is some(deal) {
+    invariant every other in deals { @offers(other) }
+    invariant every lot in plan { @offers(lot.deal) }
+    invariant purse >= 0 and purse + plan.sum(lot => lot.cost()) == @books.purse
+
+    if @most_with(purse, deal) is some(quantity) {
+      lot = Lot { deal, quantity, buyer: :clerk }
+      purse -= lot.cost()
+      plan.push(lot)
+      deals.retain(other => other.good != deal.good)
+    } else {
+      deals.retain(other => other != deal)
+    }
+  }
+
+  plan
 }
 
 // This is the only way to change a game. It returns false if the move isn't allowed.
@@ -60,6 +113,7 @@ pub fn Game.play(edit self, move: Move) -> Bool {
     :ask(good, day) => @ask(good, day)
     :buy(good, due, quantity) => @buy(good, due, quantity)
     :sell(index) => @sell(index)
+    :instruct(orders) => @instruct(orders)
     :next_market => @next_market()
   }
 }
@@ -72,10 +126,10 @@ fn Game.ask(edit self, good: Good, day: Day) -> Bool {
 }
 
 fn Game.buy(edit self, good: Good, due: Day, quantity: Quantity) -> Bool {
-  deal = @deal(good, due) else return false
+  deal = @deals(good).first_where(deal => deal.due == due) else return false
   most = @most(deal) else return false
   if quantity > most { return false }
-  @books.buy(Lot { deal, quantity })
+  @books.buy([Lot { deal, quantity }])
   true
 }
 
@@ -85,8 +139,14 @@ fn Game.sell(edit self, index: Int) -> Bool {
   true
 }
 
+fn Game.instruct(edit self, orders: Orders) -> Bool {
+  @orders = orders
+  true
+}
+
 fn Game.next_market(edit self) -> Bool {
   if @is_over() { return false }
+  @books.buy(@clerk_plan())
   @prophecy.pass_fortnight()
   @books.sell_due(@prophecy)
   @details_left = speed

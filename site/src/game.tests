@@ -55,3 +55,28 @@ test "the year ends after 26 fortnights" {
   expect played(year).is_over() and not played(year[1..]).is_over()
   expect is_refused(:next_market, earlier: year)
 }
+
+test "the clerk does nothing until a band guarantees a profit" {
+  expect played([]).clerk_plan().is_empty()
+  expect played(List.filled(26, Move.next_market)).books.purse == 200
+
+  // Wool is known to fetch 33p to 96p, so it might lose.
+  expect played([:ask(:wool, 1)]).clerk_plan().is_empty()
+}
+
+test "the clerk buys when the market closes, and sells on the day" {
+  books = played([:ask(:onions, 1), :next_market]).books
+  expect books.purse == 200 - 15 * 13 + 15 * 26
+  expect books.sales.map(sale => (sale.trader(), sale.profit())) == [(:clerk, 195)]
+}
+
+test "the clerk has only the money that the player leaves" {
+  plan = played([:ask(:onions, 1), :ask(:wool, 3), :buy(:candles, 1, 4)]).clerk_plan()
+  expect plan.map(lot => lot.deal.good.amount(lot.quantity)) == ["6 sacks of onions"]
+  expect played([:ask(:onions, 1), :instruct(:rest)]).clerk_plan().is_empty()
+}
+
+test "a clerk's lot that's sold early counts as the player's trade" {
+  books = played([:ask(:wool, 3), :next_market, :next_market, :sell(0)]).books
+  expect books.sales.map(sale => (sale.trader(), sale.profit())) == [(:player, -2)]
+}

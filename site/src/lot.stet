@@ -23,7 +23,9 @@ pub fn Deal.most(self, purse: Int, for_sale: Int) -> Quantity? {
   Quantity.of(min(min(for_sale, @good.supply), purse / @unit_cost(@due)))
 }
 
-pub data Lot { deal: Deal, quantity: Quantity }
+pub type Trader = player | clerk
+
+pub data Lot { deal: Deal, quantity: Quantity, buyer: Trader = :player }
 
 pub fn Lot.cost(self) -> Int { @quantity * @deal.unit_cost(@deal.due) }
 
@@ -33,6 +35,11 @@ pub fn Lot.profit(self, day: Day, price: Price) -> Int {
 }
 
 pub data Sale { lot: Lot, day: Day, price: Price }
+
+// The clerk sells only on the day that he planned, so an earlier sale is the player's doing.
+pub fn Sale.trader(self) -> Trader {
+  if @day == @lot.deal.due { @lot.buyer } else { :player }
+}
 
 pub fn Sale.profit(self) -> Int { @lot.profit(@day, @price) }
 
