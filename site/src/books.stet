@@ -10,10 +10,12 @@ pub type Books {
   pub readonly purse: Int,
   pub readonly lots: List<Lot>,
   pub readonly sales: List<Sale>,
+  pub readonly invested: Int = 0,
 }
   // Nobody goes into debt, and every penny is accounted for.
   claim @purse >= 0
-  claim @purse + @lots.sum(lot => lot.cost()) == opening_purse + @sales.sum(sale => sale.profit())
+  claim @purse + @invested + @lots.sum(lot => lot.cost())
+    == opening_purse + @sales.sum(sale => sale.profit())
 
 pub fn Books.new() -> Books { Books { purse: opening_purse, lots: [], sales: [] } }
 
@@ -21,6 +23,14 @@ pub fn Books.new() -> Books { Books { purse: opening_purse, lots: [], sales: [] 
 pub fn Books.for_sale(self, good: Good, today: Day) -> Int {
   bought = @lots.filter(lot => lot.deal.good == good and lot.deal.bought == today)
   good.supply - bought.sum(lot => Int(lot.quantity))
+}
+
+// Spends money on the ball.
+pub fn Books.invest(edit self, cost: Size) {
+  proved require cost <= @purse
+
+  @purse -= cost
+  @invested += cost
 }
 
 pub fn Books.buy(edit self, lots: [Lot]) {

@@ -4,7 +4,7 @@ import random
 import ./calendar { Year, day_count, last_day }
 import ./goods { Good, Price }
 
-const shortages_a_year = 4
+const shortages_a_year = 3
 
 // The market day around which a good tends to be dearest.
 table high_season(good: Good) -> Int {
@@ -22,18 +22,18 @@ pub fn prices(year: Year, good: Good) -> List<Price> {
   var rng = random.stream(year, Int(good))
   var levels = List<F64>(), drift = 0.0
   for day in 0..day_count {
-    drift = drift * 0.45 + (rng.float() - 0.5) * 0.4
+    drift = drift * 0.3 + (rng.float() - 0.5) * 0.3
     season = (tau * F64(day - high_season(good)) / F64(last_day)).cos()
-    levels.push(0.33 + 0.14 * season + drift)
+    levels.push(max(0.08, 0.28 + 0.08 * season + drift))
   }
 
-  // Each quarter of the year has one shortage.
-  for quarter in 0..shortages_a_year {
-    levels[2 + quarter * 6 + rng.below(6)] = 0.68 + 0.32 * rng.float()
+  // The shortages are spread out, with one in each third of the year.
+  for third in 0..shortages_a_year {
+    levels[2 + third * 8 + rng.below(8)] = 0.55 + 0.45 * rng.float()
   }
 
   // The year opens cheaply, so that the first few questions are likely to find a trade.
-  levels[0] = 0.08 + 0.12 * rng.float()
+  levels[0] = 0.08 + 0.06 * rng.float()
   levels.map(level => price_at(good, level))
 }
 
@@ -49,7 +49,7 @@ test "every market has a price within the good's range" (year: Year, good: Good)
 }
 
 test "every year has shortages to find" (year: Year, good: Good) {
-  expect prices(year, good).count(price => price >= price_at(good, 0.68)) >= 4
+  expect prices(year, good).count(price => price >= price_at(good, 0.55)) >= 3
 }
 
 expect prices(1750, :wool) != prices(1751, :wool)

@@ -1,5 +1,6 @@
 // A year of trading, and the moves that the player can make in it.
 import json { Json }
+import ./ball { Ball, Power }
 import ./books { Books }
 import ./calendar { Day, Year, last_day }
 import ./clerk { Orders }
@@ -7,13 +8,11 @@ import ./goods { Good }
 import ./lot { Deal, Lot, Quantity }
 import ./prophecy { Prophecy }
 
-const speed = 4
-const reach = 3
-
 pub type Move =
   | ask(Good, Day)
   | buy(Good, due: Day, quantity: Quantity)
   | sell(index: Int)
+  | improve(Power)
   | instruct(Orders)
   | next_market
 
@@ -22,6 +21,7 @@ pub Move is Json
 pub type Game {
   pub readonly prophecy: Prophecy,
   pub readonly books: Books,
+  pub readonly ball: Ball,
   pub readonly details_left: Int,
   pub readonly orders: Orders = :any_profit,
 }
@@ -44,7 +44,8 @@ spec fn Game.offers(self, deal: Deal) -> Bool {
 }
 
 pub fn Game.new(year: Year) -> Game {
-  Game { prophecy: Prophecy(year), books: Books(), details_left: speed }
+  ball = Ball {}
+  Game { prophecy: Prophecy(year), books: Books(), ball, details_left: ball.amount(:speed) }
 }
 
 pub fn Game.today(self) -> Day { @prophecy.today }
@@ -52,7 +53,7 @@ pub fn Game.today(self) -> Day { @prophecy.today }
 pub fn Game.is_over(self) -> Bool { @today() == last_day }
 
 // The furthest day that the ball can see.
-pub fn Game.horizon(self) -> Day { min(@today() + reach, last_day) }
+pub fn Game.horizon(self) -> Day { min(@today() + @ball.amount(:reach), last_day) }
 
 pub fn Game.can_ask(self, good: Good, day: Day) -> Bool {
   @details_left > 0 and @today() < day <= @horizon() and not @prophecy.band(good, day).is_exact()
@@ -113,6 +114,7 @@ pub fn Game.play(edit self, move: Move) -> Bool {
     :ask(good, day) => @ask(good, day)
     :buy(good, due, quantity) => @buy(good, due, quantity)
     :sell(index) => @sell(index)
+    :improve(power) => @improve(power)
     :instruct(orders) => @instruct(orders)
     :next_market => @next_market()
   }
@@ -139,6 +141,17 @@ fn Game.sell(edit self, index: Int) -> Bool {
   true
 }
 
+// An improvement works at once, so a faster ball adds to this fortnight's details.
+fn Game.improve(edit self, power: Power) -> Bool {
+  grade = @ball.next_grade(power) else return false
+  if @is_over() or grade.cost > @books.purse { return false }
+  old_speed = @ball.amount(:speed)
+  @books.invest(grade.cost)
+  @ball.improve(power)
+  @details_left += @ball.amount(:speed) - old_speed
+  true
+}
+
 fn Game.instruct(edit self, orders: Orders) -> Bool {
   @orders = orders
   true
@@ -149,6 +162,6 @@ fn Game.next_market(edit self) -> Bool {
   @books.buy(@clerk_plan())
   @prophecy.pass_fortnight()
   @books.sell_due(@prophecy)
-  @details_left = speed
+  @details_left = @ball.amount(:speed)
   true
 }

@@ -1,7 +1,9 @@
-// In 1750, the first five prices are these.
-//   Onions   12 26 22  20 38
-//   Candles  29 38 70  36 45
-//   Wool     58 65 63 158 63
+import ./fate
+
+// In 1750, the first six prices are these.
+//   Onions   10 28  22 19  23 59
+//   Candles  17 33 100 36  49 27
+//   Wool     23 64  60 62 250 28
 
 fn played(moves: [Move]) -> Game {
   var game = Game(1750)
@@ -14,37 +16,40 @@ fn is_refused(move: Move, earlier: [Move] = []) -> Bool {
   not game.play(move)
 }
 
-test "the ball gives four details a fortnight, and unused ones are lost" {
-  four = List.filled(4, Move.ask(:wool, 1))
-  expect is_refused(:ask(:onions, 1), earlier: four)
-  expect played([:ask(:wool, 1)]).details_left == 3
-  expect played([:ask(:wool, 1), :next_market]).details_left == 4
+// These leave 1,010p in the purse on the third market day.
+const rich: List<Move> = [:buy(:candles, 2, 10), :next_market, :next_market]
+
+test "the ball gives three details a fortnight, and unused ones are lost" {
+  three = List.filled(3, Move.ask(:wool, 1))
+  expect is_refused(:ask(:onions, 1), earlier: three)
+  expect played([:ask(:wool, 1)]).details_left == 2
+  expect played([:ask(:wool, 1), :next_market]).details_left == 3
 }
 
 test "no detail is spent on today, on a day out of reach, or on a known price" {
-  expect is_refused(:ask(:onions, 0)) and is_refused(:ask(:onions, 4))
-  ask = Move.ask(:onions, 3)
-  expect is_refused(ask, earlier: [ask, ask, ask, ask, :next_market, ask])
+  expect is_refused(:ask(:onions, 0)) and is_refused(:ask(:onions, 3))
+  ask = Move.ask(:onions, 4)
+  known = rich + [:improve(:speed), :improve(:speed), ask, ask, ask, ask, ask, ask]
+  expect played(known).details_left == 1 and is_refused(ask, earlier: known)
 }
 
 test "a lot is paid for with its storage, and sold on its day" {
-  expect played([:buy(:candles, 2, 5)]).books.purse == 45
-  expect played([:buy(:candles, 2, 5), :next_market]).books.purse == 45
+  expect played([:buy(:candles, 2, 5)]).books.purse == 105
+  expect played([:buy(:candles, 2, 5), :next_market]).books.purse == 105
   books = played([:buy(:candles, 2, 5), :next_market, :next_market]).books
-  expect books.purse == 395 and books.lots.is_empty()
-  expect books.sales.map(sale => sale.profit()) == [195]
+  expect books.purse == 605 and books.lots.is_empty()
+  expect books.sales.map(sale => sale.profit()) == [405]
 }
 
 test "selling early refunds the storage that's left" {
-  expect played([:buy(:wool, 3, 2), :next_market, :sell(0)]).books.purse == 208
-  expect played([:buy(:wool, 3, 2), :sell(0)]).books.purse == 200
+  expect played([:buy(:wool, 2, 2), :next_market, :sell(0)]).books.purse == 276
+  expect played([:buy(:wool, 2, 2), :sell(0)]).books.purse == 200
   expect is_refused(:sell(0)) and is_refused(:sell(-1))
 }
 
-test "a purchase is limited by the purse and by the market's supply" {
-  expect is_refused(:buy(:onions, 1, 16))
-  rich: List<Move> = [:buy(:onions, 1, 15), :next_market, :buy(:candles, 2, 10), :next_market]
-  expect played(rich).books.purse == 705
+test "a purchase is limited by the purse, the market's supply and the ball's reach" {
+  expect is_refused(:buy(:onions, 1, 19)) and is_refused(:buy(:onions, 3, 1))
+  expect played(rich).books.purse == 1010
   expect is_refused(:buy(:wool, 3, 7), earlier: rich)
   expect is_refused(:buy(:wool, 4, 3), earlier: rich + [:buy(:wool, 3, 4)])
   expect not is_refused(:buy(:wool, 4, 6), earlier: rich + [:buy(:wool, 3, 4), :sell(0)])
@@ -53,30 +58,76 @@ test "a purchase is limited by the purse and by the market's supply" {
 test "the year ends after 26 fortnights" {
   year = List.filled(26, Move.next_market)
   expect played(year).is_over() and not played(year[1..]).is_over()
-  expect is_refused(:next_market, earlier: year)
+  expect is_refused(:next_market, earlier: year) and is_refused(:improve(:reach), earlier: year)
 }
 
 test "the clerk does nothing until a band guarantees a profit" {
   expect played([]).clerk_plan().is_empty()
   expect played(List.filled(26, Move.next_market)).books.purse == 200
 
-  // Wool is known to fetch 33p to 96p, so it might lose.
+  // Wool is known to fetch 1p to 128p, so it might lose.
   expect played([:ask(:wool, 1)]).clerk_plan().is_empty()
 }
 
 test "the clerk buys when the market closes, and sells on the day" {
-  books = played([:ask(:onions, 1), :next_market]).books
-  expect books.purse == 200 - 15 * 13 + 15 * 26
-  expect books.sales.map(sale => (sale.trader(), sale.profit())) == [(:clerk, 195)]
+  books = played([:ask(:onions, 1), :ask(:onions, 1), :next_market]).books
+  expect books.purse == 200 - 18 * 11 + 18 * 28
+  expect books.sales.map(sale => (sale.trader(), sale.profit())) == [(:clerk, 306)]
 }
 
-test "the clerk has only the money that the player leaves" {
-  plan = played([:ask(:onions, 1), :ask(:wool, 3), :buy(:candles, 1, 4)]).clerk_plan()
-  expect plan.map(lot => lot.deal.good.amount(lot.quantity)) == ["6 sacks of onions"]
-  expect played([:ask(:onions, 1), :instruct(:rest)]).clerk_plan().is_empty()
+fn shopping(moves: [Move]) -> List<Text> {
+  played(moves).clerk_plan().map(lot => lot.deal.good.amount(lot.quantity))
+}
+
+test "the clerk has only the money and the stock that the player leaves" {
+  asks: List<Move> = [:ask(:onions, 1), :ask(:onions, 1), :ask(:candles, 2)]
+  expect shopping(asks) == ["10 crates of candles"]
+  expect shopping(asks + [:buy(:wool, 1, 2)]) == ["7 crates of candles", "1 sack of onions"]
+  expect shopping(asks + [:buy(:candles, 1, 9)]) == ["1 crate of candles", "1 sack of onions"]
+  expect shopping(asks + [:buy(:candles, 1, 10)]) == ["1 sack of onions"]
+  expect shopping(asks + [:instruct(:rest)]).is_empty()
 }
 
 test "a clerk's lot that's sold early counts as the player's trade" {
-  books = played([:ask(:wool, 3), :next_market, :next_market, :sell(0)]).books
-  expect books.sales.map(sale => (sale.trader(), sale.profit())) == [(:player, -2)]
+  books = played([:ask(:candles, 2), :next_market, :sell(0)]).books
+  expect books.sales.map(sale => (sale.trader(), sale.profit())) == [(:player, 150)]
+}
+
+test "an improvement is paid for, and works at once" {
+  faster = played(rich + [:ask(:wool, 3), :improve(:speed)])
+  expect (faster.books.purse, faster.details_left, faster.horizon()) == (710, 4, 4)
+  further = played([:improve(:reach)])
+  expect (further.books.purse, further.details_left, further.horizon()) == (0, 3, 3)
+  expect is_refused(:improve(:speed))
+}
+
+// The days are counted from today, so that most generated moves are allowed.
+type Ahead = Int where 1 <= it <= 3
+type Step = ask(Good, Ahead) | buy(Good, Ahead, Quantity) | other(Move)
+
+test "every sale is at the fated price, and no market is oversold" (year: Year, steps: List<Step>) {
+  var game = Game(year)
+  while not game.is_over() {
+    for step in steps {
+      _ = game.play(match step {
+        :ask(good, ahead) => :ask(good, min(game.today() + ahead, last_day))
+        :buy(good, ahead, quantity) => :buy(good, min(game.today() + ahead, last_day), quantity)
+        :other(move) => move
+      })
+    }
+
+    _ = game.play(:next_market)
+  }
+
+  expect game.books.lots.is_empty()
+  for good in Good.all {
+    prices = fate.prices(year, good)
+    var bought = List.filled(last_day, 0)
+    for sale in game.books.sales.filter(sale => sale.lot.deal.good == good) {
+      expect sale.price == prices[sale.day] and sale.lot.deal.price == prices[sale.lot.deal.bought]
+      if sale.day > sale.lot.deal.bought { bought[sale.lot.deal.bought] += sale.lot.quantity }
+    }
+
+    expect bought.all(total => total <= good.supply)
+  }
 }

@@ -1,16 +1,16 @@
 // The three goods. All money is in whole pennies.
 import json { Json }
 
-pub type Price = Int where 1 <= it <= 200
+pub type Price = Int where 1 <= it <= 256
 
 // Each good has a power of two of possible prices, so a band always halves exactly. `storage` is
 // the cost of keeping one unit for a fortnight, and `supply` is how many units each market has for
 // sale.
 pub table Good | label: Str | unit: Str | cheapest: Price | dearest: Price | storage: Int
     | supply: Int {
-  onions  | "Onions"  | "sack"  | 9  | 40  | 1 | 20
-  candles | "Candles" | "crate" | 17 | 80  | 1 | 10
-  wool    | "Wool"    | "bale"  | 33 | 160 | 3 | 6
+  onions  | "Onions"  | "sack"  | 1 | 64  | 1 | 20
+  candles | "Candles" | "crate" | 1 | 128 | 1 | 10
+  wool    | "Wool"    | "bale"  | 1 | 256 | 3 | 6
 }
 
 pub Good is Json
@@ -22,4 +22,4 @@ pub fn Good.amount(self, quantity: Int) -> Text {
 
 expect Good.wool.amount(1) == "1 bale of wool"
 expect Good.onions.amount(20) == "20 sacks of onions"
-expect Good.all.map(good => good.dearest - good.cheapest + 1) == [32, 64, 128]
+expect Good.all.map(good => good.dearest - good.cheapest + 1) == [64, 128, 256]

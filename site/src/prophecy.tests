@@ -1,23 +1,23 @@
-test "five details find the price of onions" {
-  // In 1750, onions fetch 26p on 15 January.
+test "six details find the price of onions" {
+  // In 1750, onions fetch 28p on 15 January.
   var prophecy = Prophecy(1750), seen = List<Text>()
-  for _ in 0..6 {
+  for _ in 0..7 {
     seen.push(prophecy.band(:onions, 1).text())
     prophecy.sharpen(:onions, 1)
   }
 
-  expect seen == ["9–40p", "25–40p", "25–32p", "25–28p", "25–26p", "26p"]
-  expect prophecy.band(:onions, 2).text() == "9–40p"
-  expect prophecy.band(:candles, 1).text() == "17–80p"
+  expect seen == ["1–64p", "1–32p", "17–32p", "25–32p", "25–28p", "27–28p", "28p"]
+  expect prophecy.band(:onions, 2).text() == "1–64p"
+  expect prophecy.band(:candles, 1).text() == "1–128p"
 }
 
 test "a price is hidden until its day" {
   var prophecy = Prophecy(1750)
-  expect prophecy.price_today(:wool) == 58
+  expect prophecy.price_today(:wool) == 23
   expect prophecy.price_on(:wool, 1) is none
   prophecy.pass_fortnight()
-  expect prophecy.price_today(:wool) == 65
-  expect prophecy.price_on(:wool, 0) == 58
+  expect prophecy.price_today(:wool) == 64
+  expect prophecy.price_on(:wool, 0) == 23
 }
 
 test "a band halves exactly, down to the fated price" (year: Year, good: Good, day: Day) {
