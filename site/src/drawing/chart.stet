@@ -1,0 +1,175 @@
+// One good's chart: its prices so far, and then a band for each day that the ball can see.
+import browser
+import ../calendar { Day, day_count }
+import ../game { Game }
+import ../goods { Good }
+import ./paint { Color, Sheet, cream, mint, mist, night, scatter }
+import ./timeline { Timeline }
+
+// Where a day's band is drawn, as fractions of the chart. Shapes glide to their places.
+pub data Shape { center: F64, width: F64, low: F64, high: F64 }
+
+pub fn shapes(game: Game, good: Good) -> List<Shape> {
+  timeline = Timeline(game.today(), game.ball.amount(:reach))
+  List.filled_by(day_count, day => {
+    band = game.prophecy.band(good, day)
+    Shape {
+      center: timeline.center(day),
+      width: timeline.width(day),
+      low: level(good, band.low),
+      high: level(good, band.high),
+    }
+  })
+}
+
+pub fn Shape.approach(edit self, goal: Shape, share: F64) {
+  @center += (goal.center - @center) * share
+  @width += (goal.width - @width) * share
+  @low += (goal.low - @low) * share
+  @high += (goal.high - @high) * share
+}
+
+fn level(good: Good, price: Int) -> F64 { F64(price) / F64(good.dearest) }
+
+const top_margin = 20.0
+const bottom_margin = 40.0
+
+fn height_of(sheet: Sheet, share: F64) -> F64 {
+  top_margin + (1.0 - share) * (sheet.height - top_margin - bottom_margin)
+}
+
+pub data Chart { sheet: Sheet, game: read Game, good: Good, shapes: [Shape] }
+
+fn Chart.x(self, day: Day) -> F64 { @shapes[day].center * @sheet.width }
+fn Chart.y(self, price: Int) -> F64 { height_of(@sheet, level(@good, price)) }
+fn Chart.color(self) -> Color { paint.color_of(@good) }
+
+data Area { left: F64, top: F64, width: F64, height: F64 }
+
+fn Chart.area(self, day: Day) -> Area {
+  shape = @shapes[day]
+  width = min(shape.width * @sheet.width * 0.7, 84.0)
+  top = height_of(@sheet, shape.high)
+  Area { left: @x(day) - width / 2.0, top, width, height: height_of(@sheet, shape.low) - top }
+}
+
+pub fn Chart.draw(self) {
+  @draw_scale()
+  @draw_fog()
+  for day in @game.today() + 1..=@game.horizon() { @draw_static(day) }
+  @draw_break_even()
+  for deal in @game.deals(@good) { @draw_ends(deal.due, is_sure: deal.worst() > 0) }
+  @draw_old_bands()
+  @draw_prices()
+  @draw_dates()
+}
+
+fn Chart.draw_scale(self) {
+  for quarter in 0..=4 {
+    price = @good.dearest * quarter / 4
+    @sheet.box(0.0, @y(price), @sheet.width, 1.0, mist.css(opacity: 0.1))
+    if quarter is 2 | 4 { @sheet.write("{price}", 14.0, @y(price), mist, size: 10) }
+  }
+}
+
+// Clouds cover the days that are out of reach.
+fn Chart.draw_fog(self) {
+  for day in @game.horizon() + 1..min(@game.horizon() + 3, day_count) {
+    radius = min(@shapes[day].width * @sheet.width * 0.6, @sheet.height * 0.34)
+    for puff in 0..6 {
+      phase = @sheet.time * 0.3 + scatter(day * 7 + puff + Int(@good) * 500) * 20.0
+      y = height_of(@sheet, 0.1 + 0.13 * F64(puff))
+      @sheet.glow(@x(day) + phase.sin() * radius * 0.6, y, radius, mist, 0.1)
+    }
+  }
+}
+
+// A band is filled like a picture that's still loading. Its blocks get finer as it narrows.
+fn Chart.draw_static(self, day: Day) {
+  Area { left, top, width, height } = @area(day)
+  blur = max(@shapes[day].high - @shapes[day].low, 0.0).sqrt()
+  block = 4.0 + 10.0 * level(@good, @game.prophecy.band(@good, day).size()).sqrt()
+  columns = (width / block).round().to_int_clamped(1, 24)
+  rows = (height / block).round().to_int_clamped(1, 24)
+  (across, down) = (width / F64(columns), height / F64(rows))
+
+  @sheet.box(left, top, width, height, @color().css(opacity: 0.62 - 0.55 * blur))
+  @sheet.pen.fill_style = @color().css()
+  for cell in 0..rows * columns {
+    chance = scatter(cell + day * 601 + Int(@good) * 97)
+    @sheet.pen.global_alpha = 0.13 + 0.12 * (@sheet.time * (0.6 + chance) + chance * 40.0).sin()
+    @sheet.pen.fill_rect(
+      left + F64(cell % columns) * across,
+      top + F64(cell / columns) * down,
+      across,
+      down,
+    )
+  }
+
+  @sheet.pen.global_alpha = 1
+}
+
+// A band's floor turns green once it guarantees a profit.
+fn Chart.draw_ends(self, day: Day, is_sure: Bool) {
+  Area { left, top, width, height } = @area(day)
+  band = @game.prophecy.band(@good, day)
+  floor_color = if is_sure { mint } else { @color() }
+  @sheet.box(left, top - 1.0, width, 2.0, @color().css())
+  @sheet.box(left, top + height - 1.0, width, 3.0, floor_color.css())
+  if not band.is_exact() { @sheet.write("{band.high}", @x(day), top - 9.0, @color()) }
+  @sheet.write("{band.low}", @x(day), top + height + 11.0, floor_color)
+}
+
+// The dashed line is today's price plus storage.
+fn Chart.draw_break_even(self) {
+  var points: List<(F64, F64)> = [(@x(@game.today()), @y(@game.prophecy.price_today(@good)))]
+  for deal in @game.deals(@good) {
+    area = @area(deal.due)
+    y = @y(deal.unit_cost(deal.due))
+    points.extend([(area.left, y), (area.left + area.width, y)])
+  }
+
+  @sheet.line(points, cream.css(opacity: 0.7), 1.2, dash: 4.0)
+}
+
+// What was foretold stays behind the price that came, so that the player can see it came true.
+fn Chart.draw_old_bands(self) {
+  for day in 0..=@game.today() {
+    band = @game.prophecy.band(@good, day)
+    if band.low == @good.cheapest and band.high == @good.dearest { continue }
+    Area { left, top, width, height } = @area(day)
+    @sheet.box(left, top - 1.0, width, height + 2.0, @color().css(opacity: 0.2))
+  }
+}
+
+fn Chart.draw_prices(self) {
+  var points = List<(F64, F64)>()
+  for day in 0..day_count {
+    price = @game.prophecy.price_on(@good, day) else break
+    points.push((@x(day), @y(price)))
+  }
+
+  @sheet.line(points, @color().css(), 1.6)
+  for point in points { @sheet.disc(point.0, point.1, 2.4, @color().css()) }
+
+  latest = @game.prophecy.price_today(@good)
+  (x, y) = (@x(@game.today()), @y(latest))
+  @sheet.glow(x, y, 20.0, @color(), 0.55)
+  @sheet.disc(x, y, 6.0, night.css())
+  @sheet.disc(x, y, 4.5, cream.css())
+  @sheet.write("{latest}p", x, y - 14.0, cream, size: 13)
+}
+
+// The columns have their dates in markup. These are for the past, wherever there's room.
+fn Chart.draw_dates(self) {
+  y = @sheet.height - 12.0
+  today_x = @x(@game.today())
+  @sheet.write("Today", today_x, y, cream, size: 11)
+  var free_from = 0.0
+  for day in 0..@game.today() {
+    if free_from <= @x(day) <= today_x - 48.0 {
+      @sheet.write(calendar.date(day), @x(day), y, mist, size: 11)
+      free_from = @x(day) + 64.0
+    }
+  }
+}

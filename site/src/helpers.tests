@@ -1,0 +1,23 @@
+// Steps that the page tests share. In 1750, where they start, the first six prices are these.
+//   Onions   10 28  22 19  23 59
+//   Candles  17 33 100 36  49 27
+//   Wool     23 64  60 62 250 28
+import test_tabs { BrowserTab, css, open_tab, wait }
+
+pub fn open_game() -> BrowserTab {
+  tab = open_tab("/")
+  tab.set_frame_rate(4)
+  tab
+}
+
+pub fn text(tab: BrowserTab, selector: Str) -> Text { tab.texts(css(selector)).join(" | ") }
+
+// `band` is a good and a date, as in "wool on 15 Jan".
+pub fn sharpen(tab: BrowserTab, band: Str) {
+  tab.click("Sharpen {band}")
+  wait(2s)
+}
+
+pub fn known(tab: BrowserTab, band: Str) -> Text? {
+  tab.attribute("Sharpen {band}", "aria-description")
+}

@@ -1,0 +1,19 @@
+// A game is saved as its year and its moves. Loading plays them again, so even a save that was
+// edited by hand can only lead to a game that keeps the rules.
+import json { Json }
+import ./calendar { Year }
+import ./game { Game, Move }
+
+pub data Save { year: Year = 1750, moves: List<Move> = [] }
+pub Save is Json
+
+pub fn Save.replay(self) -> Game {
+  var game = Game(@year)
+  for move in @moves { _ = game.play(move) }
+  game
+}
+
+test "a move that isn't allowed is skipped" {
+  game = Save { moves: [:sell(3), :improve(:speed), :next_market] }.replay()
+  expect (game.today(), game.books.purse) == (1, 200)
+}

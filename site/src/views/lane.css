@@ -1,0 +1,34 @@
+.lane {
+  display: flex;
+  flex-direction: column;
+  border: 1px solid var(--border);
+  border-radius: var(--radius);
+  background: linear-gradient(100deg, color-mix(in srgb, var(--good) 9%, var(--card)), var(--card) 45%);
+  overflow: hidden;
+}
+
+header { display: flex; align-items: center; gap: 0.6rem; min-height: 2.6rem; padding: 0.4rem 0.6rem 0 0.8rem; }
+h2 { margin: 0; color: var(--good); font-size: 1.25rem; }
+.terms { flex: 1; margin: 0; color: var(--muted-foreground); font-size: 0.82rem; line-height: 1.2; }
+.terms b { color: var(--foreground); }
+
+.plot { position: relative; flex: 1; min-height: 9.5rem; }
+.plot canvas { position: absolute; inset: 0; width: 100%; height: 100%; }
+.days { position: absolute; inset: 0; display: flex; }
+
+.day { position: relative; flex: 1 1 0; min-width: 0; height: 100%; padding: 0; border-radius: 8px; container-type: inline-size; }
+button.day { cursor: zoom-in; outline-offset: -2px; touch-action: manipulation; background: none; }
+button.day[aria-disabled="true"] { cursor: default; opacity: 1; }
+@media (hover: hover) {
+  button.day:not([aria-disabled="true"]):hover { background: rgb(255 255 255 / 0.06); }
+}
+
+.when { position: absolute; inset: auto 0 3px; display: flex; justify-content: center; gap: 0.3rem; font-size: 0.72rem; line-height: 18px; font-weight: 600; white-space: nowrap; }
+.unseen { display: grid; place-items: center; color: var(--muted-foreground); text-align: center; }
+.unseen em { margin-bottom: 1.2rem; font: italic 0.85rem var(--font-heading); }
+
+/* In a narrow column, the band's green floor has to say it alone. */
+@container (width < 4.7rem) {
+  .when { font-size: 0.64rem; }
+  .when b { display: none; }
+}

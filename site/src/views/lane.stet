@@ -1,0 +1,70 @@
+// One good's chart, with a button over each band.
+import browser
+import ../calendar { date }
+import ../drawing/chart { Chart }
+import ../drawing/paint
+import ../drawing/timeline { Timeline }
+import ../goods { Good }
+import ../lot { Deal }
+import ../session
+import ../words { gain, money, verdict }
+
+pub view Lane(good: Good) {
+  live timeline = Timeline(session.game.today(), session.game.ball.amount(:reach))
+
+  <section class="lane {good.name}" aria-label={good.label}>
+    <header>
+      <h2>{good.label}</h2>
+      <p class="terms">
+        <b>{money(session.game.prophecy.price_today(good))}</b>
+        " a {good.unit} · storage {money(good.storage)} a fortnight"
+      </p>
+    </header>
+    <div class="plot">
+      <canvas
+        role="img"
+        aria-label={history(good)}
+        on.mount={await animate(element, good)}
+      ></canvas>
+      <div class="days" style.left="{@timeline.future() * 100.0}%">
+        for deal in session.game.deals(good) key deal.due { <BandButton deal={deal}/> }
+        for day in session.game.horizon() + 1..=@timeline.last_shown {
+          <div class="day unseen"><em>"out of reach"</em><span class="when">{date(day)}</span></div>
+        }
+      </div>
+    </div>
+  </section>
+}
+
+view BandButton(deal: Deal) {
+  <button
+    class="plain day"
+    aria-label="Sharpen {deal.good.name} on {date(deal.due)}"
+    aria-description="{deal.band.text()}, {verdict(deal).label}"
+    aria-disabled={not session.game.can_ask(deal.good, deal.due)}
+    on.click={session.play(:ask(deal.good, deal.due))}
+  >
+    <span class="when">
+      <span>{date(deal.due)}</span>
+      if verdict(deal) == :sure { <b class="sure">{gain(deal.worst())}</b> }
+    </span>
+  </button>
+}
+
+fn history(good: Good) -> Text {
+  prices = List.filled_by(calendar.day_count, day => session.game.prophecy.price_on(good, day))
+  "Prices of {good.name} so far: {prices.filter_map(price => money(try price)).join(", ")}"
+}
+
+fn animate(canvas: HTMLCanvasElement, good: Good) {
+  var shapes = chart.shapes(session.game, good)
+  var last_frame = 0.0
+  loop {
+    now = await Window.next_frame()
+    sheet = paint.fresh_sheet(canvas, now) else continue
+    share = if sheet.is_still { 1.0 } else { 1.0 - ((last_frame - now) / 90.0).exp() }
+    last_frame = now
+    for day, goal in chart.shapes(session.game, good) { shapes[day].approach(goal, share) }
+    Chart { sheet, game: session.game, good, shapes }.draw()
+  }
+}
