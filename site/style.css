@@ -61,3 +61,8 @@ main {
 
 .lanes { grid-area: lanes; display: grid; gap: 0.6rem; min-height: min(100dvh - 5.75rem, 60rem); }
 .office { grid-area: office; display: grid; gap: 0.6rem; }
+.booth { grid-area: tent; display: grid; gap: 0.6rem; }
+
+.panel { display: grid; gap: 0.5rem; padding: 0.7rem 0.8rem; border: 1px solid var(--border); border-radius: var(--radius); background: var(--card); font-size: 0.87rem; }
+.panel h2 { margin: 0; font-size: 1.1rem; }
+.panel p { margin: 0; }

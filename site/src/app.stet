@@ -3,17 +3,19 @@ import ./calendar { date }
 import ./goods { Good }
 import ./session
 import ./views/lane { Lane }
+import ./views/tent { Tent }
 import ./words { money }
 
 view Page() {
   <div class="fair dark">
     <Masthead/>
     <main>
+      <div class="booth"><Tent/></div>
       <div class="lanes">
         for good in Good.all { <Lane good={good}/> }
       </div>
       <div class="office">
-        <button class="primary" on.click={session.play(:next_market)}>"Next market"</button>
+        <button class="primary" on.click={session.next_market()}>"Next market"</button>
       </div>
     </main>
   </div>

@@ -1,5 +1,5 @@
 // Where the seer looks when the player leaves the choice to her. She has no head for business.
-import ./calendar { Day }
+import ./calendar { Day, last_day }
 import ./game { Game }
 import ./goods { Good }
 
@@ -19,10 +19,48 @@ pub fn open_questions(game: Game) -> List<Question> {
 
 // The soonest of the bands that have had the fewest details.
 pub fn blurriest(game: Game) -> Question? {
-  open_questions(game).min_by(question => {
-    Question { good, day } = question
-    (good.dearest - good.cheapest + 1) / game.prophecy.band(good, day).size()
-  })
+  open_questions(game).min_by(question => question.sharpness(game))
+}
+
+// How many times narrower the band is than it began.
+pub fn Question.sharpness(self, game: Game) -> Int {
+  (@good.dearest - @good.cheapest + 1) / game.prophecy.band(@good, @day).size()
+}
+
+table shortage_news(good: Good) -> Str {
+  :onions  => "Blight in the onion fields! Grown men are weeping, and not for the usual reason."
+  :candles => "The bishop has ordered a vigil, and there’s hardly a candle left in the county."
+  :wool    => "The navy wants ten thousand stockings by Friday. Just look at the price of wool!"
+}
+
+const remarks: List<Text> = [
+  "Each market has only so much to sell. See a high price early, and you can stock up more than once.",
+  "A band that’s all under the dashed line can’t pay today. Spend my breath elsewhere.",
+  "Every good runs short three times a year. One question is enough to spot it.",
+  "Your clerk won’t cross the road without a guarantee. You may buy on a hunch.",
+  "Onions are dearest in spring, wool in autumn, and candles in the dark of the year.",
+  "The spirits value your question, and will answer it in the order that it was received.",
+  "My mother’s ball took until March to foresee February.",
+  "You needn’t know the price, dear. You need only know enough.",
+]
+
+// What she says at a market before she has been asked anything.
+pub fn small_talk(game: Game) -> Text {
+  if game.is_over() {
+    return "There. The whole year has loaded, and only twelve months late."
+  }
+
+  if game.today() == 0 {
+    return "I see all of next year, dear, one yes or no at a time. Pick a band, and I’ll halve it."
+  }
+
+  if game.today() == last_day - 1 {
+    return "One market to go. Whatever is in store will be sold there."
+  }
+
+  scarce = Good.all.first_where(good => game.prophecy.price_today(good) * 100 > good.dearest * 54)
+  if scarce is some(good) { return shortage_news(good) }
+  remarks[(game.today() - 1) % remarks.size]
 }
 
 test "she spreads the details evenly, and stops when they run out" {

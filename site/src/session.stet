@@ -1,14 +1,82 @@
-// The game that's being played in this browser.
+// The game that's being played in this browser, and the questions that its ball is still loading.
 import storage
-import ./game { Move }
+import ./game { Game, Move }
+import ./goods { Price }
 import ./save { Save }
+import ./seer { Question }
 
-live saved = storage.slot("game", Save {})
+// Whether the price was over `middle`.
+pub data Answer { question: Question, middle: Price, is_yes: Bool }
+
+live saved = storage.slot("game", Save {}, on.outside_change: clear_ball())
 
 pub live year = @saved.value.year
 pub live game = @saved.value.replay()
 
+// The ball is loading the first of these. A detail isn't spent until it arrives.
+pub var waiting: List<Question> = []
+pub var answer: Answer? = none
+
+// This goes up whenever the ball starts or finishes a detail, which restarts its animation.
+pub var beat = 0
+
+pub live loading_time = 2400ms / @game.ball.amount(:speed)
+
+// The game as it will be once the waiting details have arrived. It's private, so that no view can
+// show their answers early.
+live once_loaded = with_answers(@game, @waiting)
+
+pub live free_details = @once_loaded.details_left
+pub live has_open_question = seer.blurriest(@once_loaded) is not none
+
+fn with_answers(take state: Game, questions: [Question]) -> Game {
+  for question in questions { _ = state.play(:ask(question.good, question.day)) }
+  state
+}
+
 pub fn play(move: Move) {
   var trial = copy @game
   if trial.play(move) { @saved.change(it => it.moves.push(move)) }
+}
+
+pub fn can_ask(question: Question) -> Bool { @once_loaded.can_ask(question.good, question.day) }
+
+pub fn ask(question: Question) {
+  if not can_ask(question) { return }
+  if @waiting.is_empty() { clear_ball() }
+  @waiting.push(question)
+}
+
+pub fn leave_to_seer() {
+  while seer.blurriest(@once_loaded) is some(question) { ask(question) }
+}
+
+task download {
+  run while not @waiting.is_empty()
+  restart on @beat
+
+  await sleep(@loading_time)
+  receive()
+}
+
+fn receive() {
+  question = @waiting.remove(0)
+  Question { good, day } = question
+  middle = @game.prophecy.band(good, day).middle()
+  play(:ask(good, day))
+  @answer = Answer { question, middle, is_yes: @game.prophecy.band(good, day).low > middle }
+  @beat += 1
+}
+
+fn clear_ball() {
+  @waiting = []
+  @answer = none
+  @beat += 1
+}
+
+// A player in a hurry loses nothing, since whatever is still loading arrives first.
+pub fn next_market() {
+  while not @waiting.is_empty() { receive() }
+  clear_ball()
+  play(:next_market)
 }

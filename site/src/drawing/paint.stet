@@ -90,6 +90,19 @@ pub fn Sheet.line(self, points: [(F64, F64)], color: Str, width: F64, dash: F64 
   @pen.set_line_dash([0.0, 0.0])
 }
 
+// These two take a path in SVG's notation.
+pub fn Sheet.shape(self, path: Str, color: Str) {
+  @pen.fill_style = color
+  @pen.fill(Path2D(path))
+}
+
+pub fn Sheet.outline(self, path: Str, color: Str, width: F64) {
+  @pen.stroke_style = color
+  @pen.line_width = width
+  @pen.line_cap = :round
+  @pen.stroke(Path2D(path))
+}
+
 // A number from 0 to 1 that looks random, but is the same in every frame.
 pub fn scatter(seed: Int) -> F64 {
   wave = (F64(seed) * 12.9898).sin() * 43758.5453

@@ -8,6 +8,7 @@
 }
 
 header { display: flex; align-items: center; gap: 0.6rem; min-height: 2.6rem; padding: 0.4rem 0.6rem 0 0.8rem; }
+.ware { flex: none; width: 2rem; height: 2rem; }
 h2 { margin: 0; color: var(--good); font-size: 1.25rem; }
 .terms { flex: 1; margin: 0; color: var(--muted-foreground); font-size: 0.82rem; line-height: 1.2; }
 .terms b { color: var(--foreground); }
@@ -22,6 +23,9 @@ button.day[aria-disabled="true"] { cursor: default; opacity: 1; }
 @media (hover: hover) {
   button.day:not([aria-disabled="true"]):hover { background: rgb(255 255 255 / 0.06); }
 }
+
+button.day.loading { box-shadow: inset 0 0 18px -4px var(--good); }
+.queued { position: absolute; top: 38%; left: 50%; translate: -50%; padding: 0 0.5rem; border-radius: 1rem; background: var(--foreground); color: var(--background); font-weight: 700; }
 
 .when { position: absolute; inset: auto 0 3px; display: flex; justify-content: center; gap: 0.3rem; font-size: 0.72rem; line-height: 18px; font-weight: 600; white-space: nowrap; }
 .unseen { display: grid; place-items: center; color: var(--muted-foreground); text-align: center; }

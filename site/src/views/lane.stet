@@ -4,8 +4,10 @@ import ../calendar { date }
 import ../drawing/chart { Chart }
 import ../drawing/paint
 import ../drawing/timeline { Timeline }
+import ../drawing/wares
 import ../goods { Good }
 import ../lot { Deal }
+import ../seer { Question }
 import ../session
 import ../words { gain, money, verdict }
 
@@ -14,6 +16,7 @@ pub view Lane(good: Good) {
 
   <section class="lane {good.name}" aria-label={good.label}>
     <header>
+      <canvas class="ware" aria-hidden="true" on.mount={draw_ware(element, good)}></canvas>
       <h2>{good.label}</h2>
       <p class="terms">
         <b>{money(session.game.prophecy.price_today(good))}</b>
@@ -37,13 +40,18 @@ pub view Lane(good: Good) {
 }
 
 view BandButton(deal: Deal) {
+  live question = Question { good: deal.good, day: deal.due }
+  live loading = session.waiting.count(other => other == @question)
+
   <button
     class="plain day"
     aria-label="Sharpen {deal.good.name} on {date(deal.due)}"
     aria-description="{deal.band.text()}, {verdict(deal).label}"
-    aria-disabled={not session.game.can_ask(deal.good, deal.due)}
-    on.click={session.play(:ask(deal.good, deal.due))}
+    aria-disabled={not session.can_ask(@question)}
+    class.loading={@loading > 0}
+    on.click={session.ask(@question)}
   >
+    if @loading > 0 { <span class="queued">{"?".repeat(@loading)}</span> }
     <span class="when">
       <span>{date(deal.due)}</span>
       if verdict(deal) == :sure { <b class="sure">{gain(deal.worst())}</b> }
@@ -54,6 +62,10 @@ view BandButton(deal: Deal) {
 fn history(good: Good) -> Text {
   prices = List.filled_by(calendar.day_count, day => session.game.prophecy.price_on(good, day))
   "Prices of {good.name} so far: {prices.filter_map(price => money(try price)).join(", ")}"
+}
+
+fn draw_ware(canvas: HTMLCanvasElement, good: Good) {
+  if paint.fresh_sheet(canvas, 0.0) is some(sheet) { wares.draw(sheet, good) }
 }
 
 fn animate(canvas: HTMLCanvasElement, good: Good) {

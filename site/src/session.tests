@@ -1,0 +1,70 @@
+import test_tabs { wait }
+import ./helpers { known, open_game, sharpen, text }
+
+with test_tabs
+
+test "a detail takes time to load, and the seer then gives its answer" {
+  tab = open_game()
+  tab.click("Sharpen candles on 29 Jan")
+  wait(500ms)
+  expect text(tab, "#speech") == "Will candles fetch over 64p on 29 Jan? Loading…"
+  expect known(tab, "candles on 29 Jan") == "1–128p, could go either way"
+  wait(500ms)
+  expect text(tab, "#speech") == "Will candles fetch over 64p on 29 Jan? Yes! I see 65–128p."
+
+  // Wool will fetch exactly 64p, which isn't over 64p.
+  sharpen(tab, "wool on 15 Jan")
+  sharpen(tab, "wool on 15 Jan")
+  expect text(tab, "#speech") == "Will wool fetch over 64p on 15 Jan? No. I see 1–64p."
+}
+
+test "quick clicks wait their turn, and those beyond the trickle do nothing" {
+  tab = open_game()
+  for _ in 0..5 { tab.click("Sharpen onions on 15 Jan") }
+  expect text(tab, "#details, .queued") == "0 details left | ???"
+  wait(5s)
+  expect known(tab, "onions on 15 Jan") == "25–32p, sure profit"
+  expect text(tab, ".queued") == ""
+}
+
+test "details that are still loading arrive before the market closes" {
+  tab = open_game()
+  tab.click("Sharpen candles on 29 Jan")
+  tab.click("Next market")
+  wait(2s)
+  expect text(tab, "#purse, #details") == "10p | 3 details left"
+}
+
+test "a reload in the middle of a detail doesn't spend it" {
+  tab = open_game()
+  tab.click("Sharpen candles on 29 Jan")
+  tab.reload()
+  expect text(tab, "#details") == "3 details left"
+}
+
+test "the seer spreads whatever details the player leaves to her" {
+  tab = open_game()
+  tab.click("Sharpen candles on 15 Jan")
+  tab.click("Let her choose")
+  wait(3s)
+  expect known(tab, "onions on 15 Jan") == "1–32p, could go either way"
+  expect known(tab, "candles on 15 Jan") == "1–64p, could go either way"
+  expect known(tab, "wool on 15 Jan") == "1–128p, could go either way"
+}
+
+test "two tabs play one game, and a question doesn't outlive its market" {
+  (first, second) = (open_game(), open_game())
+  first.click("Sharpen candles on 29 Jan")
+  second.click("Next market")
+  wait(2s)
+  expect text(first, "#date, #details") == "15 Jan 1750 | 3 details left"
+  expect known(first, "candles on 29 Jan") == "1–128p, could go either way"
+}
+
+test "the game goes on when it can't be saved" {
+  tab = open_game()
+  tab.set_storage_full(true)
+  sharpen(tab, "candles on 29 Jan")
+  tab.click("Next market")
+  expect text(tab, "#date, #purse") == "15 Jan 1750 | 10p"
+}
