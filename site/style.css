@@ -25,6 +25,8 @@
 .candles { --good: #ffbe5a; }
 .wool { --good: #82c8ff; }
 .sure { color: var(--sure); }
+.loss { color: var(--loss); }
+h2 { font-family: var(--font-heading); letter-spacing: 0; }
 
 .fair {
   min-height: 100dvh;
@@ -66,3 +68,18 @@ main {
 .panel { display: grid; gap: 0.5rem; padding: 0.7rem 0.8rem; border: 1px solid var(--border); border-radius: var(--radius); background: var(--card); font-size: 0.87rem; }
 .panel h2 { margin: 0; font-size: 1.1rem; }
 .panel p { margin: 0; }
+
+.rows { display: grid; gap: 0.45rem; margin: 0; padding: 0; list-style: none; }
+.rows li { display: flex; align-items: center; justify-content: space-between; gap: 0.4rem; margin: 0; line-height: 1.25; }
+.rows small { display: block; color: var(--muted-foreground); font-size: 0.76rem; }
+.stock { padding-left: 0.5rem; border-left: 3px solid var(--good); }
+.figure { text-align: right; }
+.sell { display: block; flex: none; height: auto; padding: 0.15rem 0.5rem; font-size: 0.76rem; line-height: 1.2; }
+.price:not([aria-disabled="true"]) { border-color: var(--primary); color: var(--primary); font-weight: 700; }
+
+#store .rows { max-height: max(12rem, 100dvh - 36rem); overflow-y: auto; }
+#takings { animation: ring-up 1.2s ease-out; }
+@keyframes ring-up { from { border-color: var(--primary); box-shadow: 0 0 22px -4px var(--primary); } }
+
+.next { display: block; width: 100%; height: auto; padding: 0.45rem; font-size: 1.05rem; font-weight: 700; line-height: 1.3; }
+.next small { display: block; color: inherit; font-size: 0.76rem; font-weight: 400; }

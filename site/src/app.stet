@@ -3,6 +3,8 @@ import ./calendar { date }
 import ./goods { Good }
 import ./session
 import ./views/lane { Lane }
+import ./views/office { Clerk, Storehouse, Takings }
+import ./views/shop { Shop }
 import ./views/tent { Tent }
 import ./words { money }
 
@@ -10,12 +12,15 @@ view Page() {
   <div class="fair dark">
     <Masthead/>
     <main>
-      <div class="booth"><Tent/></div>
+      <div class="booth"><Tent/><Shop/></div>
       <div class="lanes">
         for good in Good.all { <Lane good={good}/> }
       </div>
       <div class="office">
-        <button class="primary" on.click={session.next_market()}>"Next market"</button>
+        <NextMarket/>
+        <Clerk/>
+        <Takings/>
+        <Storehouse/>
       </div>
     </main>
   </div>
@@ -32,4 +37,24 @@ view Masthead() {
       <div><dt>"Purse"</dt><dd id="purse">{money(session.game.books.purse)}</dd></div>
     </dl>
   </header>
+}
+
+// The button stays dim while there are details to spend, since they don't carry over.
+view NextMarket() {
+  <button
+    class="next"
+    class.primary={not session.has_open_question}
+    aria-label="Next market"
+    aria-describedby="next-note"
+    on.click={session.next_market()}
+  >
+    "Next market →"
+    <small id="next-note">
+      if session.has_open_question {
+        "{session.free_details.with_noun("unused detail", "unused details")} will be lost"
+      } else {
+        "A fortnight passes"
+      }
+    </small>
+  </button>
 }

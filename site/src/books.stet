@@ -19,6 +19,9 @@ pub type Books {
 
 pub fn Books.new() -> Books { Books { purse: opening_purse, lots: [], sales: [] } }
 
+// The sales, apart from lots that were handed back on the day that they were bought.
+pub fn Books.trades(self) -> List<Sale> { @sales.filter(sale => sale.day > sale.lot.deal.bought) }
+
 // How much of a good the market still has for sale today.
 pub fn Books.for_sale(self, good: Good, today: Day) -> Int {
   bought = @lots.filter(lot => lot.deal.good == good and lot.deal.bought == today)

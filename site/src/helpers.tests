@@ -21,3 +21,12 @@ pub fn sharpen(tab: BrowserTab, band: Str) {
 pub fn known(tab: BrowserTab, band: Str) -> Text? {
   tab.attribute("Sharpen {band}", "aria-description")
 }
+
+// Reaches 29 January with 1,010p.
+pub fn open_rich_game() -> BrowserTab {
+  tab = open_game()
+  sharpen(tab, "candles on 29 Jan")
+  tab.click("Next market")
+  tab.click("Next market")
+  tab
+}

@@ -1,10 +1,34 @@
 // How the page words its figures.
-import ./lot { Deal }
+import ./game { Game }
+import ./goods { Good }
+import ./lot { Deal, Lot }
 
 pub fn money(pennies: Int) -> Text { "{pennies.with_commas()}p" }
 
 pub fn gain(pennies: Int) -> Text {
   if pennies < 0 { "−{money(-pennies)}" } else { "+{money(pennies)}" }
+}
+
+// The least and the most that a lot can make if it's kept until its day.
+pub fn outlook(lot: Lot) -> Text {
+  worst = gain(lot.quantity * lot.deal.worst())
+  if lot.deal.band.is_exact() { worst } else { "{worst} to {gain(lot.quantity * lot.deal.best())}" }
+}
+
+// Why the clerk's plan is empty.
+pub fn clerk_excuse(game: Game) -> Text {
+  if game.orders == :rest { return "He has his feet up, as you asked." }
+  sure = Good.all.flat_map(good => game.deals(good)).filter(deal => deal.worst() > 0)
+  allowed = sure.filter(deal => game.orders.allow(deal))
+  if sure.is_empty() {
+    "He won’t buy until a whole band is above its dashed line."
+  } else if allowed.is_empty() {
+    "There’s a sure profit, but it’s less than you told him to hold out for."
+  } else if allowed.any(deal => game.books.for_sale(deal.good, game.today()) > 0) {
+    "He sees a sure profit, but your purse can’t pay for it."
+  } else {
+    "He sees a sure profit, but you’ve bought all there is."
+  }
 }
 
 pub table Verdict | label: Str {

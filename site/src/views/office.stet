@@ -1,0 +1,102 @@
+// The business side: what the clerk means to buy, what was just sold, and what's in store.
+import ../calendar { date }
+import ../clerk { Orders }
+import ../goods { Good }
+import ../lot { Lot }
+import ../session
+import ../words { gain, money }
+
+pub view Clerk() {
+  live plan = session.game.clerk_plan()
+
+  <section id="clerk" class="panel">
+    <h2>
+      if @plan.is_empty() { "Your clerk" } else { "Your clerk will buy" }
+    </h2>
+    if @plan.is_empty() {
+      <p class="muted">{words.clerk_excuse(session.game)}</p>
+    } else {
+      <ul class="rows">
+        for lot in @plan key lot.deal.good {
+          <li>
+            <Stock lot={lot}>"{money(lot.cost())}, to sell on {date(lot.deal.due)}"</Stock>
+            <div class="figure">
+              <b class="sure">{gain(lot.quantity * lot.deal.worst())}</b>
+              <small>"at least"</small>
+            </div>
+          </li>
+        }
+      </ul>
+    }
+    <select
+      aria-label="The clerk’s orders"
+      value={session.game.orders}
+      on.change={session.play(:instruct(value))}
+    >
+      for orders in Orders.all { <option value={orders.name}>{orders.label}</option> }
+    </select>
+  </section>
+}
+
+pub view Takings() {
+  live sales = session.game.books.trades().filter(sale => sale.day == session.game.today())
+
+  if not @sales.is_empty() {
+    <section id="takings" class="panel" key={session.game.today()}>
+      <h2>"Sold today"</h2>
+      <ul class="rows">
+        for good in Good.all {
+          sold = @sales.filter(sale => sale.lot.deal.good == good)
+          first = sold.first() else continue
+          <li>
+            <span class="stock {good.name}">
+              "{good.amount(sold.sum(sale => Int(sale.lot.quantity)))} at {money(first.price)}"
+            </span>
+            <Profit pennies={sold.sum(sale => sale.profit())}/>
+          </li>
+        }
+      </ul>
+    </section>
+  }
+}
+
+pub view Storehouse() {
+  <section id="store" class="panel" tabindex="-1">
+    <h2>"In store"</h2>
+    if session.game.books.lots.is_empty() {
+      <p class="muted">"Nothing but a cat."</p>
+    } else {
+      <ul class="rows">
+        for index, lot in session.game.books.lots key index { <StoredLot index={index} lot={lot}/> }
+      </ul>
+    }
+  </section>
+}
+
+view StoredLot(index: Int, lot: Lot) {
+  live price = session.game.prophecy.price_today(lot.deal.good)
+  live profit = gain(lot.profit(session.game.today(), @price))
+
+  <li>
+    <Stock lot={lot}>"{date(lot.deal.due)}: {words.outlook(lot)}"</Stock>
+    // The next lot slides under the pointer, so a double click mustn't sell that too.
+    <button
+      class="small sell"
+      aria-label="Sell now: {lot.deal.good.amount(lot.quantity)}, {@profit}"
+      on.click={if event.click_count <= 1 { session.play(:sell(index)) }}
+    >
+      "Sell now" <small>{@profit}</small>
+    </button>
+  </li>
+}
+
+view Stock(lot: Lot, children: view()) {
+  <div class="stock {lot.deal.good.name}">
+    <span>{lot.deal.good.amount(lot.quantity)}</span>
+    <small>children()</small>
+  </div>
+}
+
+pub view Profit(pennies: Int) {
+  <b class.sure={pennies > 0} class.loss={pennies < 0}>{gain(pennies)}</b>
+}

@@ -1,0 +1,54 @@
+import test_tabs
+import ../helpers { open_game, open_rich_game, sharpen, text }
+
+with test_tabs
+
+test "the clerk says what he'll buy, and then does just that" {
+  tab = open_game()
+  expect text(tab, "#clerk p") == "He won’t buy until a whole band is above its dashed line."
+  sharpen(tab, "candles on 29 Jan")
+  expect text(tab, "#next-note") == "2 unused details will be lost"
+  expect text(tab, "#clerk .stock > *, #clerk b")
+    == "10 crates of candles | 190p, to sell on 29 Jan | +460p"
+  tab.click("Next market")
+  expect text(tab, "#store .stock > *") == "10 crates of candles | 29 Jan: +460p to +1,090p"
+  tab.click("Next market")
+  expect text(tab, "#takings li > *") == "10 crates of candles at 100p | +810p"
+  expect text(tab, "#store p") == "Nothing but a cat."
+  tab.click("Next market")
+  expect text(tab, "#takings") == ""
+}
+
+test "selling early makes what its button says" {
+  tab = open_game()
+  sharpen(tab, "candles on 29 Jan")
+  tab.click("Next market")
+  tab.click("Sell now: 10 crates of candles, +150p")
+  expect text(tab, "#purse, #takings b") == "350p | +150p"
+}
+
+test "the clerk can be told to buy nothing" {
+  tab = open_game()
+  sharpen(tab, "candles on 29 Jan")
+  tab.type("The clerk’s orders", "Buy nothing")
+  expect text(tab, "#clerk p") == "He has his feet up, as you asked."
+  tab.click("Next market")
+  expect text(tab, "#purse") == "200p"
+}
+
+test "a longer reach opens another day, and can leave the clerk with no money" {
+  tab = open_game()
+  expect not tab.is_visible("Sharpen wool on 12 Feb")
+  tab.click("A longer reach for 200p")
+  expect tab.is_visible("Sharpen wool on 12 Feb")
+  sharpen(tab, "candles on 29 Jan")
+  expect text(tab, "#purse, #clerk p")
+    == "0p | He sees a sure profit, but your purse can’t pay for it."
+}
+
+test "a double click buys one improvement" {
+  tab = open_rich_game()
+  tab.double_click("A faster ball for 300p")
+  expect text(tab, "#purse, #details") == "710p | 5 details left"
+  expect text(tab, "#shop small") == "5 → 7 details a fortnight | 2 → 3 markets ahead"
+}
