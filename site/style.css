@@ -83,3 +83,7 @@ main {
 
 .next { display: block; width: 100%; height: auto; padding: 0.45rem; font-size: 1.05rem; font-weight: 700; line-height: 1.3; }
 .next small { display: block; color: inherit; font-size: 0.76rem; font-weight: 400; }
+
+.figures { display: grid; grid-template-columns: repeat(auto-fit, minmax(4rem, 1fr)); gap: 0.5rem; margin: 0; }
+.figures dt { color: var(--muted-foreground); font-size: 0.76rem; }
+.figures dd { margin: 0; font-weight: 700; }

@@ -10,6 +10,7 @@ import ../lot { Deal }
 import ../seer { Question }
 import ../session
 import ../words { gain, money, verdict }
+import ./stall { BuyButton }
 
 pub view Lane(good: Good) {
   live timeline = Timeline(session.game.today(), session.game.ball.amount(:reach))
@@ -22,6 +23,7 @@ pub view Lane(good: Good) {
         <b>{money(session.game.prophecy.price_today(good))}</b>
         " a {good.unit} · storage {money(good.storage)} a fortnight"
       </p>
+      if not session.game.is_over() { <BuyButton good={good}/> }
     </header>
     <div class="plot">
       <canvas
