@@ -48,6 +48,7 @@ h2 { font-family: var(--font-heading); letter-spacing: 0; }
 .masthead { display: flex; flex-wrap: wrap; align-items: center; gap: 0 1.5rem; min-height: 4rem; }
 .masthead h1 { flex: 1; margin: 0; font-size: 1.8rem; white-space: nowrap; }
 .masthead h1 i { color: var(--primary); font-weight: 400; }
+.masthead nav { display: flex; gap: 0.1rem; }
 .masthead dl { display: flex; gap: 1.75rem; margin: 0; }
 .masthead dt { color: var(--muted-foreground); font-size: 0.72rem; }
 .masthead dd { margin: 0; font: 700 1.35rem/1.1 var(--font-heading); font-variant-numeric: lining-nums; }
@@ -87,3 +88,5 @@ main {
 .figures { display: grid; grid-template-columns: repeat(auto-fit, minmax(4rem, 1fr)); gap: 0.5rem; margin: 0; }
 .figures dt { color: var(--muted-foreground); font-size: 0.76rem; }
 .figures dd { margin: 0; font-weight: 700; }
+
+dialog.ledger { width: min(52rem, 100vw - 1rem); max-width: none; }

@@ -2,33 +2,57 @@
 import ./calendar { date }
 import ./goods { Good }
 import ./session
+import ./views/ending { NewYear, Reckoning }
 import ./views/lane { Lane }
+import ./views/ledger { Ledger }
 import ./views/office { Clerk, Storehouse, Takings }
 import ./views/shop { Shop }
 import ./views/tent { Tent }
 import ./words { money }
 
+type Popup = ledger | new_year
+
+var popup: Popup? = none
+
 view Page() {
   <div class="fair dark">
     <Masthead/>
     <main>
-      <div class="booth"><Tent/><Shop/></div>
+      <div class="booth">
+        <Tent/>
+        if not session.game.is_over() { <Shop/> }
+      </div>
       <div class="lanes">
         for good in Good.all { <Lane good={good}/> }
       </div>
       <div class="office">
-        <NextMarket/>
-        <Clerk/>
-        <Takings/>
-        <Storehouse/>
+        if session.game.is_over() {
+          <Reckoning/>
+          <Takings/>
+        } else {
+          <NextMarket/>
+          <Clerk/>
+          <Takings/>
+          <Storehouse/>
+        }
       </div>
     </main>
+    if @popup is some(popup) {
+      match popup {
+        :ledger => <Ledger on.close={@popup = none}/>
+        :new_year => <NewYear on.close={@popup = none}/>
+      }
+    }
   </div>
 }
 
 view Masthead() {
   <header class="masthead">
     <h1>"Prophecy " <i>"Still Loading"</i></h1>
+    <nav>
+      <button class="ghost small" on.click={@popup = :ledger}>"Ledger"</button>
+      <button class="ghost small" on.click={@popup = :new_year}>"New year"</button>
+    </nav>
     <dl>
       <div>
         <dt>"Market {session.game.today() + 1} of {calendar.day_count}"</dt>

@@ -1,7 +1,7 @@
 // The purse, the storehouse and the ledger.
 import ./calendar { Day }
 import ./goods { Good }
-import ./lot { Lot, Sale }
+import ./lot { Lot, Sale, Trader }
 import ./prophecy { Prophecy }
 
 pub const opening_purse = 200
@@ -21,6 +21,10 @@ pub fn Books.new() -> Books { Books { purse: opening_purse, lots: [], sales: [] 
 
 // The sales, apart from lots that were handed back on the day that they were bought.
 pub fn Books.trades(self) -> List<Sale> { @sales.filter(sale => sale.day > sale.lot.deal.bought) }
+
+pub fn Books.profit_by(self, trader: Trader) -> Int {
+  @sales.filter(sale => sale.trader() == trader).sum(sale => sale.profit())
+}
 
 // How much of a good the market still has for sale today.
 pub fn Books.for_sale(self, good: Good, today: Day) -> Int {

@@ -1,5 +1,6 @@
 // The game that's being played in this browser, and the questions that its ball is still loading.
 import storage
+import ./calendar { Year }
 import ./game { Game, Move }
 import ./goods { Price }
 import ./save { Save }
@@ -9,9 +10,13 @@ import ./seer { Question }
 pub data Answer { question: Question, middle: Price, is_yes: Bool }
 
 live saved = storage.slot("game", Save {}, on.outside_change: clear_ball())
+live fortunes = storage.slot("fortunes", Map<Int, Int>())
 
 pub live year = @saved.value.year
 pub live game = @saved.value.replay()
+
+// The most that this year has ever ended with.
+pub live best = @fortunes.value.get(@year) else 0
 
 // The ball is loading the first of these. A detail isn't spent until it arrives.
 pub var waiting: List<Question> = []
@@ -79,4 +84,14 @@ pub fn next_market() {
   while not @waiting.is_empty() { receive() }
   clear_ball()
   play(:next_market)
+  if @game.is_over() { record_fortune(@year, @game.books.purse) }
+}
+
+fn record_fortune(ended: Year, purse: Int) {
+  @fortunes.change(it => it[ended] = max(purse, it.get(ended) else 0))
+}
+
+pub fn start(chosen: Year) {
+  clear_ball()
+  @saved.set(Save { year: chosen })
 }

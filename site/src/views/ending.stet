@@ -1,0 +1,73 @@
+// The reckoning at the end of a year, and starting another.
+import widgets/dialog { Dialog }
+import ../books { opening_purse }
+import ../calendar { Year }
+import ../session
+import ../words { gain, money }
+import ./office { Profit }
+
+table Rank    | title: Str                | purse: Int {
+  sweeper     | "Sweeper of Tents"        | 0
+  peddler     | "Hopeful Peddler"         | 1000
+  stallholder | "Respectable Stallholder" | 5000
+  merchant    | "Uncanny Merchant"        | 10_000
+  baron       | "Onion Baron"             | 14_000
+  owner       | "Owner of Tomorrow"       | 17_000
+}
+
+pub view Reckoning() {
+  live accounts = session.game.books
+  live rank = Rank.all.last_where(rank => rank.purse <= @accounts.purse) else Rank.sweeper
+
+  <section id="reckoning" class="panel" tabindex="-1" autofocus>
+    <p class="muted">"You end {session.year} as the fair’s"</p>
+    <h2>{@rank.title}</h2>
+    <ul class="rows">
+      <li>"Opening purse" <b>{money(opening_purse)}</b></li>
+      <li>"Your clerk’s sure things" <Profit pennies={@accounts.profit_by(:clerk)}/></li>
+      <li>"Your own trades" <Profit pennies={@accounts.profit_by(:player)}/></li>
+      <li>"Spent on certainty" <b>{gain(-@accounts.invested)}</b></li>
+      <li class="total">"Fortune" <b>{money(@accounts.purse)}</b></li>
+    </ul>
+    <p id="record" class="muted">
+      if Rank.all.first_where(rank => rank.purse > @accounts.purse) is some(next) {
+        "{next.title} takes {money(next.purse)}. "
+      }
+      "Your best for {session.year} is {money(max(session.best, @accounts.purse))}."
+    </p>
+    <button class="primary" on.click={session.start(following_year())}>
+      "On to {following_year()}"
+    </button>
+    <button on.click={session.start(session.year)}>"Play {session.year} again"</button>
+  </section>
+}
+
+fn following_year() -> Year { Year.of(session.year + 1) else 1 }
+
+pub view NewYear(on.close) {
+  var year: Year? = following_year()
+
+  fn start() {
+    chosen = @year else return
+    session.start(chosen)
+    on.close()
+  }
+
+  <Dialog aria-label="Start a new year" on.close={on.close()}>
+    <form on.submit={start()}>
+      <h2>"Start a new year"</h2>
+      <label>
+        "Year"
+        <input inputmode="numeric" value={edit @year}/>
+      </label>
+      <p class="muted">
+        "A year has the same prices for everyone, so you can challenge a friend to it."
+        if not session.game.is_over() { " Starting one gives up your game of {session.year}." }
+      </p>
+      <footer>
+        <button type="button" on.click={on.close()}>"Cancel"</button>
+        <button class="primary" disabled={@year is none}>"Start"</button>
+      </footer>
+    </form>
+  </Dialog>
+}

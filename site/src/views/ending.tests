@@ -1,0 +1,59 @@
+import test_tabs { BrowserTab }
+import ../helpers { known, open_game, open_rich_game, text }
+
+with test_tabs
+
+fn finish(tab: BrowserTab) {
+  while tab.is_visible("Next market") { tab.click("Next market") }
+}
+
+test "the reckoning and the ledger account for a whole year" {
+  set_time_limit(120s)
+  tab = open_rich_game()
+  tab.click("A longer reach for 200p")
+  tab.click("Next market")
+  tab.click("Buy wool")
+  tab.click("Buy")
+  finish(tab)
+  expect text(tab, "#date, #reckoning h2") == "31 Dec 1750 | Hopeful Peddler"
+  expect text(tab, "#reckoning b") == "200p | +810p | +1,110p | −200p | 1,920p"
+  expect text(tab, "#record")
+    == "Respectable Stallholder takes 5,000p. Your best for 1750 is 1,920p."
+
+  tab.click("Ledger")
+  expect text(tab, "tbody td")
+    == "6 bales of wool | 12 Feb at 62p | 26 Feb at 250p | 18p | You | +1,110p"
+      + " | 10 crates of candles | 1 Jan at 17p | 29 Jan at 100p | 20p | Clerk | +810p"
+  tab.click("Close")
+
+  // A worse try at the same year leaves its record alone, and another year has its own.
+  tab.click("Play 1750 again")
+  finish(tab)
+  expect text(tab, "#record") == "Hopeful Peddler takes 1,000p. Your best for 1750 is 1,920p."
+  tab.click("On to 1751")
+  expect text(tab, ".terms b") == "8p | 17p | 37p"
+  finish(tab)
+  expect text(tab, "#record") == "Hopeful Peddler takes 1,000p. Your best for 1751 is 200p."
+}
+
+test "an empty ledger says so" {
+  tab = open_game()
+  tab.click("Ledger")
+  expect tab.is_visible("Nothing has been sold yet.")
+}
+
+test "a new year needs a real number, and drops what was loading" {
+  tab = open_rich_game()
+  tab.click("New year")
+  tab.type("Year", "0")
+  expect tab.is_disabled("Start")
+  tab.click("Cancel")
+  expect text(tab, "#purse") == "1,010p"
+
+  tab.click("Sharpen wool on 12 Feb")
+  tab.click("New year")
+  tab.type("Year", "1066")
+  tab.click("Start")
+  expect text(tab, "#date, #purse, #details") == "1 Jan 1066 | 200p | 3 details left"
+  expect known(tab, "wool on 15 Jan") == "1–256p, could go either way"
+}

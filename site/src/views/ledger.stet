@@ -1,0 +1,70 @@
+// Every trade of the year.
+import fields
+import extra/data_table
+import widgets/dialog { Dialog }
+import ../calendar { Day, date }
+import ../lot { Sale }
+import ../session
+import ./office { Profit }
+
+data Entry {
+  number: Int,
+  goods: Text,
+  bought: Day,
+  sold: Day,
+  paid: Int,
+  fetched: Int,
+  storage: Int,
+  trader: Text,
+  profit: Int,
+}
+
+Entry is fields.Fields
+
+fn entry(number: Int, sale: Sale) -> Entry {
+  deal = sale.lot.deal
+  Entry {
+    number,
+    goods: deal.good.amount(sale.lot.quantity),
+    bought: deal.bought,
+    sold: sale.day,
+    paid: deal.price,
+    fetched: sale.price,
+    storage: sale.lot.quantity * (deal.unit_cost(sale.day) - deal.price),
+    trader: if sale.trader() == :clerk { "Clerk" } else { "You" },
+    profit: sale.profit(),
+  }
+}
+
+pub view Ledger(on.close) {
+  live trades = session.game.books.trades()
+  live entries = List.filled_by(@trades.size, i => entry(i, @trades[i])).reversed()
+  live columns = [
+    data_table.column("goods", "Goods", sortable: false),
+    data_table.column("bought", "Bought"),
+    data_table.column("sold", "Sold"),
+    data_table.column("storage", "Storage", numeric: true),
+    data_table.column("trader", "By"),
+    data_table.column("profit", "Profit", numeric: true),
+  ]
+  live table = data_table.table(@entries, row => "{row.number}", @columns)
+
+  <Dialog class="ledger" aria-label="The ledger" on.close={on.close()}>
+    <header class="row">
+      <h2>"The ledger"</h2>
+      <button class="end" on.click={on.close()}>"Close"</button>
+    </header>
+    <data_table.Table table={@table} label="Trades" empty="Nothing has been sold yet.">
+      view cell(row, field) {
+        match field {
+          "bought" => "{date(row.bought)} at {row.paid}p"
+          "sold" => "{date(row.sold)} at {row.fetched}p"
+          "storage" => "{row.storage}p"
+          "profit" => <Profit pennies={row.profit}/>
+          else => "{@table.cell_text(row, field)}"
+        }
+      }
+    </data_table.Table>
+    <data_table.Footer table={@table}/>
+  </Dialog>
+}
