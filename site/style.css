@@ -90,3 +90,6 @@ main {
 .figures dd { margin: 0; font-weight: 700; }
 
 dialog.ledger { width: min(52rem, 100vw - 1rem); max-width: none; }
+dialog.help { width: min(38rem, 100vw - 1rem); max-width: none; }
+dialog.help li { margin-bottom: 0.4rem; }
+dialog.help li b { color: var(--primary); }

@@ -1,8 +1,10 @@
 // A game about how much certainty is worth buying. This file lays out the page.
+import widgets/shortcuts
 import ./calendar { date }
 import ./goods { Good }
 import ./session
 import ./views/ending { NewYear, Reckoning }
+import ./views/help { Help }
 import ./views/lane { Lane }
 import ./views/ledger { Ledger }
 import ./views/office { Clerk, Storehouse, Takings }
@@ -10,12 +12,25 @@ import ./views/shop { Shop }
 import ./views/tent { Tent }
 import ./words { money }
 
-type Popup = ledger | new_year
+type Popup = help | ledger | new_year
 
 var popup: Popup? = none
+var keys = shortcuts.Listener()
+
+fn press(event: KeyEvent) {
+  // A key that's held down mustn't run through the year.
+  if event.repeat { return }
+  shortcut = @keys.press(event, help.commands) else return
+  match shortcut {
+    :next_market => session.next_market()
+    :leave_to_seer => session.leave_to_seer()
+    :ledger => @popup = :ledger
+    :help => @popup = :help
+  }
+}
 
 view Page() {
-  <div class="fair dark">
+  <div class="fair dark" on.keydown={press(event)}>
     <Masthead/>
     <main>
       <div class="booth">
@@ -39,6 +54,7 @@ view Page() {
     </main>
     if @popup is some(popup) {
       match popup {
+        :help => <Help on.close={@popup = none}/>
         :ledger => <Ledger on.close={@popup = none}/>
         :new_year => <NewYear on.close={@popup = none}/>
       }
@@ -50,6 +66,7 @@ view Masthead() {
   <header class="masthead">
     <h1>"Prophecy " <i>"Still Loading"</i></h1>
     <nav>
+      <button class="ghost small" on.click={@popup = :help}>"How to play"</button>
       <button class="ghost small" on.click={@popup = :ledger}>"Ledger"</button>
       <button class="ghost small" on.click={@popup = :new_year}>"New year"</button>
     </nav>

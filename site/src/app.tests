@@ -24,3 +24,17 @@ test "a reload keeps the game" {
   expect text(tab, "#date") == "15 Jan 1750"
   expect known(tab, "onions on 29 Jan") == "1–32p, could go either way"
 }
+
+test "the keys play the game, but not from inside a dialog" {
+  tab = open_game()
+  tab.press("s")
+  expect text(tab, "#details") == "0 details left"
+  tab.press("n")
+  tab.press("?")
+  expect tab.is_visible("How to profit from prophecy")
+  tab.press("n")
+  tab.press("escape")
+  expect text(tab, "#date") == "15 Jan 1750"
+  tab.press("l")
+  expect tab.is_visible("Nothing has been sold yet.")
+}

@@ -25,7 +25,14 @@ button.day[aria-disabled="true"] { cursor: default; opacity: 1; }
 }
 
 button.day.loading { box-shadow: inset 0 0 18px -4px var(--good); }
-.queued { position: absolute; top: 38%; left: 50%; translate: -50%; padding: 0 0.5rem; border-radius: 1rem; background: var(--foreground); color: var(--background); font-weight: 700; }
+.queued, .hint { position: absolute; top: 38%; left: 50%; translate: -50%; padding: 0 0.5rem; border-radius: 1rem; background: var(--foreground); color: var(--background); font-weight: 700; }
+
+/* A band shows its next question when it's pointed at, and throughout the first market. */
+.hint { top: 33%; border: 1px solid var(--good); background: var(--background); color: var(--foreground); font-size: 0.72rem; font-weight: 400; white-space: nowrap; opacity: 0; pointer-events: none; }
+.inviting .hint, :focus-visible > .hint { opacity: 1; }
+@media (hover: hover) {
+  :hover > .hint { opacity: 1; }
+}
 
 .when { position: absolute; inset: auto 0 3px; display: flex; justify-content: center; gap: 0.3rem; font-size: 0.72rem; line-height: 18px; font-weight: 600; white-space: nowrap; }
 .unseen { display: grid; place-items: center; color: var(--muted-foreground); text-align: center; }

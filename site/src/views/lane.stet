@@ -50,10 +50,15 @@ view BandButton(deal: Deal) {
     aria-label="Sharpen {deal.good.name} on {date(deal.due)}"
     aria-description="{deal.band.text()}, {verdict(deal).label}"
     aria-disabled={not session.can_ask(@question)}
+    class.inviting={deal.bought == 0}
     class.loading={@loading > 0}
     on.click={session.ask(@question)}
   >
-    if @loading > 0 { <span class="queued">{"?".repeat(@loading)}</span> }
+    if @loading > 0 {
+      <span class="queued">{"?".repeat(@loading)}</span>
+    } else if session.can_ask(@question) {
+      <span class="hint">"Over {deal.band.middle()}p?"</span>
+    }
     <span class="when">
       <span>{date(deal.due)}</span>
       if verdict(deal) == :sure { <b class="sure">{gain(deal.worst())}</b> }

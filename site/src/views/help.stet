@@ -1,0 +1,48 @@
+// How to play, and the keys.
+import widgets/dialog { Dialog }
+import widgets/shortcuts { Command }
+
+pub type Shortcut = next_market | leave_to_seer | ledger | help
+
+pub const commands: List<Command<Shortcut>> = [
+  Command { id: :next_market, label: "Go to the next market", keys: "n" },
+  Command { id: :leave_to_seer, label: "Let the seer choose", keys: "s" },
+  Command { id: :ledger, label: "Open the ledger", keys: "l" },
+  Command { id: :help, label: "Open this page", keys: "?" },
+]
+
+pub view Help(on.close) {
+  <Dialog class="help" aria-label="The rules" on.close={on.close()}>
+    <header class="row">
+      <h2>"How to profit from prophecy"</h2>
+      <button class="end" on.click={on.close()}>"Close"</button>
+    </header>
+    <p>"The year’s prices are already fixed. Finish it with the fattest purse that you can."</p>
+    <ol>
+      <li>
+        <b>"Ask. "</b>
+        "The true price is always inside its band. Pick a band to spend one yes-or-no detail and halve it. "
+        "You get only a few each fortnight."
+      </li>
+      <li>
+        <b>"Clear the dashed line. "</b>
+        "It’s today’s price plus storage. When a whole band is above it, the band’s floor turns green, "
+        "and the green figure is the least that each unit will make."
+      </li>
+      <li>
+        <b>"Go to the next market. "</b>
+        "As you leave, your clerk spends your purse on sure profits, with the best return first. "
+        "Stock is sold on the day that it was bought for."
+      </li>
+      <li>
+        <b>"Gamble, if you like. "</b>
+        "You can buy without a guarantee, and sell early for the day’s price and a refund of unused storage."
+      </li>
+      <li>
+        <b>"Improve the ball. "</b>
+        "Speed gives more details, and reach gives more markets to stock up at. Neither can be sold back."
+      </li>
+    </ol>
+    <shortcuts.Sheet commands={commands} class="wide-only"/>
+  </Dialog>
+}
