@@ -10,6 +10,8 @@
   --card: #1b1331;
   --popover: #221840;
   --muted: #2a2048;
+  --secondary: #33275a;
+  --input: #6d5c9e;
   --accent: #33275a;
   --muted-foreground: #b6a9d6;
   --border: #382b5c;
@@ -63,7 +65,7 @@ main {
 }
 
 .lanes { grid-area: lanes; display: grid; gap: 0.6rem; min-height: min(100dvh - 5.75rem, 60rem); }
-.office { grid-area: office; display: grid; gap: 0.6rem; }
+.office { grid-area: office; display: flex; flex-direction: column; gap: 0.6rem; max-height: max(100dvh - 5.75rem, 40rem); }
 .booth { grid-area: tent; display: grid; gap: 0.6rem; }
 
 .panel { display: grid; gap: 0.5rem; padding: 0.7rem 0.8rem; border: 1px solid var(--border); border-radius: var(--radius); background: var(--card); font-size: 0.87rem; }
@@ -78,18 +80,41 @@ main {
 .sell { display: block; flex: none; height: auto; padding: 0.15rem 0.5rem; font-size: 0.76rem; line-height: 1.2; }
 .price:not([aria-disabled="true"]) { border-color: var(--primary); color: var(--primary); font-weight: 700; }
 
-#store .rows { max-height: max(12rem, 100dvh - 36rem); overflow-y: auto; }
+#store { min-height: 4.5rem; overflow-y: auto; }
 #takings { animation: ring-up 1.2s ease-out; }
 @keyframes ring-up { from { border-color: var(--primary); box-shadow: 0 0 22px -4px var(--primary); } }
 
-.next { display: block; width: 100%; height: auto; padding: 0.45rem; font-size: 1.05rem; font-weight: 700; line-height: 1.3; }
+.next { display: block; flex: none; width: 100%; height: auto; padding: 0.45rem; font-size: 1.05rem; font-weight: 700; line-height: 1.3; }
+.next:not(.primary) { border-color: var(--primary); background: var(--muted); }
 .next small { display: block; color: inherit; font-size: 0.76rem; font-weight: 400; }
 
 .figures { display: grid; grid-template-columns: repeat(auto-fit, minmax(4rem, 1fr)); gap: 0.5rem; margin: 0; }
 .figures dt { color: var(--muted-foreground); font-size: 0.76rem; }
 .figures dd { margin: 0; font-weight: 700; }
 
+dialog h2 { font-size: 1.5rem; }
 dialog.ledger { width: min(52rem, 100vw - 1rem); max-width: none; }
 dialog.help { width: min(38rem, 100vw - 1rem); max-width: none; }
 dialog.help li { margin-bottom: 0.4rem; }
 dialog.help li b { color: var(--primary); }
+
+/* On a tablet or a phone, the panels go above and below the charts, and the main button stays in
+   reach at the bottom of the window. */
+@media (width < 68rem) {
+  :root { scroll-padding-bottom: 5rem; }
+  main { grid-template: none / repeat(auto-fit, minmax(min(19rem, 100%), 1fr)); gap: 0.5rem; padding: 0 0.5rem 5rem; }
+  .booth, .office { display: contents; }
+  .tent, #reckoning { grid-column: 1 / -1; order: -1; }
+  #shop, #store { order: 1; }
+  .lanes { grid-area: auto / 1 / auto / -1; gap: 0.5rem; min-height: 0; }
+  .next { position: fixed; z-index: 1; inset: auto 0.5rem 0.5rem; width: auto; box-shadow: 0 0 1rem 0.6rem var(--background); }
+}
+
+@media (width < 52rem) {
+  .masthead { justify-content: space-between; gap: 0.2rem 0.5rem; padding: 0.4rem 0.75rem 0.5rem; }
+  .masthead h1 { flex-basis: 8rem; font-size: 1.3rem; line-height: 1; }
+  .masthead h1 i { display: block; }
+  .masthead nav { order: 1; width: 100%; justify-content: space-between; }
+  .masthead dl { gap: 1rem; }
+  .masthead dd { font-size: 1.1rem; }
+}

@@ -1,4 +1,4 @@
-import test_tabs
+import test_tabs { css }
 import ./helpers { known, open_game, sharpen, text }
 
 with test_tabs
@@ -37,4 +37,13 @@ test "the keys play the game, but not from inside a dialog" {
   expect text(tab, "#date") == "15 Jan 1750"
   tab.press("l")
   expect tab.is_visible("Nothing has been sold yet.")
+}
+
+test "the page fits a phone, with the main button in reach" {
+  tab = open_game()
+  tab.resize(360, 700)
+  expect not tab.overflows_horizontally(css("html"))
+  expect tab.bounding_box("Next market").y < 660.0
+  tab.click("Buy wool")
+  expect not tab.overflows_horizontally(css("dialog"))
 }

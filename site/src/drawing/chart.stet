@@ -164,7 +164,7 @@ fn Chart.draw_prices(self) {
 fn Chart.draw_dates(self) {
   y = @sheet.height - 12.0
   today_x = @x(@game.today())
-  @sheet.write("Today", today_x, y, cream, size: 11)
+  @sheet.write("Now", today_x, y, cream, size: 11)
   var free_from = 0.0
   for day in 0..@game.today() {
     if free_from <= @x(day) <= today_x - 48.0 {

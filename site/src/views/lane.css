@@ -13,7 +13,7 @@ h2 { margin: 0; color: var(--good); font-size: 1.25rem; }
 .terms { flex: 1; margin: 0; color: var(--muted-foreground); font-size: 0.82rem; line-height: 1.2; }
 .terms b { color: var(--foreground); }
 
-.plot { position: relative; flex: 1; min-height: 9.5rem; }
+.plot { position: relative; flex: 1; min-height: 8.5rem; }
 .plot canvas { position: absolute; inset: 0; width: 100%; height: 100%; }
 .days { position: absolute; inset: 0; display: flex; }
 
@@ -25,10 +25,10 @@ button.day[aria-disabled="true"] { cursor: default; opacity: 1; }
 }
 
 button.day.loading { box-shadow: inset 0 0 18px -4px var(--good); }
-.queued, .hint { position: absolute; top: 38%; left: 50%; translate: -50%; padding: 0 0.5rem; border-radius: 1rem; background: var(--foreground); color: var(--background); font-weight: 700; }
+.queued, .hint { position: absolute; top: 17%; left: 50%; translate: -50%; padding: 0 0.5rem; border-radius: 1rem; background: var(--foreground); color: var(--background); font-weight: 700; }
 
 /* A band shows its next question when it's pointed at, and throughout the first market. */
-.hint { top: 33%; border: 1px solid var(--good); background: var(--background); color: var(--foreground); font-size: 0.72rem; font-weight: 400; white-space: nowrap; opacity: 0; pointer-events: none; }
+.hint { border: 1px solid var(--good); background: var(--background); color: var(--foreground); font-size: 0.72rem; font-weight: 400; white-space: nowrap; opacity: 0; pointer-events: none; }
 .inviting .hint, :focus-visible > .hint { opacity: 1; }
 @media (hover: hover) {
   :hover > .hint { opacity: 1; }
@@ -41,5 +41,6 @@ button.day.loading { box-shadow: inset 0 0 18px -4px var(--good); }
 /* In a narrow column, the band's green floor has to say it alone. */
 @container (width < 4.7rem) {
   .when { font-size: 0.64rem; }
+  .hint { padding: 0 0.2rem; font-size: 0.62rem; }
   .when b { display: none; }
 }
