@@ -32,9 +32,15 @@ pub fn Books.for_sale(self, good: Good, today: Day) -> Int {
   good.supply - bought.sum(lot => Int(lot.quantity))
 }
 
-// Spends money on the ball.
+// What can be spent on the ball without touching the opening purse, whether that's in coin or in
+// stock. Without this limit, a first click could leave the player with nothing to trade all year.
+pub fn Books.spare(self) -> Int {
+  (@purse + @lots.sum(lot => lot.cost()) - opening_purse).clamp(0, @purse)
+}
+
 pub fn Books.invest(edit self, cost: Size) {
-  proved require cost <= @purse
+  proved require 0 < cost <= @spare()
+  claim @invested <= @sales.sum(sale => sale.profit())
 
   @purse -= cost
   @invested += cost

@@ -144,7 +144,7 @@ fn Game.sell(edit self, index: Int) -> Bool {
 // An improvement works at once, so a faster ball adds to this fortnight's details.
 fn Game.improve(edit self, power: Power) -> Bool {
   grade = @ball.next_grade(power) else return false
-  if @is_over() or grade.cost > @books.purse { return false }
+  if @is_over() or grade.cost > @books.spare() { return false }
   old_speed = @ball.amount(:speed)
   @books.invest(grade.cost)
   @ball.improve(power)

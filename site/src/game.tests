@@ -58,7 +58,8 @@ test "a purchase is limited by the purse, the market's supply and the ball's rea
 test "the year ends after 26 fortnights" {
   year = List.filled(26, Move.next_market)
   expect played(year).is_over() and not played(year[1..]).is_over()
-  expect is_refused(:next_market, earlier: year) and is_refused(:improve(:reach), earlier: year)
+  expect is_refused(:next_market, earlier: year)
+  expect is_refused(:improve(:reach), earlier: rich + year[2..])
 }
 
 test "the clerk does nothing until a band guarantees a profit" {
@@ -96,9 +97,15 @@ test "a clerk's lot that's sold early counts as the player's trade" {
 test "an improvement is paid for, and works at once" {
   faster = played(rich + [:ask(:wool, 3), :improve(:speed)])
   expect (faster.books.purse, faster.details_left, faster.horizon()) == (710, 4, 4)
-  further = played([:improve(:reach)])
-  expect (further.books.purse, further.details_left, further.horizon()) == (0, 3, 3)
-  expect is_refused(:improve(:speed))
+  further = played(rich + [:improve(:reach)])
+  expect (further.books.purse, further.details_left, further.horizon()) == (810, 3, 5)
+}
+
+test "only profits that are in the purse can buy an improvement" {
+  expect is_refused(:improve(:speed)) and is_refused(:improve(:reach))
+  expect played(rich).books.spare() == 810
+  expect played(rich + [:buy(:wool, 3, 3)]).books.spare() == 810
+  expect played(rich + [:buy(:wool, 3, 6)]).books.spare() == 632
 }
 
 // The days are counted from today, so that most generated moves are allowed.

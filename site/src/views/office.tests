@@ -36,14 +36,23 @@ test "the clerk can be told to buy nothing" {
   expect text(tab, "#purse") == "200p"
 }
 
-test "a longer reach opens another day, and can leave the clerk with no money" {
+test "a longer reach opens another day, but can't be bought with the opening purse" {
   tab = open_game()
-  expect not tab.is_visible("Sharpen wool on 12 Feb")
-  tab.click("A longer reach for 200p")
-  expect tab.is_visible("Sharpen wool on 12 Feb")
+  expect tab.is_disabled("A longer reach for 200p")
   sharpen(tab, "candles on 29 Jan")
+  for _ in 0..2 { tab.click("Next market") }
+  expect text(tab, "#shop p") == "Paid from profits. You can spare 810p."
+  expect not tab.is_visible("Sharpen wool on 12 Mar")
+  tab.click("A longer reach for 200p")
+  expect tab.is_visible("Sharpen wool on 12 Mar")
+}
+
+test "the clerk says when he's short of money" {
+  tab = open_game()
+  sharpen(tab, "candles on 29 Jan")
+  tab.click("Next market")
   expect text(tab, "#purse, #clerk p")
-    == "0p | He sees a sure profit, but your purse can’t pay for it."
+    == "10p | He sees a sure profit, but your purse can’t pay for it."
 }
 
 test "a double click buys one improvement" {

@@ -16,6 +16,7 @@ table measure(power: Power) -> Str {
 pub view Shop() {
   <section id="shop" class="panel">
     <h2>"The glassblower"</h2>
+    <p class="muted">"Paid from profits. You can spare {money(session.game.books.spare())}."</p>
     <ul class="rows">
       for power in Power.all { <Offer power={power}/> }
     </ul>
@@ -32,7 +33,7 @@ view Offer(power: Power) {
       <button
         class="small price"
         aria-label="{title(power)} for {money(grade.cost)}"
-        aria-disabled={grade.cost > session.game.books.purse}
+        aria-disabled={grade.cost > session.game.books.spare()}
         on.click={if event.click_count <= 1 { session.play(:improve(power)) }}
       >
         {money(grade.cost)}
