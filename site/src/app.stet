@@ -80,14 +80,16 @@ view Masthead() {
   </header>
 }
 
-// The button stays dim while there are details to spend, since they don't carry over.
+// The button stays dim while there are details to spend, since they don't carry over. A market
+// can't be had back, so a double click or a held key counts once.
 view NextMarket() {
   <button
     class="next"
     class.primary={not session.has_open_question}
     aria-label="Next market"
     aria-describedby="next-note"
-    on.click={session.next_market()}
+    on.click={if event.click_count <= 1 { session.next_market() }}
+    on.keydown.enter={if event.repeat { event.prevent_default() }}
   >
     "Next market →"
     <small id="next-note">

@@ -47,3 +47,22 @@ test "the page fits a phone, with the main button in reach" {
   tab.click("Buy wool")
   expect not tab.overflows_horizontally(css("dialog"))
 }
+
+test "a double click doesn't skip a market" {
+  tab = open_game()
+  tab.double_click("Next market")
+  expect text(tab, "#date") == "15 Jan 1750"
+}
+
+test "a damaged save starts a fresh game" {
+  tab = open_game()
+  tab.click("Next market")
+  tab.store(:local, "game", `{"year":0,"moves":["next_market"]}`)
+  tab.reload()
+  expect text(tab, "#date, #purse") == "1 Jan 1750 | 200p"
+}
+
+test "clicking at random breaks nothing" {
+  set_time_limit(120s)
+  open_game().run_random_steps(60)
+}
