@@ -1,0 +1,72 @@
+// These read the charts back from their pixels.
+import test_tabs { BrowserTab, TestColor, css, wait }
+import ../helpers { open_game, open_rich_game, sharpen }
+
+with test_tabs
+
+const wool_chart = ".lane.wool .plot canvas"
+
+// Wool's scale runs from 256p, 20 pixels below the top, to 0p, 40 pixels above the bottom.
+fn color(tab: BrowserTab, x: F64, price: Int) -> TestColor {
+  height = tab.bounding_box(css(wool_chart)).height
+  tab.color_at(css(wool_chart), x, 20.0 + (height - 60.0) * F64(256 - price) / 256.0)
+}
+
+// A spot under a day's button, off to one side of the band's figures.
+fn column(tab: BrowserTab, day: Str) -> F64 {
+  button = tab.bounding_box("Sharpen wool on {day}")
+  button.x + button.width / 2.0 + 25.0 - tab.bounding_box(css(wool_chart)).x
+}
+
+fn painted(tab: BrowserTab, x: F64) -> List<Int> {
+  [20, 110, 145, 180, 205, 245].filter(price => color(tab, x, price).a > 10)
+}
+
+test "a band is drawn over just the prices that are possible, under its own button" {
+  tab = open_rich_game()
+  wait(2s)
+  x = column(tab, "26 Feb")
+  expect painted(tab, x) == [20, 110, 145, 180, 205, 245]
+  sharpen(tab, "wool on 26 Feb")
+  expect painted(tab, x) == [145, 180, 205, 245]
+  sharpen(tab, "wool on 26 Feb")
+  expect painted(tab, x) == [205, 245]
+  sharpen(tab, "wool on 12 Feb")
+  expect painted(tab, column(tab, "12 Feb")) == [20, 110]
+}
+
+test "only a band that guarantees a profit has a green floor" {
+  tab = open_rich_game()
+  sharpen(tab, "wool on 26 Feb")
+  sure = color(tab, column(tab, "26 Feb"), 129)
+  unsure = color(tab, column(tab, "12 Feb"), 1)
+  expect (sure.r, sure.g, sure.b) == (120, 235, 170)
+  expect (unsure.r, unsure.g, unsure.b) == (130, 200, 255)
+}
+
+// Wool's static is blue, so anything that's reddish in a band is the dashed line.
+fn has_dash(tab: BrowserTab, x: F64, price: Int) -> Bool {
+  [0.0, 2.0, 4.0, 6.0].any(offset => color(tab, x + offset, price).r > 190)
+}
+
+test "the dashed line rises with storage" {
+  tab = open_game()
+  tab.resize(1400, 1100)
+  wait(1s)
+  x = column(tab, "29 Jan")
+  expect has_dash(tab, x, 29) and not has_dash(tab, x, 23)
+}
+
+test "today's price is drawn inside the band that foretold it" {
+  tab = open_game()
+  sharpen(tab, "wool on 15 Jan")
+  tab.click("Next market")
+  wait(2s)
+  expect tab.attribute(css(wool_chart), "aria-label") == "Prices of wool so far: 23p, 64p"
+
+  // The first two days are 7.5% and 15.5% of the way across.
+  width = tab.bounding_box(css(wool_chart)).width
+  expect color(tab, width * 0.075, 23) == TestColor { r: 130, g: 200, b: 255, a: 255 }
+  expect color(tab, width * 0.155, 64) == TestColor { r: 250, g: 240, b: 220, a: 255 }
+  expect painted(tab, width * 0.155) == [20, 110]
+}
