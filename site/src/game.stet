@@ -5,7 +5,7 @@ import ./books { Books }
 import ./calendar { Day, Year, last_day }
 import ./clerk { Orders }
 import ./goods { Good }
-import ./lot { Deal, Lot, Quantity }
+import ./lot { Deal, Lot, Quantity, Sale }
 import ./prophecy { Prophecy }
 
 pub type Move =
@@ -33,6 +33,15 @@ pub type Game {
   claim every lot in @books.lots { lot.buyer == :player or lot.deal.worst() > 0 }
   // No trade of the clerk's has ever cost the player money.
   claim every sale in @books.sales { sale.trader() == :player or sale.profit() > 0 }
+  claim every sale in @books.sales { sale.trader() == :player or covers_its_costs(sale) }
+  // Every sale was at the true price of its day.
+  claim every sale in @books.sales { sale.price == @prophecy.truth(sale.lot.deal.good, sale.day) }
+
+// This is worked out afresh, so that it can't share a slip with the sums in lot.stet.
+spec fn covers_its_costs(sale: Sale) -> Bool {
+  deal = sale.lot.deal
+  sale.price - deal.price > (sale.day - deal.bought) * deal.good.storage
+}
 
 spec fn is_honest(deal: Deal, prophecy: Prophecy) -> Bool {
   deal.price == prophecy.truth(deal.good, deal.bought)
@@ -109,6 +118,17 @@ pub fn Game.clerk_plan(self) -> List<Lot> {
 pub fn Game.play(edit self, move: Move) -> Bool {
   claim @prophecy.follows_from(old @prophecy)
   claim result or identical(self, old self)
+
+  // A question that's allowed costs one detail, and halves its band.
+  claim if move is :ask(good, day) and (old self).can_ask(good, day) {
+    @details_left == old @details_left - 1
+      and @prophecy.band(good, day)
+        == (old @prophecy).band(good, day).half_with(@prophecy.truth(good, day))
+  }
+
+  // Nothing that could lose money enters the storehouse unless the player buys it.
+  claim move is :buy(_, _, _)
+    or every lot in @books.lots { (old @books.lots).has(lot) or lot.deal.worst() > 0 }
 
   match move {
     :ask(good, day) => @ask(good, day)
