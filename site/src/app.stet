@@ -1,8 +1,10 @@
 // A game about how much certainty is worth buying. This file lays out the page.
+import icons { Icon }
 import widgets/shortcuts
 import ./calendar { date }
 import ./goods { Good }
 import ./session
+import ./sound
 import ./views/ending { NewYear, Reckoning }
 import ./views/help { Help }
 import ./views/lane { Lane }
@@ -69,6 +71,13 @@ view Masthead() {
       <button class="ghost small" on.click={@popup = :help}>"How to play"</button>
       <button class="ghost small" on.click={@popup = :ledger}>"Ledger"</button>
       <button class="ghost small" on.click={@popup = :new_year}>"New year"</button>
+      <button
+        class="ghost small icon"
+        aria-label={if sound.is_on { "Mute" } else { "Unmute" }}
+        on.click={sound.toggle()}
+      >
+        <Icon name={if sound.is_on { icons.volume_2 } else { icons.volume_x }}/>
+      </button>
     </nav>
     <dl>
       <div>

@@ -66,3 +66,10 @@ test "clicking at random breaks nothing" {
   set_time_limit(120s)
   open_game().run_random_steps(60)
 }
+
+test "muting is remembered" {
+  tab = open_game()
+  tab.click("Mute")
+  tab.reload()
+  expect tab.is_visible("Unmute")
+}

@@ -5,6 +5,7 @@ import ./game { Game, Move }
 import ./goods { Price }
 import ./save { Save }
 import ./seer { Question }
+import ./sound
 
 // Whether the price was over `middle`.
 pub data Answer { question: Question, middle: Price, is_yes: Bool }
@@ -62,6 +63,7 @@ task download {
 
   await sleep(@loading_time)
   receive()
+  if @answer is some(answer) { sound.answer(answer.is_yes) }
 }
 
 fn receive() {
@@ -81,9 +83,11 @@ fn clear_ball() {
 
 // A player in a hurry loses nothing, since whatever is still loading arrives first.
 pub fn next_market() {
+  if @game.is_over() { return }
   while not @waiting.is_empty() { receive() }
   clear_ball()
   play(:next_market)
+  if @game.books.sales.any(sale => sale.day == @game.today()) { sound.coins() }
   if @game.is_over() { record_fortune(@year, @game.books.purse) }
 }
 
