@@ -11,11 +11,19 @@
   --popover: #221840;
   --muted: #2a2048;
   --secondary: #33275a;
-  --input: #6d5c9e;
+  --input: #8877bb;
   --accent: #33275a;
   --muted-foreground: #b6a9d6;
   --border: #382b5c;
   --primary: #f0c464;
+  --primary-text: #f0c464;
+  --destructive: #ff9a8f;
+  --destructive-foreground: #24160a;
+  --success: #78ebaa;
+  --warning: #ffbe5a;
+  --selected: #33275a;
+  --ring: #f0c464;
+  --sidebar: #1b1331;
   --primary-foreground: #24160a;
   --sure: #78ebaa;
   --loss: #ff9a8f;

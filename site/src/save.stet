@@ -7,6 +7,10 @@ import ./game { Game, Move }
 pub data Save { year: Year = 1750, moves: List<Move> = [] }
 pub Save is Json
 
+// The most that each year has ended with.
+pub data Fortunes { best: Map<Int, Int> = Map() }
+pub Fortunes is Json
+
 pub fn Save.replay(self) -> Game {
   var game = Game(@year)
   for move in @moves { _ = game.play(move) }

@@ -3,7 +3,7 @@ import storage
 import ./calendar { Year }
 import ./game { Game, Move }
 import ./goods { Price }
-import ./save { Save }
+import ./save { Fortunes, Save }
 import ./seer { Question }
 import ./sound
 
@@ -11,13 +11,13 @@ import ./sound
 pub data Answer { question: Question, middle: Price, is_yes: Bool }
 
 live saved = storage.slot("game", Save {}, on.outside_change: clear_ball())
-live fortunes = storage.slot("fortunes", Map<Int, Int>())
+live fortunes = storage.slot("fortunes", Fortunes {})
 
 pub live year = @saved.value.year
 pub live game = @saved.value.replay()
 
 // The most that this year has ever ended with.
-pub live best = @fortunes.value.get(@year) else 0
+pub live best = @fortunes.value.best.get(@year) else 0
 
 // The ball is loading the first of these. A detail isn't spent until it arrives.
 pub var waiting: List<Question> = []
@@ -92,7 +92,7 @@ pub fn next_market() {
 }
 
 fn record_fortune(ended: Year, purse: Int) {
-  @fortunes.change(it => it[ended] = max(purse, it.get(ended) else 0))
+  @fortunes.change(it => it.best[ended] = max(purse, it.best.get(ended) else 0))
 }
 
 pub fn start(chosen: Year) {

@@ -27,7 +27,7 @@ pub view Help(on.close) {
       <li>
         <b>"Clear the dashed line. "</b>
         "It’s today’s price plus storage. When a whole band is above it, the band’s floor turns green, "
-        "and the green figure is the least that each unit will make."
+        "and the figure by its date is the least that each unit will make."
       </li>
       <li>
         <b>"Go to the next market. "</b>
