@@ -40,6 +40,7 @@ pub fn Books.spare(self) -> Int {
 
 pub fn Books.invest(edit self, cost: Size) {
   proved require 0 < cost <= @spare()
+  claim @purse == old @purse - cost and @invested == old @invested + cost
   claim @invested <= @sales.sum(sale => sale.profit())
 
   @purse -= cost

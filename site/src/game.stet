@@ -70,6 +70,7 @@ pub fn Game.can_ask(self, good: Good, day: Day) -> Bool {
 
 // The ways to buy a good today, one for each day that the ball can see.
 pub fn Game.deals(self, good: Good) -> List<Deal> {
+  claim result.size == max(@horizon() - @today(), 0)
   claim every deal in result { @offers(deal) }
 
   price = @prophecy.price_today(good)
