@@ -1,5 +1,5 @@
 import test_tabs { css }
-import ./helpers { known, open_game, sharpen, text }
+import ./helpers { known, open_game, open_rich_game, sharpen, text }
 
 with test_tabs
 
@@ -14,6 +14,12 @@ test "a click halves a band, and the clerk trades on it" {
   expect text(tab, ".terms b") == "28p | 33p | 64p"
   tab.click("Next market")
   expect text(tab, "#date, #purse") == "29 Jan 1750 | 1,010p"
+}
+
+test "a band that's all under today's price is called no profit" {
+  tab = open_rich_game()
+  sharpen(tab, "candles on 12 Feb")
+  expect known(tab, "candles on 12 Feb") == "1–64p, no profit"
 }
 
 test "a reload keeps the game" {

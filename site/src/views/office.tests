@@ -25,6 +25,18 @@ test "selling early makes what its button says" {
   tab.click("Next market")
   tab.click("Sell now: 10 crates of candles, +150p")
   expect text(tab, "#purse, #takings b") == "350p | +150p"
+  tab.click("Ledger")
+  expect text(tab, "tbody td")
+    == "10 crates of candles | 1 Jan at 17p | 15 Jan at 33p | 10p | You | +150p"
+}
+
+test "lots of one good that sell on the same day are added up" {
+  tab = open_rich_game()
+  sharpen(tab, "wool on 26 Feb")
+  for _ in 0..2 { tab.click("Next market") }
+
+  // Six bales cost 396p with their storage, and six more cost 390p.
+  expect text(tab, "#takings li > *") == "12 bales of wool at 250p | +2,214p"
 }
 
 test "the clerk can be told to buy nothing" {
