@@ -2,9 +2,15 @@
 
 @palette { color: #f0c464 }
 
-/* It's always night in the seer's tent. The drawings' colors are in src/drawing/paint.stet. */
+/* It's always night in the seer's tent. */
 :root {
   color-scheme: dark;
+  --radius: 12px;
+  --font-heading: "Iowan Old Style", "Palatino Linotype", Palatino, Georgia, "Liberation Serif", serif;
+}
+
+/* These tint the dark palette. The drawings' colors are in src/drawing/paint.stet. */
+.fair {
   --background: #110b20;
   --foreground: #faf0dc;
   --card: #1b1331;
@@ -17,18 +23,9 @@
   --border: #382b5c;
   --primary: #f0c464;
   --primary-text: #f0c464;
-  --destructive: #ff9a8f;
-  --destructive-foreground: #24160a;
-  --success: #78ebaa;
-  --warning: #ffbe5a;
-  --selected: #33275a;
-  --ring: #f0c464;
-  --sidebar: #1b1331;
   --primary-foreground: #24160a;
   --sure: #78ebaa;
   --loss: #ff9a8f;
-  --radius: 12px;
-  --font-heading: "Iowan Old Style", "Palatino Linotype", Palatino, Georgia, "Liberation Serif", serif;
 }
 
 .onions { --good: #f587be; }
@@ -40,7 +37,8 @@ h2 { font-family: var(--font-heading); letter-spacing: 0; }
 
 .fair {
   min-height: 100dvh;
-  background: radial-gradient(70rem 40rem at 15% 0, #2c1850, transparent);
+  background: radial-gradient(70rem 40rem at 15% 0, #2c1850, transparent) var(--background);
+  color: var(--foreground);
   font-variant-numeric: lining-nums tabular-nums;
 }
 
