@@ -56,6 +56,9 @@ pub fn Books.buy(edit self, lots: [Lot]) {
 
 pub fn Books.sell(edit self, index: Int, prophecy: Prophecy) {
   proved require 0 <= index < @lots.size and prophecy.today <= @lots[index].deal.due
+  claim @lots == (old @lots)[..index] + (old @lots)[index + 1..]
+  claim @sales == old @sales + [sold_today((old @lots)[index], prophecy)]
+  claim @invested == old @invested
 
   lot = @lots.remove(index)
   sale = Sale { lot, day: prophecy.today, price: prophecy.price_today(lot.deal.good) }
@@ -66,8 +69,31 @@ pub fn Books.sell(edit self, index: Int, prophecy: Prophecy) {
 pub fn Books.sell_due(edit self, prophecy: Prophecy) {
   proved require every lot in @lots { lot.deal.due >= prophecy.today }
   claim every lot in @lots { lot.deal.due > prophecy.today }
+  claim @lots == (old @lots).filter(lot => lot.deal.due != prophecy.today)
+  claim @sales == old @sales + sales_of(old @lots, prophecy)
+  claim @invested == old @invested
 
   while @lots.find_where(lot => lot.deal.due == prophecy.today) is some(index) {
+    invariant @lots.filter(lot => lot.deal.due != prophecy.today)
+      == (old @lots).filter(lot => lot.deal.due != prophecy.today)
+    invariant @sales + sales_of(@lots, prophecy) == old @sales + sales_of(old @lots, prophecy)
+
+    spec before = @lots[..index]
+    spec after = @lots[index + 1..]
+    prove @lots == before + [@lots[index]] + after
+    prove before.filter(lot => lot.deal.due == prophecy.today).size == 0
+    prove sales_of(@lots, prophecy)
+      == [sold_today(@lots[index], prophecy)] + sales_of(after, prophecy)
+    prove sales_of(before + after, prophecy) == sales_of(after, prophecy)
     @sell(index, prophecy)
   }
+}
+
+pub spec fn sold_today(lot: Lot, prophecy: Prophecy) -> Sale {
+  Sale { lot, day: prophecy.today, price: prophecy.price_today(lot.deal.good) }
+}
+
+// The sales of those lots that are due today.
+pub spec fn sales_of(lots: [Lot], prophecy: Prophecy) -> [Sale] {
+  lots.filter(lot => lot.deal.due == prophecy.today).map(lot => sold_today(lot, prophecy))
 }

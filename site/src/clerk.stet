@@ -1,6 +1,7 @@
 // The clerk, who never gambles. He's shown only deals, which hold bands and no future price.
 import json { Json }
-import ./lot { Deal }
+import ./books { Books }
+import ./lot { Deal, Lot }
 
 // The player's standing orders. A trade has to be sure to earn `percent` of what it costs.
 pub table Orders | label: Str                | percent: Int? {
@@ -21,6 +22,32 @@ pub fn Orders.allow(self, deal: Deal) -> Bool {
 
   percent = @percent else return false
   deal.worst() > 0 and deal.worst() * 100 >= percent * deal.unit_cost(deal.due)
+}
+
+// He spends what the player has left, on his best deal first, and takes at most one lot of each
+// good.
+pub fn plan(offered: [Deal], orders: Orders, books: Books) -> List<Lot> {
+  claim every lot in result { offered.has(lot.deal) and orders.allow(lot.deal) }
+  claim every lot in result { lot.buyer == :clerk }
+  claim result.sum(lot => lot.cost()) <= books.purse
+
+  var deals: List<Deal> = offered
+  var lots = List<Lot>(), purse = books.purse
+  while choose(deals, orders) is some(deal) {
+    invariant every other in deals { offered.has(other) }
+    invariant purse >= 0 and purse + lots.sum(lot => lot.cost()) == books.purse
+
+    if deal.most(purse, books.for_sale(deal.good, deal.bought)) is some(quantity) {
+      lot = Lot { deal, quantity, buyer: :clerk }
+      purse -= lot.cost()
+      lots.push(lot)
+      deals.retain(other => other.good != deal.good)
+    } else {
+      deals.retain(other => other != deal)
+    }
+  }
+
+  lots
 }
 
 // Of the deals that his orders allow, he takes the one that's sure to earn the most for each penny.

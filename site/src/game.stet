@@ -48,8 +48,18 @@ spec fn is_honest(deal: Deal, prophecy: Prophecy) -> Bool {
     and deal.band.low <= prophecy.truth(deal.good, deal.due) <= deal.band.high
 }
 
+// The deal is at today's price, within reach, and on the very band that the player is shown.
 spec fn Game.offers(self, deal: Deal) -> Bool {
-  deal.bought == @today() and is_honest(deal, @prophecy)
+  deal.bought == @prophecy.today
+    and deal.due <= @prophecy.today + @ball.amount(:reach)
+    and deal.price == @prophecy.truth(deal.good, deal.bought)
+    and deal.band == @prophecy.band(deal.good, deal.due)
+}
+
+// Of `lots`, those that are due today have joined the `earlier` sales, and the rest are in store.
+spec fn Game.has_settled(self, lots: [Lot], earlier: [Sale]) -> Bool {
+  @books.lots == lots.filter(lot => lot.deal.due != @prophecy.today)
+    and @books.sales == earlier + books.sales_of(lots, @prophecy)
 }
 
 pub fn Game.new(year: Year) -> Game {
@@ -71,7 +81,8 @@ pub fn Game.can_ask(self, good: Good, day: Day) -> Bool {
 // The ways to buy a good today, one for each day that the ball can see.
 pub fn Game.deals(self, good: Good) -> List<Deal> {
   claim result.size == max(@horizon() - @today(), 0)
-  claim every deal in result { @offers(deal) }
+  claim every deal in result { @offers(deal) and deal.good == good }
+  claim every index in 0..result.size { result[index].due == @today() + 1 + index }
 
   price = @prophecy.price_today(good)
   var deals = List<Deal>()
@@ -82,37 +93,25 @@ pub fn Game.deals(self, good: Good) -> List<Deal> {
   deals
 }
 
-pub fn Game.most(self, deal: Deal) -> Quantity? { @most_with(@books.purse, deal) }
-
-fn Game.most_with(self, purse: Int, deal: Deal) -> Quantity? {
-  deal.most(purse, @books.for_sale(deal.good, @today()))
+pub fn Game.most(self, deal: Deal) -> Quantity? {
+  deal.most(@books.purse, @books.for_sale(deal.good, @today()))
 }
 
-// What the clerk would buy if the market closed now. He spends what the player has left, on his
-// best deal first, and takes at most one lot of each good.
+// What the clerk would buy if the market closed now.
 pub fn Game.clerk_plan(self) -> List<Lot> {
   claim every lot in result { lot.deal.worst() > 0 and lot.buyer == :clerk }
   claim every lot in result { @offers(lot.deal) }
   claim result.sum(lot => lot.cost()) <= @books.purse
 
-  var deals = @deals(:onions) + @deals(:candles) + @deals(:wool)
-  var plan = List<Lot>(), purse = @books.purse
-  while clerk.choose(deals, @orders) is some(deal) {
-    invariant every other in deals { @offers(other) }
-    invariant every lot in plan { @offers(lot.deal) }
-    invariant purse >= 0 and purse + plan.sum(lot => lot.cost()) == @books.purse
+  clerk.plan(@deals(:onions) + @deals(:candles) + @deals(:wool), @orders, @books)
+}
 
-    if @most_with(purse, deal) is some(quantity) {
-      lot = Lot { deal, quantity, buyer: :clerk }
-      purse -= lot.cost()
-      plan.push(lot)
-      deals.retain(other => other.good != deal.good)
-    } else {
-      deals.retain(other => other != deal)
-    }
-  }
-
-  plan
+// The clerk can't peek. If the player can't tell two games apart, he buys the same in both, however
+// their futures differ.
+pub proof fn clerk_cannot_peek(one: Game, other: Game) {
+  require one.prophecy.looks_like(other.prophecy)
+  require one.books == other.books and one.ball == other.ball and one.orders == other.orders
+  claim one.clerk_plan() == other.clerk_plan()
 }
 
 // This is the only way to change a game. It returns false if the move isn't allowed.
@@ -130,6 +129,14 @@ pub fn Game.play(edit self, move: Move) -> Bool {
   // Nothing that could lose money enters the storehouse unless the player buys it.
   claim move is :buy(_, _, _)
     or every lot in @books.lots { (old @books.lots).has(lot) or lot.deal.worst() > 0 }
+
+  // Whoever buys a lot does so on the band that was on show.
+  claim every lot in @books.lots { (old @books.lots).has(lot) or (old self).offers(lot.deal) }
+
+  // At the close of a market, the clerk buys just what he planned, and just what's due is sold.
+  claim if result and move == :next_market {
+    @has_settled(old @books.lots + (old self).clerk_plan(), old @books.sales)
+  }
 
   match move {
     :ask(good, day) => @ask(good, day)

@@ -46,6 +46,16 @@ pub spec fn Prophecy.follows_from(self, earlier: Prophecy) -> Bool {
   }
 }
 
+// The two have the same date, bands and prices so far. Their futures may differ.
+pub spec fn Prophecy.looks_like(self, other: Prophecy) -> Bool {
+  @today == other.today and every good: Good {
+    every day: Day {
+      @band(good, day) == other.band(good, day)
+        and (day > @today or @truth(good, day) == other.truth(good, day))
+    }
+  }
+}
+
 // A past day keeps the band that it had when it arrived.
 pub fn Prophecy.band(self, good: Good, day: Day) -> Band {
   claim result.low <= @truth(good, day) <= result.high
