@@ -25,6 +25,13 @@ pub type Game {
   pub readonly details_left: Int,
   pub readonly orders: Orders = :any_profit,
 }
+  claim 0 <= @details_left <= @ball.amount(:speed)
+  // Whatever methods are added later, the future stays fixed, no band widens, and none narrows
+  // unless a detail is spent.
+  claim every method { @prophecy.follows_from(old @prophecy) }
+  claim every method {
+    @prophecy.has_bands_of(old @prophecy) or @details_left < old @details_left
+  }
   // No lot is kept past the day that its storage was paid up to.
   claim every lot in @books.lots { lot.deal.due > @prophecy.today }
   // What a buyer was told of the selling price is true.
@@ -124,6 +131,22 @@ pub fn Game.play(edit self, move: Move) -> Bool {
     @details_left == old @details_left - 1
       and @prophecy.band(good, day)
         == (old @prophecy).band(good, day).half_with(@prophecy.truth(good, day))
+  }
+
+  // That's the only way for a band to narrow.
+  claim match move {
+    :ask(good, day) if result => @prophecy.has_halved(good, day, old @prophecy)
+    else => @prophecy.has_bands_of(old @prophecy)
+  }
+
+  // Details come only with a new market or a faster ball, and unused ones are lost.
+  claim if result {
+    @details_left == match move {
+      :ask(_, _) => old @details_left - 1
+      :improve(:speed) => old @details_left + @ball.amount(:speed) - (old @ball).amount(:speed)
+      :next_market => @ball.amount(:speed)
+      else => old @details_left
+    }
   }
 
   // Nothing that could lose money enters the storehouse unless the player buys it.

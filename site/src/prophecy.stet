@@ -46,13 +46,26 @@ pub spec fn Prophecy.follows_from(self, earlier: Prophecy) -> Bool {
   }
 }
 
+pub spec fn Prophecy.has_bands_of(self, other: Prophecy) -> Bool {
+  every good: Good {
+    every day: Day { @band(good, day) == other.band(good, day) }
+  }
+}
+
+// Since `earlier`, that band has halved, and no other has changed.
+pub spec fn Prophecy.has_halved(self, good: Good, day: Day, earlier: Prophecy) -> Bool {
+  @band(good, day) == earlier.band(good, day).half_with(earlier.truth(good, day))
+    and every other: Good {
+      every date: Day {
+        (other, date) == (good, day) or @band(other, date) == earlier.band(other, date)
+      }
+    }
+}
+
 // The two have the same date, bands and prices so far. Their futures may differ.
 pub spec fn Prophecy.looks_like(self, other: Prophecy) -> Bool {
-  @today == other.today and every good: Good {
-    every day: Day {
-      @band(good, day) == other.band(good, day)
-        and (day > @today or @truth(good, day) == other.truth(good, day))
-    }
+  @today == other.today and @has_bands_of(other) and every good: Good {
+    every day: Day { day > @today or @truth(good, day) == other.truth(good, day) }
   }
 }
 
@@ -79,12 +92,7 @@ pub fn Prophecy.price_today(self, good: Good) -> Price {
 // Receives one detail, which halves that band and no other.
 pub fn Prophecy.sharpen(edit self, good: Good, day: Day) {
   claim @follows_from(old self) and @today == old @today
-  claim @band(good, day) == (old self).band(good, day).half_with(@truth(good, day))
-  claim every other: Good {
-    every date: Day {
-      (other, date) == (good, day) or @band(other, date) == (old self).band(other, date)
-    }
-  }
+  claim @has_halved(good, day, old self)
 
   Forecast { price, band } = @forecasts[position(good, day)]
   @forecasts[position(good, day)] = Forecast { price, band: band.half_with(price) }
@@ -93,6 +101,7 @@ pub fn Prophecy.sharpen(edit self, good: Good, day: Day) {
 pub fn Prophecy.pass_fortnight(edit self) {
   proved require @today < last_day
   claim @follows_from(old self) and @today == old @today + 1
+  claim @has_bands_of(old self)
 
   @today += 1
 }
