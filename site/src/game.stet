@@ -149,6 +149,17 @@ pub fn Game.play(edit self, move: Move) -> Bool {
     }
   }
 
+  // The clerk's orders stand until the player gives new ones.
+  claim if move is :instruct(orders) { @orders == orders } else { @orders == old @orders }
+
+  // The ball changes only by the grade that's bought, and the date only at the next market.
+  claim every power: Power {
+    @ball.level(power)
+      == (old @ball).level(power) + if result and move == :improve(power) { 1 } else { 0 }
+  }
+
+  claim @today() == (old self).today() + if result and move == :next_market { 1 } else { 0 }
+
   // Nothing that could lose money enters the storehouse unless the player buys it.
   claim move is :buy(_, _, _)
     or every lot in @books.lots { (old @books.lots).has(lot) or lot.deal.worst() > 0 }

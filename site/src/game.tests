@@ -89,6 +89,17 @@ test "the clerk has only the money and the stock that the player leaves" {
   expect shopping(asks + [:instruct(:rest)]).is_empty()
 }
 
+test "the clerk's orders stand from one market to the next" {
+  orders = each(Orders.all)
+  expect played([:instruct(orders)] + rich + [:improve(:speed), :ask(:wool, 4)]).orders == orders
+}
+
+test "a resting clerk passes up a sure profit at a later market" {
+  later: List<Move> = [:next_market, :ask(:candles, 2), :next_market]
+  expect played(later).books.purse == 530
+  expect played([:instruct(:rest)] + later).books.purse == 200
+}
+
 test "a clerk's lot that's sold early counts as the player's trade" {
   books = played([:ask(:candles, 2), :next_market, :sell(0)]).books
   expect books.sales.map(sale => (sale.trader(), sale.profit())) == [(:player, 150)]

@@ -48,6 +48,22 @@ test "the clerk can be told to buy nothing" {
   expect text(tab, "#purse") == "200p"
 }
 
+test "the clerk holds out at later markets too, and after a reload" {
+  tab = open_game()
+  tab.type("The clerk’s orders", "Hold out for a sure 25%")
+  for _ in 0..6 { tab.click("Next market") }
+  tab.reload()
+  expect tab.value("The clerk’s orders") == "quarter"
+
+  // A sack costs 22p with its storage, and is sure to fetch 25p, which is 14% more.
+  for _ in 0..3 { sharpen(tab, "onions on 23 Apr") }
+  expect text(tab, "#clerk p")
+    == "There’s a sure profit, but it’s less than you told him to hold out for."
+  tab.type("The clerk’s orders", "Hold out for a sure 10%")
+  expect text(tab, "#clerk .stock > *, #clerk b")
+    == "9 sacks of onions | 198p, to sell on 23 Apr | +27p"
+}
+
 test "a longer reach opens another day, but can't be bought with the opening purse" {
   tab = open_game()
   expect tab.is_disabled("A longer reach for 200p")
