@@ -1,4 +1,4 @@
-// Makes a year's true prices. The same year always gets the same ones.
+// Makes a year's true prices. The same year always gets the same ones, which fate.tests pins.
 import math { tau }
 import random
 import ./calendar { Year, day_count, last_day }

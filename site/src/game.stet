@@ -70,6 +70,8 @@ spec fn Game.has_settled(self, lots: [Lot], earlier: [Sale]) -> Bool {
 }
 
 pub fn Game.new(year: Year) -> Game {
+  claim result.prophecy == Prophecy(year)
+
   ball = Ball {}
   Game { prophecy: Prophecy(year), books: Books(), ball, details_left: ball.amount(:speed) }
 }

@@ -17,7 +17,14 @@ pub type Prophecy { forecasts: List<Forecast>, pub readonly today: Day }
 fn position(good: Good, day: Day) -> Int { Int(good) * day_count + day }
 
 pub fn Prophecy.new(year: Year) -> Prophecy {
-  claim result.today == 0
+  claim result.today == 0 and result.is_of(year)
+
+  // Nothing is known until it's asked.
+  claim every good: Good {
+    every day: Day {
+      result.band(good, day) == Band { low: good.cheapest, high: good.dearest }
+    }
+  }
 
   forecasts = unseen(year, :onions) + unseen(year, :candles) + unseen(year, :wool)
   Prophecy { forecasts, today: 0 }
@@ -33,6 +40,13 @@ fn unseen(year: Year, good: Good) -> List<Forecast> {
 // Only claims can call this, so no code can peek through it.
 pub spec fn Prophecy.truth(self, good: Good, day: Day) -> Int {
   @forecasts[position(good, day)].price
+}
+
+// Each good and day has the price that fate made for it.
+pub spec fn Prophecy.is_of(self, year: Year) -> Bool {
+  every good: Good {
+    every day: Day { @truth(good, day) == fate.prices(year, good)[day] }
+  }
 }
 
 // The future is the same as it was in `earlier`, and no band has widened at either end.

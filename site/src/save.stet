@@ -12,6 +12,9 @@ pub data Fortunes { best: Map<Int, Int> = Map() }
 pub Fortunes is Json
 
 pub fn Save.replay(self) -> Game {
+  // Whatever its moves, a game has its year's prices.
+  claim result.prophecy.is_of(@year)
+
   var game = Game(@year)
   for move in @moves { _ = game.play(move) }
   game
