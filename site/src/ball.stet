@@ -38,3 +38,11 @@ pub fn Ball.improve(edit self, power: Power) {
 
   if power == :speed { @speed_level += 1 } else { @reach_level += 1 }
 }
+
+// An improvement is never free, and always gives more than the grade before it.
+pub proof fn improvements_are_worth_having(ball: Ball, power: Power) {
+  claim (ball.next_grade(power) is none) == (ball.level(power) == top_level)
+  claim if ball.next_grade(power) is some(next) {
+    next.cost > 0 and next.amount > ball.amount(power)
+  }
+}

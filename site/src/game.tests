@@ -1,4 +1,5 @@
 import ./fate
+import ./seer
 
 // In 1750, the first six prices are these.
 //   Onions   10 28  22 19  23 59
@@ -110,6 +111,37 @@ test "an improvement is paid for, and works at once" {
   expect (faster.books.purse, faster.details_left, faster.horizon()) == (710, 4, 4)
   further = played(rich + [:improve(:reach)])
   expect (further.books.purse, further.details_left, further.horizon()) == (810, 3, 5)
+}
+
+// These leave 3,224p in the purse on the fifth market day.
+const richer: List<Move> = rich + [:buy(:wool, 4, 6), :next_market, :buy(:wool, 4, 6), :next_market]
+
+fn details_given(take game: Game) -> Int {
+  var given = 0
+  while seer.blurriest(game) is some(question) {
+    expect game.play(:ask(question.good, question.day))
+    given += 1
+  }
+
+  given
+}
+
+test "faster balls give 5, 7 and 10 details a fortnight, for 300p, 500p and 700p" {
+  (level, details, spent) = each((0, 3, 0), (1, 5, 300), (2, 7, 800), (3, 10, 1500))
+  moves = richer + List.filled(level, Move.improve(:speed))
+  expect played(moves).books.purse == 3224 - spent
+  expect details_given(played(moves)) == details
+  expect details_given(played(moves + [:next_market])) == details
+  expect is_refused(:improve(:speed), earlier: moves) == (level == 3)
+}
+
+test "longer reaches see 3, 4 and 6 markets ahead, for 200p, 350p and 500p" {
+  (level, ahead, spent) = each((0, 2, 0), (1, 3, 200), (2, 4, 550), (3, 6, 1050))
+  moves = richer + List.filled(level, Move.improve(:reach))
+  expect played(moves).books.purse == 3224 - spent
+  expect not is_refused(:ask(:wool, 4 + ahead), earlier: moves)
+  expect is_refused(:ask(:wool, 5 + ahead), earlier: moves)
+  expect is_refused(:improve(:reach), earlier: moves) == (level == 3)
 }
 
 test "only profits that are in the purse can buy an improvement" {

@@ -83,6 +83,18 @@ test "the clerk says when he's short of money" {
     == "10p | He sees a sure profit, but your purse can’t pay for it."
 }
 
+test "the glassblower sells each grade in turn, until he's sold out" {
+  tab = open_rich_game()
+  sharpen(tab, "wool on 26 Feb")
+  for _ in 0..2 { tab.click("Next market") }
+  for cost in [300, 500, 700] { tab.click("A faster ball for {cost}p") }
+  for cost in [200, 350, 500] { tab.click("A longer reach for {cost}p") }
+  expect text(tab, "#shop small") == "10 details a fortnight | 6 markets ahead"
+  expect text(tab, "#shop li .muted") == "Sold out | Sold out"
+  expect text(tab, "#purse, #details") == "674p | 10 details left"
+  expect tab.is_visible("Sharpen wool on 21 May") and not tab.is_visible("Sharpen wool on 4 Jun")
+}
+
 test "a double click buys one improvement" {
   tab = open_rich_game()
   tab.double_click("A faster ball for 300p")
