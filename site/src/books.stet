@@ -28,8 +28,19 @@ pub fn Books.profit_by(self, trader: Trader) -> Int {
 
 // How much of a good the market still has for sale today.
 pub fn Books.for_sale(self, good: Good, today: Day) -> Int {
+  claim result == good.supply - units(@lots, good, today)
+
   bought = @lots.filter(lot => lot.deal.good == good and lot.deal.bought == today)
   good.supply - bought.sum(lot => Int(lot.quantity))
+}
+
+// How many units of a good in `lots` were bought on that day.
+pub spec fn units(lots: [Lot], good: Good, day: Day) -> Int {
+  lots.sum(lot => if lot.deal.good == good and lot.deal.bought == day {
+    Int(lot.quantity)
+  } else {
+    0
+  })
 }
 
 // What can be spent on the ball without touching the opening purse, whether that's in coin or in
@@ -40,7 +51,7 @@ pub fn Books.spare(self) -> Int {
 
 pub fn Books.invest(edit self, cost: Size) {
   proved require 0 < cost <= @spare()
-  claim @purse == old @purse - cost and @invested == old @invested + cost
+  claim @purse == old @purse - cost and @has_invested(cost, old self)
   claim @invested <= @sales.sum(sale => sale.profit())
 
   @purse -= cost
@@ -56,9 +67,7 @@ pub fn Books.buy(edit self, lots: [Lot]) {
 
 pub fn Books.sell(edit self, index: Int, prophecy: Prophecy) {
   proved require 0 <= index < @lots.size and prophecy.today <= @lots[index].deal.due
-  claim @lots == (old @lots)[..index] + (old @lots)[index + 1..]
-  claim @sales == old @sales + [sold_today((old @lots)[index], prophecy)]
-  claim @invested == old @invested
+  claim @has_sold(index, prophecy, old self)
 
   lot = @lots.remove(index)
   sale = Sale { lot, day: prophecy.today, price: prophecy.price_today(lot.deal.good) }
@@ -69,9 +78,7 @@ pub fn Books.sell(edit self, index: Int, prophecy: Prophecy) {
 pub fn Books.sell_due(edit self, prophecy: Prophecy) {
   proved require every lot in @lots { lot.deal.due >= prophecy.today }
   claim every lot in @lots { lot.deal.due > prophecy.today }
-  claim @lots == (old @lots).filter(lot => lot.deal.due != prophecy.today)
-  claim @sales == old @sales + sales_of(old @lots, prophecy)
-  claim @invested == old @invested
+  claim @has_settled(old @lots, prophecy, old self)
 
   while @lots.find_where(lot => lot.deal.due == prophecy.today) is some(index) {
     invariant @lots.filter(lot => lot.deal.due != prophecy.today)
@@ -89,11 +96,30 @@ pub fn Books.sell_due(edit self, prophecy: Prophecy) {
   }
 }
 
-pub spec fn sold_today(lot: Lot, prophecy: Prophecy) -> Sale {
+// Each of these three says all that has happened to the books since `earlier`.
+pub spec fn Books.has_invested(self, cost: Int, earlier: Books) -> Bool {
+  @invested == earlier.invested + cost and @lots == earlier.lots and @sales == earlier.sales
+}
+
+pub spec fn Books.has_sold(self, index: Int, prophecy: Prophecy, earlier: Books) -> Bool {
+  0 <= index < earlier.lots.size
+    and @lots == earlier.lots[..index] + earlier.lots[index + 1..]
+    and @sales == earlier.sales + [sold_today(earlier.lots[index], prophecy)]
+    and @invested == earlier.invested
+}
+
+// Of `lots`, those that are due today have been sold, and the rest are in store.
+pub spec fn Books.has_settled(self, lots: [Lot], prophecy: Prophecy, earlier: Books) -> Bool {
+  @lots == lots.filter(lot => lot.deal.due != prophecy.today)
+    and @sales == earlier.sales + sales_of(lots, prophecy)
+    and @invested == earlier.invested
+}
+
+spec fn sold_today(lot: Lot, prophecy: Prophecy) -> Sale {
   Sale { lot, day: prophecy.today, price: prophecy.price_today(lot.deal.good) }
 }
 
 // The sales of those lots that are due today.
-pub spec fn sales_of(lots: [Lot], prophecy: Prophecy) -> [Sale] {
+spec fn sales_of(lots: [Lot], prophecy: Prophecy) -> [Sale] {
   lots.filter(lot => lot.deal.due == prophecy.today).map(lot => sold_today(lot, prophecy))
 }

@@ -63,10 +63,16 @@ spec fn Game.offers(self, deal: Deal) -> Bool {
     and deal.band == @prophecy.band(deal.good, deal.due)
 }
 
-// Of `lots`, those that are due today have joined the `earlier` sales, and the rest are in store.
-spec fn Game.has_settled(self, lots: [Lot], earlier: [Sale]) -> Bool {
-  @books.lots == lots.filter(lot => lot.deal.due != @prophecy.today)
-    and @books.sales == earlier + books.sales_of(lots, @prophecy)
+// All that has changed since `earlier` is that the player has paid for one more lot.
+spec fn Game.has_bought(self, good: Good, due: Day, quantity: Quantity, earlier: Game) -> Bool {
+  lot = @books.lots.last() else return false
+  (lot.deal.good, lot.deal.due, lot.quantity, lot.buyer) == (good, due, quantity, :player)
+    and earlier.offers(lot.deal)
+    and @books.lots == earlier.books.lots + [lot]
+    and @books.sales == earlier.books.sales
+    and @books.purse
+      == earlier.books.purse - quantity * (lot.deal.price + good.storage * (due - lot.deal.bought))
+    and identical(self, Game { ..earlier, books: @books })
 }
 
 pub fn Game.new(year: Year) -> Game {
@@ -123,9 +129,37 @@ pub proof fn clerk_cannot_peek(one: Game, other: Game) {
   claim one.clerk_plan() == other.clerk_plan()
 }
 
+// Which moves are allowed. Like `covers_its_costs`, it does its own sums.
+spec fn Game.allows(self, move: Move) -> Bool {
+  today = @prophecy.today
+  furthest = today + @ball.amount(:reach)
+  match move {
+    :ask(good, day) => {
+      band = @prophecy.band(good, day)
+      @details_left > 0 and today < day <= furthest and band.low < band.high
+    }
+    :buy(good, due, quantity) => {
+      bill = quantity * (@prophecy.truth(good, today) + good.storage * (due - today))
+      today < due <= furthest
+        and bill <= @books.purse
+        and books.units(@books.lots, good, today) + quantity <= good.supply
+    }
+    :sell(index) => 0 <= index < @books.lots.size
+    :improve(power) => {
+      grade = @ball.next_grade(power) else return false
+      today < last_day
+        and grade.cost <= @books.purse
+        and @books.invested + grade.cost <= @books.sales.sum(sale => sale.profit())
+    }
+    :instruct(_) => true
+    :next_market => today < last_day
+  }
+}
+
 // This is the only way to change a game. It returns false if the move isn't allowed.
 pub fn Game.play(edit self, move: Move) -> Bool {
   claim @prophecy.follows_from(old @prophecy)
+  claim result == (old self).allows(move)
   claim result or identical(self, old self)
 
   // A question that's allowed costs one detail, and halves its band.
@@ -169,9 +203,17 @@ pub fn Game.play(edit self, move: Move) -> Bool {
   // Whoever buys a lot does so on the band that was on show.
   claim every lot in @books.lots { (old @books.lots).has(lot) or (old self).offers(lot.deal) }
 
-  // At the close of a market, the clerk buys just what he planned, and just what's due is sold.
-  claim if result and move == :next_market {
-    @has_settled(old @books.lots + (old self).clerk_plan(), old @books.sales)
+  // Each move does just this to the books. The purse follows, since they account for every penny.
+  claim if result {
+    match move {
+      :buy(good, due, quantity) => @has_bought(good, due, quantity, old self)
+      :sell(index) => @books.has_sold(index, @prophecy, old @books)
+      :improve(power) =>
+        (old @ball).next_grade(power) is some(grade) and @books.has_invested(grade.cost, old @books)
+      :next_market =>
+        @books.has_settled(old @books.lots + (old self).clerk_plan(), @prophecy, old @books)
+      :ask(_, _) | :instruct(_) => @books == old @books
+    }
   }
 
   match move {
@@ -192,6 +234,9 @@ fn Game.ask(edit self, good: Good, day: Day) -> Bool {
 }
 
 fn Game.buy(edit self, good: Good, due: Day, quantity: Quantity) -> Bool {
+  claim result == (old self).allows(:buy(good, due, quantity))
+  claim if result { @has_bought(good, due, quantity, old self) } else { identical(self, old self) }
+
   deal = @deals(good).first_where(deal => deal.due == due) else return false
   most = @most(deal) else return false
   if quantity > most { return false }
@@ -222,6 +267,10 @@ fn Game.instruct(edit self, orders: Orders) -> Bool {
 }
 
 fn Game.next_market(edit self) -> Bool {
+  claim every lot in @books.lots {
+    (old @books.lots).has(lot) or ((old self).offers(lot.deal) and lot.deal.worst() > 0)
+  }
+
   if @is_over() { return false }
   @books.buy(@clerk_plan())
   @prophecy.pass_fortnight()

@@ -19,6 +19,10 @@ pub fn Deal.best(self) -> Int { @band.high - @unit_cost(@due) }
 // The most units that the purse can pay for, of those that are for sale.
 pub fn Deal.most(self, purse: Int, for_sale: Int) -> Quantity? {
   claim if result is some(most) { most <= for_sale and most * @unit_cost(@due) <= purse }
+  claim every quantity: Quantity {
+    (quantity <= min(for_sale, @good.supply) and quantity * @unit_cost(@due) <= purse)
+      == (result is some(most) and quantity <= most)
+  }
 
   Quantity.of(min(min(for_sale, @good.supply), purse / @unit_cost(@due)))
 }
