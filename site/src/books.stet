@@ -28,7 +28,7 @@ pub fn Books.profit_by(self, trader: Trader) -> Int {
 
 // How much of a good the market still has for sale today.
 pub fn Books.for_sale(self, good: Good, today: Day) -> Int {
-  claim result == good.supply - units(@lots, good, today)
+  claim result == good.supply - units(@lots, good, today) and result <= good.supply
 
   bought = @lots.filter(lot => lot.deal.good == good and lot.deal.bought == today)
   good.supply - bought.sum(lot => Int(lot.quantity))

@@ -19,6 +19,15 @@ pub fn Orders.allow(self, deal: Deal) -> Bool {
   }
 
   claim if self == :any_profit { result == (deal.worst() > 0) }
+  claim if self == :tenth {
+    result == (deal.band.low * 10 >= deal.unit_cost(deal.due) * 11)
+  }
+
+  claim if self == :quarter {
+    result == (deal.band.low * 4 >= deal.unit_cost(deal.due) * 5)
+  }
+
+  claim if self == :rest { not result }
 
   percent = @percent else return false
   deal.worst() > 0 and deal.worst() * 100 >= percent * deal.unit_cost(deal.due)
@@ -30,12 +39,23 @@ pub fn plan(offered: [Deal], orders: Orders, books: Books) -> List<Lot> {
   claim every lot in result { offered.has(lot.deal) and orders.allow(lot.deal) }
   claim every lot in result { lot.buyer == :clerk }
   claim result.sum(lot => lot.cost()) <= books.purse
+  claim is_thorough(result, offered, orders, books)
+  claim is_best_first(result, offered, orders, books)
+  claim terminates
 
   var deals: List<Deal> = offered
   var lots = List<Lot>(), purse = books.purse
   while choose(deals, orders) is some(deal) {
     invariant every other in deals { offered.has(other) }
     invariant purse >= 0 and purse + lots.sum(lot => lot.cost()) == books.purse
+    invariant every other in offered { deals.has(other) or not is_open(other, lots, orders, books) }
+    invariant is_best_first(lots, offered, orders, books)
+    invariant every lot in lots {
+      lot.quantity == books.for_sale(lot.deal.good, lot.deal.bought)
+        or lot.deal.unit_cost(lot.deal.due) > purse
+    }
+
+    decreases deals.size
 
     if deal.most(purse, books.for_sale(deal.good, deal.bought)) is some(quantity) {
       lot = Lot { deal, quantity, buyer: :clerk }
@@ -50,13 +70,73 @@ pub fn plan(offered: [Deal], orders: Orders, books: Books) -> List<Lot> {
   lots
 }
 
+// Having chosen `lots`, he could still take this deal.
+spec fn is_open(deal: Deal, lots: [Lot], orders: Orders, books: Books) -> Bool {
+  orders.allow(deal)
+    and books.for_sale(deal.good, deal.bought) > 0
+    and deal.unit_cost(deal.due) <= books.purse - lots.sum(lot => lot.cost())
+    and every lot in lots { lot.deal.good != deal.good }
+}
+
+// He could take no other deal, and no more of the ones that he took.
+pub spec fn is_thorough(lots: [Lot], offered: [Deal], orders: Orders, books: Books) -> Bool {
+  left = books.purse - lots.sum(lot => lot.cost())
+  (every deal in offered { not is_open(deal, lots, orders, books) }) and every lot in lots {
+    lot.quantity == books.for_sale(lot.deal.good, lot.deal.bought)
+      or lot.deal.unit_cost(lot.deal.due) > left
+  }
+}
+
+// When he chose each lot, no deal with a better return was open to him.
+pub spec fn is_best_first(lots: [Lot], offered: [Deal], orders: Orders, books: Books) -> Bool {
+  every at in 0..lots.size {
+    every deal in offered {
+      not (is_open(deal, lots[..at], orders, books) and beats(deal, lots[at].deal))
+    }
+  }
+}
+
+// It's sure to earn more for each penny. This compares the two fractions exactly.
+spec fn beats(deal: Deal, other: Deal) -> Bool {
+  deal.worst() * other.unit_cost(other.due) > other.worst() * deal.unit_cost(deal.due)
+}
+
 // Of the deals that his orders allow, he takes the one that's sure to earn the most for each penny.
 pub fn choose(deals: [Deal], orders: Orders) -> Deal? {
   claim if result is some(deal) { deals.has(deal) and orders.allow(deal) }
   claim (result is none) == not deals.any(deal => orders.allow(deal))
+  claim if result is some(best) {
+    every deal in deals { not (orders.allow(deal) and beats(deal, best)) }
+  }
 
-  deals.filter(deal => orders.allow(deal)).max_by(sure_return)
+  best = try deals.filter(deal => orders.allow(deal)).max_by(sure_return)
+  prove every deal in deals {
+    if orders.allow(deal) and beats(deal, best) { sure_return(deal) > sure_return(best) }
+  } by {
+    millionths_are_enough(
+      deal.worst(),
+      deal.unit_cost(deal.due),
+      best.worst(),
+      best.unit_cost(best.due),
+    )
+  }
+
+  best
 }
 
 // In millionths, which is fine enough to tell any two returns apart.
 fn sure_return(deal: Deal) -> Int { deal.worst() * 1_000_000 / deal.unit_cost(deal.due) }
+
+// Two fractions that differ do so by at least 1 / (cost * other_cost), which is over a millionth.
+proof fn millionths_are_enough(gain: Int, cost: Int, other_gain: Int, other_cost: Int) {
+  require gain > 0 and other_gain > 0 and 0 < cost <= 1000 and 0 < other_cost <= 1000
+  require gain * other_cost > other_gain * cost
+  claim gain * 1_000_000 / cost > other_gain * 1_000_000 / other_cost
+
+  lower = other_gain * 1_000_000 / other_cost
+  prove lower * other_cost <= other_gain * 1_000_000
+  prove lower * other_cost * cost <= other_gain * 1_000_000 * cost
+  prove cost * other_cost <= 1_000_000
+  prove (lower + 1) * cost * other_cost <= gain * 1_000_000 * other_cost
+  prove (lower + 1) * cost <= gain * 1_000_000
+}

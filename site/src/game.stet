@@ -117,6 +117,9 @@ pub fn Game.clerk_plan(self) -> List<Lot> {
   claim every lot in result { lot.deal.worst() > 0 and lot.buyer == :clerk }
   claim every lot in result { @offers(lot.deal) }
   claim result.sum(lot => lot.cost()) <= @books.purse
+  claim every lot in result { @orders.allow(lot.deal) }
+  claim every good: Good { clerk.is_thorough(result, @deals(good), @orders, @books) }
+  claim every good: Good { clerk.is_best_first(result, @deals(good), @orders, @books) }
 
   clerk.plan(@deals(:onions) + @deals(:candles) + @deals(:wool), @orders, @books)
 }
