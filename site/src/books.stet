@@ -43,6 +43,18 @@ pub spec fn units(lots: [Lot], good: Good, day: Day) -> Int {
   })
 }
 
+// How many units have left that day's market, whether they're still in store or were sold later.
+pub spec fn Books.taken(self, good: Good, day: Day) -> Int {
+  units(@lots, good, day)
+    + @sales.sum(
+      sale => if sale.lot.deal.good == good and sale.lot.deal.bought == day and sale.day > day {
+        Int(sale.lot.quantity)
+      } else {
+        0
+      }
+    )
+}
+
 // What can be spent on the ball without touching the opening purse, whether that's in coin or in
 // stock. Without this limit, a first click could leave the player with nothing to trade all year.
 pub fn Books.spare(self) -> Int {
@@ -60,6 +72,11 @@ pub fn Books.invest(edit self, cost: Size) {
 
 pub fn Books.buy(edit self, lots: [Lot]) {
   proved require lots.sum(lot => lot.cost()) <= @purse
+  claim every good: Good {
+    every day: Day {
+      @taken(good, day) == (old self).taken(good, day) + units(lots, good, day)
+    }
+  }
 
   @purse -= lots.sum(lot => lot.cost())
   @lots.extend(lots)
@@ -68,6 +85,9 @@ pub fn Books.buy(edit self, lots: [Lot]) {
 pub fn Books.sell(edit self, index: Int, prophecy: Prophecy) {
   proved require 0 <= index < @lots.size and prophecy.today <= @lots[index].deal.due
   claim @has_sold(index, prophecy, old self)
+  claim every good: Good {
+    every day: Day { @taken(good, day) <= (old self).taken(good, day) }
+  }
 
   lot = @lots.remove(index)
   sale = Sale { lot, day: prophecy.today, price: prophecy.price_today(lot.deal.good) }
@@ -79,6 +99,9 @@ pub fn Books.sell_due(edit self, prophecy: Prophecy) {
   proved require every lot in @lots { lot.deal.due >= prophecy.today }
   claim every lot in @lots { lot.deal.due > prophecy.today }
   claim @has_settled(old @lots, prophecy, old self)
+  claim every good: Good {
+    every day: Day { @taken(good, day) <= (old self).taken(good, day) }
+  }
 
   while @lots.find_where(lot => lot.deal.due == prophecy.today) is some(index) {
     invariant @lots.filter(lot => lot.deal.due != prophecy.today)

@@ -1,6 +1,8 @@
 // The clerk, who never gambles. He's shown only deals, which hold bands and no future price.
 import json { Json }
-import ./books { Books }
+import ./books { Books, units }
+import ./calendar { Day }
+import ./goods { Good }
 import ./lot { Deal, Lot }
 
 // The player's standing orders. A trade has to be sure to earn `percent` of what it costs.
@@ -39,6 +41,7 @@ pub fn plan(offered: [Deal], orders: Orders, books: Books) -> List<Lot> {
   claim every lot in result { offered.has(lot.deal) and orders.allow(lot.deal) }
   claim every lot in result { lot.buyer == :clerk }
   claim result.sum(lot => lot.cost()) <= books.purse
+  claim fits_the_market(result, books)
   claim is_thorough(result, offered, orders, books)
   claim is_best_first(result, offered, orders, books)
   claim terminates
@@ -49,6 +52,11 @@ pub fn plan(offered: [Deal], orders: Orders, books: Books) -> List<Lot> {
     invariant every other in deals { offered.has(other) }
     invariant purse >= 0 and purse + lots.sum(lot => lot.cost()) == books.purse
     invariant every other in offered { deals.has(other) or not is_open(other, lots, orders, books) }
+    invariant every other in deals {
+      every lot in lots { lot.deal.good != other.good }
+    }
+
+    invariant fits_the_market(lots, books)
     invariant is_best_first(lots, offered, orders, books)
     invariant every lot in lots {
       lot.quantity == books.for_sale(lot.deal.good, lot.deal.bought)
@@ -68,6 +76,12 @@ pub fn plan(offered: [Deal], orders: Orders, books: Books) -> List<Lot> {
   }
 
   lots
+}
+
+pub spec fn fits_the_market(lots: [Lot], books: Books) -> Bool {
+  every good: Good {
+    every day: Day { units(lots, good, day) <= max(books.for_sale(good, day), 0) }
+  }
 }
 
 // Having chosen `lots`, he could still take this deal.

@@ -43,6 +43,13 @@ pub type Game {
   claim every sale in @books.sales { sale.trader() == :player or covers_its_costs(sale) }
   // Every sale was at the true price of its day.
   claim every sale in @books.sales { sale.price == @prophecy.truth(sale.lot.deal.good, sale.day) }
+  // Nothing is bought or sold ahead of its day, when its price would give away the future.
+  claim every lot in @books.lots { lot.deal.bought <= @prophecy.today }
+  claim every sale in @books.sales { sale.lot.deal.bought <= sale.day <= @prophecy.today }
+  // No market sells more than it has.
+  claim every good: Good {
+    every day: Day { @books.taken(good, day) <= good.supply }
+  }
 
 // This is worked out afresh, so that it can't share a slip with the sums in lot.stet.
 spec fn covers_its_costs(sale: Sale) -> Bool {
@@ -118,6 +125,7 @@ pub fn Game.clerk_plan(self) -> List<Lot> {
   claim every lot in result { @offers(lot.deal) }
   claim result.sum(lot => lot.cost()) <= @books.purse
   claim every lot in result { @orders.allow(lot.deal) }
+  claim clerk.fits_the_market(result, @books)
   claim every good: Good { clerk.is_thorough(result, @deals(good), @orders, @books) }
   claim every good: Good { clerk.is_best_first(result, @deals(good), @orders, @books) }
 
@@ -275,7 +283,22 @@ fn Game.next_market(edit self) -> Bool {
   }
 
   if @is_over() { return false }
-  @books.buy(@clerk_plan())
+  plan = @clerk_plan()
+  prove every good: Good {
+    every day: Day { day == @today() or books.units(plan, good, day) == 0 }
+  }
+
+  prove every good: Good {
+    @books.taken(good, @today()) == books.units(@books.lots, good, @today())
+  }
+
+  prove every good: Good {
+    every day: Day {
+      @books.taken(good, day) + books.units(plan, good, day) <= good.supply
+    }
+  }
+
+  @books.buy(plan)
   @prophecy.pass_fortnight()
   @books.sell_due(@prophecy)
   @details_left = @ball.amount(:speed)
