@@ -2,7 +2,11 @@
 import icons { Icon }
 import widgets/shortcuts
 import ./calendar { date }
+import ./fate
+import ./game { Game }
 import ./goods { Good }
+import ./prophecy { Prophecy }
+import ./save { Save }
 import ./session
 import ./sound
 import ./views/ending { NewYear, Reckoning }
@@ -13,6 +17,13 @@ import ./views/office { Clerk, Storehouse, Takings }
 import ./views/shop { Shop }
 import ./views/tent { Tent }
 import ./words { money }
+
+// The future leaks out only through a move. No handler or view works out a year's prices for
+// itself, or sharpens a copy of the prophecy, or lets time pass in one.
+claim never uses fate.prices except [Prophecy.new]
+claim never uses Prophecy.sharpen except [Game.play]
+claim never uses Prophecy.pass_fortnight except [Game.play]
+claim never uses Game.play except [session.play, session.with_answers, Save.replay]
 
 type Popup = help | ledger | new_year
 

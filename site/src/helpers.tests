@@ -10,6 +10,13 @@ pub fn open_game() -> BrowserTab {
   tab
 }
 
+pub fn open_save(save: Str) -> BrowserTab {
+  tab = open_game()
+  tab.store(:local, "game", save)
+  tab.reload()
+  tab
+}
+
 pub fn text(tab: BrowserTab, selector: Str) -> Text { tab.texts(css(selector)).join(" | ") }
 
 // `band` is a good and a date, as in "wool on 15 Jan".

@@ -1,5 +1,5 @@
 import test_tabs { wait }
-import ./helpers { known, open_game, sharpen, text }
+import ./helpers { known, open_game, open_save, sharpen, text }
 
 with test_tabs
 
@@ -16,6 +16,28 @@ test "a detail takes time to load, and the seer then gives its answer" {
   sharpen(tab, "wool on 15 Jan")
   sharpen(tab, "wool on 15 Jan")
   expect text(tab, "#speech") == "Will wool fetch over 64p on 15 Jan? No. I see 1–64p."
+}
+
+// All that the page says while three details are loading, apart from the year's number.
+fn while_loading(year: Int) -> List<Text> {
+  tab = open_save("\{\"year\":{year}}")
+  tab.click("Sharpen candles on 29 Jan")
+  tab.click("Let her choose")
+  expect text(tab, ".queued") == "? | ? | ?"
+  shown: List<Text> = [
+    tab.screen().replace("{year}", ""),
+    known(tab, "candles on 29 Jan") else panic("no band"),
+  ]
+  tab.click("Buy candles")
+  stall = text(tab, "dialog")
+  tab.close()
+  shown + [stall]
+}
+
+test "nothing gives a detail away before it has loaded" {
+  // These years open at the same prices, but candles fetch 100p on 29 January in one, and 24p in
+  // the other.
+  expect while_loading(1750) == while_loading(2888)
 }
 
 test "quick clicks wait their turn, and those beyond the trickle do nothing" {
