@@ -83,6 +83,49 @@ test "two tabs play one game, and a question doesn't outlive its market" {
   expect known(first, "candles on 29 Jan") == "1–128p, could go either way"
 }
 
+// A save as the published game wrote it, with every kind of move. Players have saves like this one,
+// so it has to go on leading to the same game.
+const old_moves = `{"buy":["wool",2,2]},{"ask":["candles",2]},"next_market",`
+  + `{"sell":0},"next_market",`
+  + `{"improve":"speed"},{"improve":"reach"},{"instruct":"quarter"},`
+  + `{"ask":["wool",4]},{"ask":["onions",5]},"next_market","next_market","next_market"`
+
+fn old_save(more_markets: Int) -> Text {
+  `{"year":1750,"moves":[` + old_moves + `,"next_market"`.repeat(more_markets) + "]}"
+}
+
+test "an old save leads to the game that it always did" {
+  tab = open_save(old_save(0))
+  expect text(tab, "#date, #purse, #details") == "12 Mar 1750 | 2,683p | 5 details left"
+  expect text(tab, "#shop small") == "5 → 7 details a fortnight | 3 → 4 markets ahead"
+  expect tab.value("The clerk’s orders") == "quarter"
+  tab.click("Ledger")
+  expect text(tab, "tbody td:first-child, tbody b")
+    == [
+      "20 sacks of onions | +700p",
+      "8 sacks of onions | +272p",
+      "6 bales of wool | +1,104p",
+      "4 crates of candles | +264p",
+      "7 crates of candles | +567p",
+      "2 bales of wool | +76p",
+    ].join(" | ")
+}
+
+test "a year's record outlasts a reload, and the year can't be played past its end" {
+  tab = open_save(old_save(20))
+  for _ in 0..2 { tab.press("n") }
+  expect tab.stored(:local, "game") == old_save(21)
+  expect tab.stored(:local, "fortunes") == `{"best":[[1750,2683]]}`
+
+  tab.store(
+    :local,
+    "game",
+    `{"year":1750,"moves":["next_market"` + `,"next_market"`.repeat(25) + "]}",
+  )
+  tab.reload()
+  expect text(tab, "#record") == "Hopeful Peddler takes 1,000p. Your best for 1750 is 2,683p."
+}
+
 test "the game goes on when it can't be saved" {
   tab = open_game()
   tab.set_storage_full(true)
