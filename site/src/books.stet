@@ -20,10 +20,24 @@ pub type Books {
 pub fn Books.new() -> Books { Books { purse: opening_purse, lots: [], sales: [] } }
 
 // The sales, apart from lots that were handed back on the day that they were bought.
-pub fn Books.trades(self) -> List<Sale> { @sales.filter(sale => sale.day > sale.lot.deal.bought) }
+pub fn Books.trades(self) -> List<Sale> {
+  claim every sale: Sale {
+    result.count(other => other == sale)
+      == if sale.day > sale.lot.deal.bought { @sales.count(other => other == sale) } else { 0 }
+  }
+
+  @sales.filter(sale => sale.day > sale.lot.deal.bought)
+}
 
 pub fn Books.profit_by(self, trader: Trader) -> Int {
   @sales.filter(sale => sale.trader() == trader).sum(sale => sale.profit())
+}
+
+// The lines of the year's reckoning add up to the fortune.
+pub proof fn reckoning_adds_up(books: Books) {
+  require books.lots.is_empty()
+  claim books.purse
+    == opening_purse + books.profit_by(:clerk) + books.profit_by(:player) - books.invested
 }
 
 // How much of a good the market still has for sale today.
@@ -58,6 +72,8 @@ pub spec fn Books.taken(self, good: Good, day: Day) -> Int {
 // What can be spent on the ball without touching the opening purse, whether that's in coin or in
 // stock. Without this limit, a first click could leave the player with nothing to trade all year.
 pub fn Books.spare(self) -> Int {
+  claim result == max(0, min(@purse, @sales.sum(sale => sale.profit()) - @invested))
+
   (@purse + @lots.sum(lot => lot.cost()) - opening_purse).clamp(0, @purse)
 }
 

@@ -38,14 +38,35 @@ pub fn Lot.profit(self, day: Day, price: Price) -> Int {
   @quantity * price - @quantity * @deal.unit_cost(day)
 }
 
+// The worst and the best that a buyer is told of are what the lot makes at the ends of its band,
+// and no price in the band makes less or more.
+pub proof fn outlook_is_true(lot: Lot, price: Price) {
+  require lot.deal.band.low <= price <= lot.deal.band.high
+
+  spec deal = lot.deal
+  spec made = lot.quantity * (price - deal.price - deal.good.storage * (deal.due - deal.bought))
+  claim lot.profit(deal.due, price) == made
+  claim lot.quantity * deal.worst() <= made <= lot.quantity * deal.best()
+  claim if price == deal.band.low { made == lot.quantity * deal.worst() }
+  claim if price == deal.band.high { made == lot.quantity * deal.best() }
+}
+
 pub data Sale { lot: Lot, day: Day, price: Price }
 
 // The clerk sells only on the day that he planned, so an earlier sale is the player's doing.
 pub fn Sale.trader(self) -> Trader {
+  claim (result == :clerk) == (@lot.buyer == :clerk and @day == @lot.deal.due)
+
   if @day == @lot.deal.due { @lot.buyer } else { :player }
 }
 
-pub fn Sale.profit(self) -> Int { @lot.profit(@day, @price) }
+pub fn Sale.profit(self) -> Int {
+  claim result
+    == @lot.quantity
+      * (@price - @lot.deal.price - @lot.deal.good.storage * (@day - @lot.deal.bought))
+
+  @lot.profit(@day, @price)
+}
 
 // What goes into the purse: the price of the goods, and a refund of any storage that wasn't used.
 pub fn Sale.takings(self) -> Int {

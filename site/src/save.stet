@@ -14,9 +14,26 @@ pub Fortunes is Json
 pub fn Save.replay(self) -> Game {
   // Whatever its moves, a game has its year's prices.
   claim result.prophecy.is_of(@year)
+  claim identical(result, played(@year, @moves))
 
   var game = Game(@year)
-  for move in @moves { _ = game.play(move) }
+  for at, move in @moves {
+    invariant identical(game, played(@year, @moves[..at]))
+
+    _ = game.play(move)
+  }
+
+  game
+}
+
+// The game that these moves led to as they were made, one at a time.
+spec fn played(year: Year, moves: [Move]) -> Game {
+  last = moves.last() else return Game(year)
+  after(played(year, moves[..moves.size - 1]), last)
+}
+
+fn after(take game: Game, move: Move) -> Game {
+  _ = game.play(move)
   game
 }
 

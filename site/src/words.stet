@@ -38,6 +38,10 @@ pub table Verdict | label: Str {
 }
 
 pub fn verdict(deal: Deal) -> Verdict {
+  spec cost = deal.price + deal.good.storage * (deal.due - deal.bought)
+  claim (result == :sure) == (deal.band.low > cost)
+  claim (result == :hopeless) == (deal.band.high <= cost)
+
   if deal.worst() > 0 { :sure } else if deal.best() > 0 { :open } else { :hopeless }
 }
 
