@@ -60,6 +60,16 @@ test "a double click doesn't skip a market" {
   expect text(tab, "#date") == "15 Jan 1750"
 }
 
+test "a key that's held down doesn't skip a market" {
+  key = each("n", "enter")
+  tab = open_game()
+  tab.focus("Next market")
+  tab.key_down(key)
+  for _ in 0..3 { tab.key_repeat(key) }
+  tab.key_up(key)
+  expect text(tab, "#date") == "15 Jan 1750"
+}
+
 test "a damaged save starts a fresh game" {
   tab = open_game()
   tab.click("Next market")

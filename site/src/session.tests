@@ -1,4 +1,4 @@
-import test_tabs { wait }
+import test_tabs { BrowserTab, wait }
 import ./helpers { known, open_game, open_save, sharpen, text }
 
 with test_tabs
@@ -16,6 +16,39 @@ test "a detail takes time to load, and the seer then gives its answer" {
   sharpen(tab, "wool on 15 Jan")
   sharpen(tab, "wool on 15 Jan")
   expect text(tab, "#speech") == "Will wool fetch over 64p on 15 Jan? No. I see 1–64p."
+}
+
+// It's 29 January, and the ball gives seven details a fortnight.
+fn open_fast_game() -> BrowserTab {
+  open_save(
+    `{"year":1750,"moves":[{"buy":["candles",2,10]},"next_market","next_market",`
+      + `{"improve":"speed"},{"improve":"speed"}]}`
+  )
+}
+
+test "a faster ball loads each detail sooner" {
+  tab = open_fast_game()
+  tab.click("Sharpen wool on 26 Feb")
+  wait(300ms)
+  expect known(tab, "wool on 26 Feb") == "1–256p, could go either way"
+  wait(100ms)
+  expect known(tab, "wool on 26 Feb") == "129–256p, sure profit"
+}
+
+test "the last detail picks one of two prices, and no more can be spent there" {
+  // Onions will fetch 23p, and cost 24p with their storage.
+  tab = open_fast_game()
+  for _ in 0..5 { sharpen(tab, "onions on 26 Feb") }
+  expect text(tab, ".onions .hint") == "Over 32p? | Over 23p?"
+  tab.click("Buy onions")
+  expect text(tab, ".outcome") == "−22p to +41p each | −1p to +0p each"
+  tab.click("Cancel")
+
+  for _ in 0..2 { sharpen(tab, "onions on 26 Feb") }
+  expect text(tab, "#speech") == "Will onions fetch over 23p on 26 Feb? No. I see 23p."
+  expect text(tab, "#details") == "1 detail left"
+  tab.click("Buy onions")
+  expect text(tab, ".outcome") == "−22p to +41p each | −1p each"
 }
 
 // All that the page says while three details are loading, apart from the year's number.
@@ -55,6 +88,14 @@ test "details that are still loading arrive before the market closes" {
   tab.click("Next market")
   wait(2s)
   expect text(tab, "#purse, #details") == "10p | 3 details left"
+}
+
+test "a whole queue of details arrives before the market closes" {
+  // It takes both of these to make the clerk buy 18 sacks at 11p, which fetch 28p.
+  tab = open_game()
+  for _ in 0..2 { tab.click("Sharpen onions on 15 Jan") }
+  tab.click("Next market")
+  expect text(tab, "#purse") == "506p"
 }
 
 test "a reload in the middle of a detail doesn't spend it" {

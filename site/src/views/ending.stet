@@ -15,13 +15,16 @@ table Rank    | title: Str                | purse: Int {
   owner       | "Owner of Tomorrow"       | 17_000
 }
 
+fn rank_for(purse: Int) -> Rank {
+  Rank.all.last_where(rank => rank.purse <= purse) else Rank.sweeper
+}
+
 pub view Reckoning() {
   live accounts = session.game.books
-  live rank = Rank.all.last_where(rank => rank.purse <= @accounts.purse) else Rank.sweeper
 
   <section id="reckoning" class="panel" tabindex="-1" autofocus>
     <p class="muted">"You end {session.year} as the fair’s"</p>
-    <h2>{@rank.title}</h2>
+    <h2>{rank_for(@accounts.purse).title}</h2>
     <ul class="rows">
       <li>"Opening purse" <b>{money(opening_purse)}</b></li>
       <li>"Your clerk’s sure things" <Profit pennies={@accounts.profit_by(:clerk)}/></li>

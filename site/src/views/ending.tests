@@ -1,5 +1,5 @@
 import test_tabs { BrowserTab }
-import ../helpers { known, open_game, open_rich_game, text }
+import ../helpers { known, open_game, open_rich_game, open_save, text }
 
 with test_tabs
 
@@ -34,6 +34,20 @@ test "the reckoning and the ledger account for a whole year" {
   expect text(tab, ".terms b") == "8p | 17p | 37p"
   finish(tab)
   expect text(tab, "#record") == "Hopeful Peddler takes 1,000p. Your best for 1751 is 200p."
+}
+
+test "each rank is won with just the purse that it takes" {
+  ranks = [1000, 5000, 10_000, 14_000, 17_000].map(purse => (rank_for(purse - 1), rank_for(purse)))
+  expect ranks == [
+    (:sweeper, :peddler), (:peddler, :stallholder), (:stallholder, :merchant), (:merchant, :baron),
+    (:baron, :owner),
+  ]
+}
+
+test "the year after 9999 is year 1" {
+  tab = open_save(`{"year":9999}`)
+  tab.click("New year")
+  expect tab.value("Year") == "1"
 }
 
 test "an empty ledger says so" {

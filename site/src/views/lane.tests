@@ -1,6 +1,6 @@
 // These read the charts back from their pixels.
 import test_tabs { BrowserTab, TestColor, css, wait }
-import ../helpers { open_game, open_rich_game, sharpen }
+import ../helpers { known, open_game, open_rich_game, open_save, sharpen, text }
 
 with test_tabs
 
@@ -42,6 +42,16 @@ test "only a band that guarantees a profit has a green floor" {
   unsure = color(tab, column(tab, "12 Feb"), 1)
   expect (sure.r, sure.g, sure.b) == (120, 235, 170)
   expect (unsure.r, unsure.g, unsure.b) == (130, 200, 255)
+}
+
+test "a band whose floor only breaks even isn't shown as sure" {
+  // In 1782, a bale costs 30p on the first day, and 3p to store.
+  tab = open_save(`{"year":1782}`)
+  for _ in 0..3 { sharpen(tab, "wool on 15 Jan") }
+  expect known(tab, "wool on 15 Jan") == "33–64p, could go either way"
+  expect text(tab, "#clerk p") == "He won’t buy until a whole band is above its dashed line."
+  floor = color(tab, column(tab, "15 Jan"), 33)
+  expect (floor.r, floor.g, floor.b) == (130, 200, 255)
 }
 
 // Wool's static is blue, so anything that's reddish in a band is the dashed line.
