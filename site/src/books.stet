@@ -124,6 +124,7 @@ pub fn Books.sell_due(edit self, prophecy: Prophecy) {
       == (old @lots).filter(lot => lot.deal.due != prophecy.today)
     invariant @sales + sales_of(@lots, prophecy) == old @sales + sales_of(old @lots, prophecy)
 
+    // No lot before this one is due, so its sale comes next.
     spec before = @lots[..index]
     spec after = @lots[index + 1..]
     prove @lots == before + [@lots[index]] + after

@@ -148,9 +148,5 @@ proof fn millionths_are_enough(gain: Int, cost: Int, other_gain: Int, other_cost
   claim gain * 1_000_000 / cost > other_gain * 1_000_000 / other_cost
 
   lower = other_gain * 1_000_000 / other_cost
-  prove lower * other_cost <= other_gain * 1_000_000
-  prove lower * other_cost * cost <= other_gain * 1_000_000 * cost
-  prove cost * other_cost <= 1_000_000
   prove (lower + 1) * cost * other_cost <= gain * 1_000_000 * other_cost
-  prove (lower + 1) * cost <= gain * 1_000_000
 }

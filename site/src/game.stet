@@ -284,6 +284,8 @@ fn Game.next_market(edit self) -> Bool {
 
   if @is_over() { return false }
   plan = @clerk_plan()
+
+  // He buys only at today's market, and all that has left it is still in store, so it has enough.
   prove every good: Good {
     every day: Day { day == @today() or books.units(plan, good, day) == 0 }
   }
