@@ -22,22 +22,39 @@ These are proved, for every year and every sequence of moves.
 
 | Rule | Claimed on |
 |-|-|
-| No move changes a true price, and every sale is at the true price of its day. | `Game.play`, `Game` |
-| Every band contains the true whole-number price. | `Forecast`, `Prophecy.band` |
-| No move widens a band, at either end. | `Game.play` |
-| A question that's allowed costs one detail and halves its band. The half depends only on the yes or no. | `Game.play`, `Band.half_with`, `tells_one_bit` |
-| The clerk buys only when the bottom of a band is above today's price plus storage. | `Orders.allow`, `Game.clerk_plan`, `Game.play` |
-| A lot of his that's sold on its day always makes a profit after storage. If you sell it early, it counts as your trade, and can lose. | `Game` |
-| The purse is never negative, and every penny is in it, in stock or spent on the ball. | `Books` |
-| A move that's refused changes nothing. | `Game.play` |
+| A game has the prices that fate.stet makes for its year, and no move changes one. | `Prophecy.new`, `Save.replay`, `Game` |
+| Every purchase and sale is at the true price of its day, and none is made ahead of that day. | `Game`, `Game.play` |
+| Every band starts as its good's whole range, and always contains the true whole-number price. | `Prophecy.new`, `Forecast`, `Prophecy.band` |
+| No move widens a band, at either end. | `Game`, `Game.play` |
+| A band narrows only when a detail is spent on it. A question costs one detail, and halves that band and no other. The half depends only on the yes or no. | `Game.play`, `Band.half_with`, `tells_one_bit` |
+| Details come only with a new market or a faster ball, and unused ones are lost. | `Game.play` |
+| A move is accepted exactly when the details, reach, purse, supply, profits and date allow it. One that's refused changes nothing. | `Game.play`, `Game.allows` |
+| The clerk buys only when the bottom of the band on show is above today's price plus storage, by as much as his orders ask. | `Orders.allow`, `Game.deals`, `Game.clerk_plan` |
+| He can't peek. In two games that look the same to you, he buys the same, however their futures differ. | `clerk_cannot_peek` |
+| He takes the best sure return first, and as much of it as he can. He stops only when no good that he hasn't bought has a deal that his orders, the purse and the market allow. | `Game.clerk_plan`, `clerk.plan` |
+| As a market closes, he buys just what he planned. Then just the lots that are due are sold. | `Game.play` |
+| His orders stand until you change them, and the ball changes only by the grade that you buy. | `Game.play` |
+| A lot of his that's sold on its day always makes a profit after storage. If you sell it early, it counts as your trade, and can lose. | `Game`, `Sale.trader` |
+| No market sells more than it has. A lot that's handed back on the same day doesn't count. | `Game` |
+| The purse is never negative, and every penny is in it, in stock or spent on the ball. The year's reckoning adds up. | `Books`, `Game.play`, `reckoning_adds_up` |
+| A deal's worst and best are what it makes at the ends of its band. "Sure profit" and "no profit" hold for every price in the band. | `outlook_is_true`, `verdict` |
+| Each grade of the ball costs something, and gives more than the one before. | `improvements_are_worth_having` |
+| Playing a save's moves again gives the game that they first led to. | `Save.replay` |
+
+The compiler also checks, by the claims in app.stet, that no view or handler makes prices, sharpens a band or passes time except through a new game or a move, and that only the session and a save make moves.
+
+The proofs stop at the rules. They're about calls that return, so they don't rule out a panic, and they take the numbers in the tables as given. They don't say that the page draws what the rules worked out, or stop it from starting a game of its own to look ahead in.
 
 These are only tested:
 
-- Which moves are allowed, including the limits on details, reach and each market's supply.
-- That the clerk does buy when he can, and takes the best return first.
-- That each good and day is given the price that fate.stet made for it.
-- All that the page shows, saves and loads. Page tests compare its figures with sums done by hand, and read the bands, the dashed line and the prices back from the canvas's pixels.
+- That a year keeps its prices from one version to the next. fate.tests has a fingerprint of every price in all 9,999 years. The gate runs it natively, and `stet test --js site/src/fate.tests` runs it as the page's JavaScript.
+- The numbers: each grade's amount and cost, each good's range, storage and supply, the opening purse, the dates and the ranks.
+- That a save reaches the browser's storage and comes back, and that one from the first version still leads to the same game.
+- That the page's words give no detail away while it's loading, and that whatever is loading arrives before the market closes.
+- All that the page shows. Page tests compare its figures with sums done by hand, and read the bands, the dashed line and the prices back from the canvas's pixels.
 - The balance. Robots play whole years, to check that choosing where to look pays, that the first speed and reach earn their cost, and that the fastest ball isn't the best buy.
+
+The ranges of days, prices, quantities and years are checked at run time, as a save is read. A save that breaks one starts a fresh game.
 
 The pictures of the seer and the goods, and the numbers that are lettered on the canvas, were only checked by eye. No test listens to the chimes.
 
@@ -46,7 +63,7 @@ The pictures of the seer and the goods, and the numbers that are lettered on the
 It's all in site/src.
 
 - **The rules** have no vars or views. Start at game.stet, then read prophecy.stet, clerk.stet and books.stet.
-- **session.stet** has the state. A save is a year and its moves, which are played again on loading, so a change to the prices or the rules changes games that are under way.
+- **session.stet** has the state. A save is a year and its moves, which are played again on loading, so a change to the prices or the rules changes games that are under way. If fate.tests or the old save in session.tests fails, that's what has happened.
 - **drawing/** paints the canvases, and **views/** has the markup. Each band has a real button over it, so the game can be played by keyboard.
 
 It uses Stet's look, dialog, shortcuts, icons and data_table. It leaves out toasts, since a market's sales should stay on show until the next one, and tooltips, since a band's question also has to show without a pointer, at the first market.
