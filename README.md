@@ -54,7 +54,7 @@ These are only tested:
 - All that the page shows. Page tests compare its figures with sums done by hand, and read the bands, the dashed line and the prices back from the canvas's pixels.
 - The balance. Robots play whole years, to check that choosing where to look pays, that the first speed and reach earn their cost, and that the fastest ball isn't the best buy.
 
-The ranges of days, prices, quantities and years are checked at run time, as a save is read. A save that breaks one starts a fresh game.
+The ranges of days, quantities and years are checked at run time, as a save is read. A save that breaks one starts a fresh game.
 
 The pictures of the seer and the goods, and the numbers that are lettered on the canvas, were only checked by eye. No test listens to the chimes.
 

@@ -58,11 +58,7 @@ pub fn plan(offered: [Deal], orders: Orders, books: Books) -> List<Lot> {
 
     invariant fits_the_market(lots, books)
     invariant is_best_first(lots, offered, orders, books)
-    invariant every lot in lots {
-      lot.quantity == books.for_sale(lot.deal.good, lot.deal.bought)
-        or lot.deal.unit_cost(lot.deal.due) > purse
-    }
-
+    invariant are_full(lots, books)
     decreases deals.size
 
     if deal.most(purse, books.for_sale(deal.good, deal.bought)) is some(quantity) {
@@ -92,12 +88,16 @@ spec fn is_open(deal: Deal, lots: [Lot], orders: Orders, books: Books) -> Bool {
     and every lot in lots { lot.deal.good != deal.good }
 }
 
-// He could take no other deal, and no more of the ones that he took.
+// He took all that he could of each deal, and there's no other that he could take.
 pub spec fn is_thorough(lots: [Lot], offered: [Deal], orders: Orders, books: Books) -> Bool {
-  left = books.purse - lots.sum(lot => lot.cost())
-  (every deal in offered { not is_open(deal, lots, orders, books) }) and every lot in lots {
+  are_full(lots, books) and every deal in offered { not is_open(deal, lots, orders, books) }
+}
+
+// Each lot either empties its market, or leaves too little in the purse for one more unit.
+spec fn are_full(lots: [Lot], books: Books) -> Bool {
+  every at, lot in lots {
     lot.quantity == books.for_sale(lot.deal.good, lot.deal.bought)
-      or lot.deal.unit_cost(lot.deal.due) > left
+      or lot.deal.unit_cost(lot.deal.due) > books.purse - lots[..at + 1].sum(taken => taken.cost())
   }
 }
 
