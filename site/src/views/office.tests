@@ -1,4 +1,4 @@
-import test_tabs
+import test_tabs { css }
 import ../helpers { open_game, open_rich_game, sharpen, text }
 
 with test_tabs
@@ -17,6 +17,22 @@ test "the clerk says what he'll buy, and then does just that" {
   expect text(tab, "#store p") == "Nothing but a cat."
   tab.click("Next market")
   expect text(tab, "#takings") == ""
+}
+
+test "what a lot in store can make narrows with its band" {
+  // Ten crates cost 190p with their storage.
+  tab = open_game()
+  tab.click("Buy candles")
+  tab.click(css("#due-2"))
+  tab.click("Buy")
+  expect text(tab, "#store .stock small") == "29 Jan: −180p to +1,090p"
+  sharpen(tab, "candles on 29 Jan")
+  expect text(tab, "#store .stock small") == "29 Jan: +460p to +1,090p"
+
+  // The band is 97–112p after two more details at the next market.
+  tab.click("Next market")
+  for _ in 0..2 { sharpen(tab, "candles on 29 Jan") }
+  expect text(tab, "#store .stock small") == "29 Jan: +780p to +930p"
 }
 
 test "selling early makes what its button says" {
