@@ -119,6 +119,20 @@ pub fn Game.most(self, deal: Deal) -> Quantity? {
   deal.most(@books.purse, @books.for_sale(deal.good, @today()))
 }
 
+// The lots in store, as the player is shown them. The books keep the band that a lot was bought on,
+// but details may have narrowed it since.
+pub fn Game.stock(self) -> List<Lot> {
+  claim result.size == @books.lots.size
+  claim every lot in result { lot.deal.band == @prophecy.band(lot.deal.good, lot.deal.due) }
+
+  // Apart from its band, each is the lot that `:sell` takes from that place.
+  claim every index, lot in @books.lots {
+    result[index] == Lot { ..lot, deal: Deal { ..lot.deal, band: result[index].deal.band } }
+  }
+
+  @books.lots
+}
+
 // What the clerk would buy if the market closed now.
 pub fn Game.clerk_plan(self) -> List<Lot> {
   claim every lot in result { lot.deal.worst() > 0 and lot.buyer == :clerk }

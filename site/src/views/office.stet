@@ -61,13 +61,15 @@ pub view Takings() {
 }
 
 pub view Storehouse() {
+  live stock = session.game.stock()
+
   <section id="store" class="panel" tabindex="-1">
     <h2>"In store"</h2>
-    if session.game.books.lots.is_empty() {
+    if @stock.is_empty() {
       <p class="muted">"Nothing but a cat."</p>
     } else {
       <ul class="rows">
-        for index, lot in session.game.books.lots key index { <StoredLot index={index} lot={lot}/> }
+        for index, lot in @stock key index { <StoredLot index={index} lot={lot}/> }
       </ul>
     }
   </section>
