@@ -130,7 +130,10 @@ pub fn Game.stock(self) -> List<Lot> {
     result[index] == Lot { ..lot, deal: Deal { ..lot.deal, band: result[index].deal.band } }
   }
 
-  @books.lots
+  @books.lots.map(lot => {
+    band = @prophecy.band(lot.deal.good, lot.deal.due)
+    Lot { ..lot, deal: Deal { ..lot.deal, band } }
+  })
 }
 
 // What the clerk would buy if the market closed now.
