@@ -124,6 +124,33 @@ test "two tabs play one game, and a question doesn't outlive its market" {
   expect known(first, "candles on 29 Jan") == "1–128p, could go either way"
 }
 
+// Another tab saves, and this one doesn't hear of it, as happens while a tab is frozen.
+fn miss_save(tab: BrowserTab, save: Str) { tab.store(:local, "game", save, is_heard: false) }
+
+test "a tab that's behind doesn't sell the lot after the one that's pressed" {
+  bought = `{"year":1750,"moves":[{"buy":["wool",2,2]},{"buy":["candles",2,3]},"next_market"`
+  tab = open_save(bought + "]}")
+  miss_save(tab, bought + `,{"sell":0}]}`)
+  tab.click("Sell now: 2 bales of wool, +76p")
+  expect text(tab, "#store .stock span") == "3 crates of candles"
+}
+
+test "the seer doesn't answer a question that another tab has left no detail for" {
+  tab = open_game()
+  miss_save(tab, `{"year":1750,"moves":[{"ask":["wool",1]},{"ask":["wool",1]},{"ask":["wool",1]}]}`)
+  sharpen(tab, "candles on 29 Jan")
+  expect text(tab, "#speech, #details")
+    == "I see all of next year, dear, one yes or no at a time. Pick a band, and I’ll halve it."
+      + " | 0 details left"
+}
+
+test "an old reckoning doesn't erase the game that has begun since" {
+  tab = open_save(old_save(21))
+  miss_save(tab, `{"year":1751,"moves":["next_market","next_market"]}`)
+  tab.click("On to 1751")
+  expect text(tab, "#date") == "29 Jan 1751"
+}
+
 // A save as the published game wrote it, with every kind of move. Players have saves like this one,
 // so it has to go on leading to the same game.
 const old_moves = `{"buy":["wool",2,2]},{"ask":["candles",2]},"next_market",`
