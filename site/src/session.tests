@@ -151,6 +151,59 @@ test "an old reckoning doesn't erase the game that has begun since" {
   expect text(tab, "#date") == "29 Jan 1751"
 }
 
+// Each way to change the saved game, as the buttons to press from 29 January with wool in store.
+const presses: List<List<Text>> = [
+  ["Sharpen wool on 26 Feb"],
+  ["Let her choose"],
+  ["Buy onions", "Buy"],
+  ["Sell now: 2 bales of wool, +0p"],
+  ["A faster ball for 300p"],
+  ["A longer reach for 200p"],
+  ["Buy nothing"],
+  ["Next market"],
+  ["Sharpen wool on 26 Feb", "Sharpen wool on 26 Feb", "Next market"],
+  ["New year", "Start"],
+]
+
+fn with_wool(year: Int, more_moves: Str) -> Text {
+  `{"year":`
+    + "{year}"
+    + `,"moves":[{"buy":["candles",2,10]},"next_market","next_market",`
+    + `{"buy":["wool",4,2]}`
+    + more_moves
+    + "]}"
+}
+
+test "a press changes only the game that's on show, and a tab that's behind catches up" {
+  set_time_limit(240s)
+  seen = with_wool(1750, "")
+  (newer, shown) = each(
+    (with_wool(1750, ""), ""),
+    (with_wool(1750, `,"next_market"`), "12 Feb 1750 | 878p"),
+    (with_wool(1750, `,{"buy":["wool",3,1]}`), "29 Jan 1750 | 815p"),
+    (`{"year":1066,"moves":[]}`, "1 Jan 1066 | 200p"),
+  )
+
+  tab = open_game()
+  for labels in presses {
+    tab.store(:local, "game", seen)
+    tab.reload()
+    miss_save(tab, newer)
+    for label in labels {
+      if label == "Buy nothing" { tab.type("The clerk’s orders", label) } else { tab.click(label) }
+    }
+
+    wait(3s)
+    if newer == seen {
+      expect tab.stored(:local, "game") != seen
+    } else {
+      expect tab.stored(:local, "game") == newer
+      expect text(tab, "#date, #purse, .queued, #speech b") == shown
+      expect tab.value("The clerk’s orders") == "any_profit"
+    }
+  }
+}
+
 // A save as the published game wrote it, with every kind of move. Players have saves like this one,
 // so it has to go on leading to the same game.
 const old_moves = `{"buy":["wool",2,2]},{"ask":["candles",2]},"next_market",`
