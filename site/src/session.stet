@@ -40,9 +40,21 @@ fn with_answers(take state: Game, questions: [Question]) -> Game {
   state
 }
 
-pub fn play(move: Move) {
+// This is the only way to change the save. The player chose `next` from the game on show, so if
+// another tab has saved a different one since, this shows that instead and returns false.
+fn store(next: Save) -> Bool {
+  seen = copy @saved.value
+  @saved.change(it => {
+    if it != seen { return false }
+    it = copy next
+    true
+  })
+}
+
+// Returns false if the move wasn't made.
+pub fn play(move: Move) -> ignorable Bool {
   var trial = copy @game
-  if trial.play(move) { @saved.change(it => it.moves.push(move)) }
+  trial.play(move) and store(Save { year: @year, moves: @saved.value.moves + [move] })
 }
 
 pub fn can_ask(question: Question) -> Bool { @once_loaded.can_ask(question.good, question.day) }
@@ -62,17 +74,18 @@ task download {
   restart on @beat
 
   await sleep(@loading_time)
-  receive()
-  if @answer is some(answer) { sound.answer(answer.is_yes) }
+  if receive() and @answer is some(answer) { sound.answer(answer.is_yes) }
 }
 
-fn receive() {
+// Returns false if another tab has moved on, which leaves the question unanswered.
+fn receive() -> Bool {
   question = @waiting.remove(0)
   Question { good, day } = question
   middle = @game.prophecy.band(good, day).middle()
-  play(:ask(good, day))
+  if not play(:ask(good, day)) { return false }
   @answer = Answer { question, middle, is_yes: @game.prophecy.band(good, day).low > middle }
   @beat += 1
+  true
 }
 
 fn clear_ball() {
@@ -83,10 +96,12 @@ fn clear_ball() {
 
 // A player in a hurry loses nothing, since whatever is still loading arrives first.
 pub fn next_market() {
-  if @game.is_over() { return }
-  while not @waiting.is_empty() { receive() }
+  while not @waiting.is_empty() {
+    if not receive() { return }
+  }
+
+  if not play(:next_market) { return }
   clear_ball()
-  play(:next_market)
   if @game.books.sales.any(sale => sale.day == @game.today()) { sound.coins() }
   if @game.is_over() { record_fortune(@year, @game.books.purse) }
 }
@@ -95,7 +110,8 @@ fn record_fortune(ended: Year, purse: Int) {
   @fortunes.change(it => it.best[ended] = max(purse, it.best.get(ended) else 0))
 }
 
-pub fn start(chosen: Year) {
+// Returns false if another tab has moved on, so that a game is never given up unseen.
+pub fn start(chosen: Year) -> ignorable Bool {
   clear_ball()
-  @saved.set(Save { year: chosen })
+  store(Save { year: chosen })
 }

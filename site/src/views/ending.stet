@@ -52,8 +52,7 @@ pub view NewYear(on.close) {
 
   fn start() {
     chosen = @year else return
-    session.start(chosen)
-    on.close()
+    if session.start(chosen) { on.close() }
   }
 
   <Dialog aria-label="Start a new year" on.close={on.close()}>

@@ -32,8 +32,7 @@ view Stall(good: Good, on.close) {
 
   fn buy() {
     chosen = @lot else return
-    session.play(:buy(good, chosen.deal.due, chosen.quantity))
-    on.close()
+    if session.play(:buy(good, chosen.deal.due, chosen.quantity)) { on.close() }
   }
 
   <Dialog aria-label="The stall" on.close={on.close()}>
