@@ -1,5 +1,5 @@
 import test_tabs { css }
-import ../helpers { open_game, open_rich_game, sharpen, text }
+import ../helpers { open_game, open_rich_game, open_save, sharpen, text }
 
 with test_tabs
 
@@ -109,6 +109,15 @@ test "the glassblower sells each grade in turn, until he's sold out" {
   expect text(tab, "#shop li .muted") == "Sold out | Sold out"
   expect text(tab, "#purse, #details") == "674p | 10 details left"
   expect tab.is_visible("Sharpen wool on 21 May") and not tab.is_visible("Sharpen wool on 4 Jun")
+}
+
+test "no longer reach is sold once the ball sees the year's last market" {
+  // It's 19 November, so a reach of 3 is the last that shows anything new.
+  tab = open_save(`{"moves":[{"buy":["candles",2,10]}` + `,"next_market"`.repeat(23) + "]}")
+  tab.click("A longer reach for 200p")
+  expect tab.is_visible("Sharpen wool on 31 Dec")
+  expect text(tab, "#shop small") == "3 → 5 details a fortnight | 3 markets ahead"
+  expect text(tab, "#shop button, #shop li .muted") == "300p | No further to see"
 }
 
 test "a double click buys one improvement" {
