@@ -1,6 +1,6 @@
 // A year of trading, and the moves that the player can make in it.
 import json { Json }
-import ./ball { Ball, Power }
+import ./ball { Ball, Grade, Power }
 import ./books { Books }
 import ./calendar { Day, Year, last_day }
 import ./clerk { Orders }
@@ -134,6 +134,24 @@ pub fn Game.stock(self) -> List<Lot> {
     band = @prophecy.band(lot.deal.good, lot.deal.due)
     Lot { ..lot, deal: Deal { ..lot.deal, band } }
   })
+}
+
+// The grade that the glassblower offers, whether or not it can be paid for.
+pub fn Game.grade_on_offer(self, power: Power) -> Grade? {
+  claim result is none or result == @ball.next_grade(power)
+  claim (result is not none) == @gains_by(power)
+
+  @ball.next_grade(power)
+}
+
+// The next grade would give the player more details, or a band that can't be seen yet.
+spec fn Game.gains_by(self, power: Power) -> Bool {
+  grade = @ball.next_grade(power) else return false
+  today = @prophecy.today
+  match power {
+    :speed => today < last_day and grade.amount > @ball.amount(:speed)
+    :reach => any day: Day { today + @ball.amount(:reach) < day <= today + grade.amount }
+  }
 }
 
 // What the clerk would buy if the market closed now.

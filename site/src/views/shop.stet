@@ -27,7 +27,7 @@ view Offer(power: Power) {
   live amount = session.game.ball.amount(power)
 
   <li>
-    if session.game.ball.next_grade(power) is some(grade) {
+    if session.game.grade_on_offer(power) is some(grade) {
       <div>{title(power)}<small>"{@amount} → {grade.amount} {measure(power)}"</small></div>
       // A double click mustn't buy the next grade too.
       <button
