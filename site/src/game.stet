@@ -136,11 +136,13 @@ pub fn Game.stock(self) -> List<Lot> {
   })
 }
 
-// The grade that the glassblower offers, whether or not it can be paid for.
+// The grade that the glassblower offers, whether or not it can be paid for. `play` accepts a reach
+// that's of no use, because a save may hold one, and has to go on leading to the same game.
 pub fn Game.grade_on_offer(self, power: Power) -> Grade? {
   claim result is none or result == @ball.next_grade(power)
   claim (result is not none) == @gains_by(power)
 
+  if @is_over() or (power == :reach and @horizon() == last_day) { return none }
   @ball.next_grade(power)
 }
 

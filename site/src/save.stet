@@ -41,3 +41,8 @@ test "a move that isn't allowed is skipped" {
   game = Save { moves: [:sell(3), :improve(:speed), :next_market] }.replay()
   expect (game.today(), game.books.purse) == (1, 200)
 }
+
+test "a save that paid for a reach past the year's end still has it" {
+  moves = [Move.buy(:candles, 2, 10)] + List.filled(25, Move.next_market) + [Move.improve(:reach)]
+  expect Save { moves }.replay().books.purse == 810
+}

@@ -40,7 +40,9 @@ view Offer(power: Power) {
       </button>
     } else {
       <div>{title(power)}<small>"{@amount} {measure(power)}"</small></div>
-      <span class="muted">"Sold out"</span>
+      <span class="muted">
+        if session.game.ball.next_grade(power) is none { "Sold out" } else { "No further to see" }
+      </span>
     }
   </li>
 }
