@@ -16,7 +16,7 @@ table Rank    | title: Str                | purse: Int {
 }
 
 fn rank_for(purse: Int) -> Rank {
-  Rank.all.last_where(rank => rank.purse <= purse) else Rank.sweeper
+  Rank.all.last_where(rank => rank.purse <= purse) else panic("a purse is never negative")
 }
 
 pub view Reckoning() {
