@@ -26,8 +26,8 @@ pub view Help(on.close) {
       </li>
       <li>
         <b>"Clear the dashed line. "</b>
-        "It’s today’s price plus storage. When a whole band is above it, the band’s floor turns green, "
-        "and the figure by its date is the least that each unit will make."
+        "It’s today’s price plus storage. When a whole band is above it, the band’s floor turns green. "
+        "The least that each unit will make is shown under Buy…, and by its date if there’s room."
       </li>
       <li>
         <b>"Go to the next market. "</b>
