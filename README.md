@@ -5,16 +5,22 @@ A trading game about how much certainty is worth buying. A fairground seer can s
 - **Pick a band** to spend a detail and halve it. Details that you don't use are lost.
 - **Get a whole band above the dashed line,** which is today's price plus storage. Your clerk buys on that guarantee as you leave for the next market, and sells on the day.
 - **Buy by hand** to take risks that he won't. Storage is paid in advance, and selling early refunds what's left of it.
-- **Spend profits on speed or reach.** A market has only so much for sale, so seeing a high price sooner lets you stock up more often.
+- **Spend profits on speed or reach.** A market has only so much for sale, so seeing a high price sooner lets you stock up more often. No more reach is sold once the ball sees 31 December.
 
-The game is saved in your browser. A year's number decides its prices, so a friend can play the same one.
+The game is saved in your browser. A year's number decides its prices, so a friend can play the same one. Tabs share one game. If a tab has fallen behind another, a press there only brings it up to date.
 
 It's written in Stet, whose pages are experimental, and has been tried only in Chromium.
 
     stet run --watch    # serves it at http://127.0.0.1:8080
     stet prove          # proves the claims
-    stet test           # needs Node 22.15 or later, and Chromium
+    stet test --scripts # needs Node 22.15 or later, and Chromium
     stet release        # writes the site to site/dist
+
+## Questions for the owner
+
+- **Should a save say which rules it was played under?** It doesn't, so a change to the prices or the rules alters games that are under way, and skips any move that's no longer allowed. A version would let such a game be finished under its own rules, or ended with a message.
+- **Should the player be told when a save can't be read?** The page starts a fresh game without a word. The old text is kept in the browser under `game.unread`, but nothing offers it back.
+- **Should a second try at a year count towards its record?** It does, though the player has seen every price by then. The alternative is to record only the first try.
 
 ## The rules that it keeps
 
@@ -39,17 +45,20 @@ These are proved, for every year and every sequence of moves.
 | The purse is never negative, and every penny is in it, in stock or spent on the ball. The year's reckoning adds up. | `Books`, `Game.play`, `reckoning_adds_up` |
 | A deal's worst and best are what it makes at the ends of its band. "Sure profit" and "no profit" hold for every price in the band. | `outlook_is_true`, `verdict` |
 | Each grade of the ball costs something, and gives more than the one before. | `improvements_are_worth_having` |
+| A grade is on offer exactly when it would give more details, or show a band that's out of reach. | `Game.grade_on_offer` |
+| The stock is listed with its bands as they are now, and not as they were when it was bought. | `Game.stock` |
 | Playing a save's moves again gives the game that they first led to. | `Save.replay` |
 
-The compiler also checks, by the claims in app.stet, that no view or handler makes prices, sharpens a band or passes time except through a new game or a move, and that only the session and a save make moves.
+The compiler also checks, by the claims in app.stet, that no view or handler makes prices, sharpens a band or passes time except through a new game or a move, and that only the session and a save make moves. By the limits in package.stet, only the session starts a game, so a view can't run one of its own to look ahead in.
 
-The proofs stop at the rules. They're about calls that return, so they don't rule out a panic, and they take the numbers in the tables as given. They don't say that the page draws what the rules worked out, or stop it from starting a game of its own to look ahead in.
+The proofs stop at the rules. They're about calls that return, so they don't rule out a panic, and they take the numbers in the tables as given. They don't say that the page draws what the rules worked out, or that session.stet keeps to itself what it could see ahead.
 
 These are only tested:
 
-- That a year keeps its prices from one version to the next. fate.tests has a fingerprint of every price in all 9,999 years. The gate runs it natively, and `stet test --js site/src/fate.tests` runs it as the page's JavaScript.
+- That a year keeps its prices from one version to the next. fate.tests has a fingerprint of every price in all 9,999 years. The gate runs it natively, and as the page's JavaScript.
 - The numbers: each grade's amount and cost, each good's range, storage and supply, the opening purse, the dates and the ranks.
 - That a save reaches the browser's storage and comes back, and that one from the first version still leads to the same game.
+- That a press changes only the game that's on show, even in a tab that has missed another's save. A browser can't lock its storage, so of two saves within a few milliseconds, one may be lost.
 - That the page's words give no detail away while it's loading, and that whatever is loading arrives before the market closes.
 - All that the page shows. Page tests compare its figures with sums done by hand, and read the bands, the dashed line and the prices back from the canvas's pixels.
 - The balance. Robots play whole years, to check that choosing where to look pays, that the first speed and reach earn their cost, and that the fastest ball isn't the best buy.
