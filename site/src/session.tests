@@ -1,4 +1,4 @@
-import test_tabs { BrowserTab, wait }
+import test_tabs { BrowserTab, css, wait }
 import ./helpers { known, open_game, open_save, sharpen, text }
 
 with test_tabs
@@ -149,6 +149,34 @@ test "an old reckoning doesn't erase the game that has begun since" {
   miss_save(tab, `{"year":1751,"moves":["next_market","next_market"]}`)
   tab.click("On to 1751")
   expect text(tab, "#date") == "29 Jan 1751"
+}
+
+test "a tab that's behind asks again before it gives up a game" {
+  tab = open_game()
+  tab.click("New year")
+  miss_save(tab, `{"year":1066,"moves":["next_market"]}`)
+  tab.click("Start")
+  expect tab.has_text(css("dialog"), "Starting one gives up your game of 1066.")
+  tab.click("Start")
+  expect text(tab, "#date, dialog") == "1 Jan 1751"
+}
+
+test "a tab that's behind plays on, even if the save is gone, damaged or can't be written" {
+  set_time_limit(120s)
+  tab = open_game()
+  for is_full in [false, true] {
+    for newer in [none, some("damaged"), some(`{"year":1750}`)] {
+      tab.set_storage_full(false)
+      tab.store(:local, "game", old_save(0))
+      tab.reload()
+      tab.store(:local, "game", newer, is_heard: false)
+      tab.set_storage_full(is_full)
+      for _ in 0..3 { tab.press("n") }
+
+      // Damaged text is no newer game, so the one on show goes on from 12 March.
+      expect text(tab, "#date") == if newer == "damaged" { "23 Apr 1750" } else { "29 Jan 1750" }
+    }
+  }
 }
 
 // Each way to change the saved game, as the buttons to press from 29 January with wool in store.
