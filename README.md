@@ -16,11 +16,21 @@ It's written in Stet, whose pages are experimental, and has been tried only in C
     stet test --scripts # needs Node 22.15 or later, and Chromium
     stet release        # writes the site to site/dist
 
-## Questions for the owner
+## Saves and records
 
-- **Should a save say which rules it was played under?** It doesn't, so a change to the prices or the rules alters games that are under way, and skips any move that's no longer allowed. A version would let such a game be finished under its own rules, or ended with a message.
-- **Should the player be told when a save can't be read?** The page starts a fresh game without a word. The old text is kept in the browser under `game.unread`, but nothing offers it back.
-- **Should a second try at a year count towards its record?** It does, though the player has seen every price by then. The alternative is to record only the first try.
+**Saves have no version.** A year's prices and the meaning of a saved move never change, so a save always leads to the same game.
+
+**The page says when it can't read a save.** There's one notice for a fresh game that stands in for a saved one, and another for records that start again. Each stays until it's dismissed, a move is made or a year is started. The unread text stays where it is until something new is saved over it, and is then kept under `game.unread` or `fortunes.unread`. Until then, a reload meets the same text, and says so again.
+
+**Only a first try sets a year's record.**
+
+- A game has *hindsight* if an earlier game of that year, in this browser, spent a detail or left its first market, whether it was finished or given up. Any other game is a *first try*. Reloading, or opening another tab, changes neither kind into the other.
+- A game with hindsight plays and is ranked like any other. It says "with hindsight" by the date, and New year warns of it beforehand.
+- A year's record is the fortune of its first try, if that was finished. A game with hindsight never sets or changes it. The best fortune with hindsight is kept separately, and the reckoning gives whichever of the two exist.
+- A best that was stored before these rules counts as that year's record, though it may not have been a first try. So an unfinished save of that year from back then has hindsight, and any other old save is a first try.
+- The page knows only what this browser has kept. It can't tell that a year was seen in another browser, or given up before these rules, or played before the records were cleared or lost.
+
+**A chart shows just what the details spent so far have told,** in its shapes and in its figures. A detail that's still loading hasn't been spent.
 
 ## The rules that it keeps
 
@@ -72,7 +82,7 @@ The pictures of the seer and the goods, and the numbers that are lettered on the
 It's all in site/src.
 
 - **The rules** have no vars or views. Start at game.stet, then read prophecy.stet, clerk.stet and books.stet.
-- **session.stet** has the state. A save is a year and its moves, which are played again on loading, so a change to the prices or the rules changes games that are under way. If fate.tests or the old save in session.tests fails, that's what has happened.
+- **session.stet** has the state. A save is a year and its moves, which are played again on loading, so neither the prices nor what a move does may change. If fate.tests, save.tests or the old save in session.tests fails, one of them has, so mend the code.
 - **drawing/** paints the canvases, and **views/** has the markup. Each band has a real button over it, so the game can be played by keyboard.
 
 It uses Stet's look, dialog, shortcuts, icons and data_table. It leaves out toasts, since a market's sales should stay on show until the next one, and tooltips, since a band's question also has to show without a pointer, at the first market.
