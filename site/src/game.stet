@@ -84,6 +84,7 @@ spec fn Game.has_bought(self, good: Good, due: Day, quantity: Quantity, earlier:
 
 pub fn Game.new(year: Year) -> Game {
   claim result.prophecy == Prophecy(year)
+  claim not result.has_seen_prices()
 
   ball = Ball {}
   Game { prophecy: Prophecy(year), books: Books(), ball, details_left: ball.amount(:speed) }
@@ -92,6 +93,9 @@ pub fn Game.new(year: Year) -> Game {
 pub fn Game.today(self) -> Day { @prophecy.today }
 
 pub fn Game.is_over(self) -> Bool { @today() == last_day }
+
+// Whether a detail has been spent, or the first market left.
+pub fn Game.has_seen_prices(self) -> Bool { @today() > 0 or @details_left < @ball.amount(:speed) }
 
 // The furthest day that the ball can see.
 pub fn Game.horizon(self) -> Day { min(@today() + @ball.amount(:reach), last_day) }
@@ -243,6 +247,10 @@ pub fn Game.play(edit self, move: Move) -> Bool {
   }
 
   claim @today() == (old self).today() + if result and move == :next_market { 1 } else { 0 }
+
+  // Just a detail or a new market shows the player more than the opening prices, and for good.
+  claim @has_seen_prices()
+    == ((old self).has_seen_prices() or (result and move is :ask(_, _) | :next_market))
 
   // Nothing that could lose money enters the storehouse unless the player buys it.
   claim move is :buy(_, _, _)

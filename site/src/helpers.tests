@@ -37,3 +37,7 @@ pub fn open_rich_game() -> BrowserTab {
   tab.click("Next market")
   tab
 }
+
+pub fn finish(tab: BrowserTab) {
+  while tab.is_visible("Next market") { tab.click("Next market") }
+}

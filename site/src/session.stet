@@ -11,13 +11,15 @@ import ./sound
 pub data Answer { question: Question, middle: Price, is_yes: Bool }
 
 live saved = storage.slot("game", Save {}, on.outside_change: clear_ball())
-live fortunes = storage.slot("fortunes", Fortunes {})
+live fortunes = storage.slot("fortunes", Fortunes())
 
 pub live year = @saved.value.year
 pub live game = @saved.value.replay()
 
-// The most that this year has ever ended with.
-pub live best = @fortunes.value.best.get(@year) else 0
+pub live has_hindsight = @fortunes.value.gives_hindsight(@saved.value, @game)
+
+// These count the game on show, which isn't in storage yet if it's old, or the records were lost.
+pub live records = with_game(@fortunes.value, @year, @game, @has_hindsight)
 
 // The ball is loading the first of these. A detail isn't spent until it arrives.
 pub var waiting: List<Question> = []
@@ -40,6 +42,11 @@ fn with_answers(take state: Game, questions: [Question]) -> Game {
   state
 }
 
+fn with_game(take known: Fortunes, played: Year, state: Game, is_hindsight: Bool) -> Fortunes {
+  known.note(played, state, is_hindsight)
+  known
+}
+
 // This is the only way to change the save. The player chose `next` from the game on show, so if
 // another tab has saved a different one since, this shows that instead and returns false.
 fn store(next: Save) -> Bool {
@@ -54,7 +61,18 @@ fn store(next: Save) -> Bool {
 // Returns false if the move wasn't made.
 pub fn play(move: Move) -> ignorable Bool {
   var trial = copy @game
-  trial.play(move) and store(Save { year: @year, moves: @saved.value.moves + [move] })
+  if not trial.play(move) { return false }
+  @fortunes.read_again()
+  next = Save { year: @year, moves: @saved.value.moves + [move], has_hindsight: @has_hindsight }
+  if not store(next) { return false }
+  remember(@year, trial, @has_hindsight)
+  true
+}
+
+// This is the only way to change the records. It comes after `store`, since a save that hasn't
+// settled its hindsight would take what it has seen itself for an earlier game's.
+fn remember(played: Year, state: Game, is_hindsight: Bool) {
+  @fortunes.change(it => it.note(played, state, is_hindsight))
 }
 
 pub fn can_ask(question: Question) -> Bool { @once_loaded.can_ask(question.good, question.day) }
@@ -103,15 +121,14 @@ pub fn next_market() {
   if not play(:next_market) { return }
   clear_ball()
   if @game.books.sales.any(sale => sale.day == @game.today()) { sound.coins() }
-  if @game.is_over() { record_fortune(@year, @game.books.purse) }
-}
-
-fn record_fortune(ended: Year, purse: Int) {
-  @fortunes.change(it => it.best[ended] = max(purse, it.best.get(ended) else 0))
 }
 
 // Returns false if another tab has moved on, so that a game is never given up unseen.
 pub fn start(chosen: Year) -> ignorable Bool {
   clear_ball()
-  store(Save { year: chosen })
+  @fortunes.read_again()
+  (last_year, last_game, had_hindsight) = (@year, copy @game, @has_hindsight)
+  if not store(Save { year: chosen, has_hindsight: @records.has_seen(chosen) }) { return false }
+  remember(last_year, last_game, had_hindsight)
+  true
 }

@@ -263,8 +263,10 @@ test "an old save leads to the game that it always did" {
 test "a year's record outlasts a reload, and the year can't be played past its end" {
   tab = open_save(old_save(20))
   for _ in 0..2 { tab.press("n") }
-  expect tab.stored(:local, "game") == old_save(21)
-  expect tab.stored(:local, "fortunes") == `{"best":[[1750,2683]]}`
+  expect tab.stored(:local, "game")
+    == old_save(21).replace(`"next_market"]}`, `"next_market"],"has_hindsight":false}`)
+  expect tab.stored(:local, "fortunes")
+    == `{"best":[[1750,2683]],"best_with_hindsight":[],"seen":[1750]}`
 
   tab.store(
     :local,
@@ -272,7 +274,7 @@ test "a year's record outlasts a reload, and the year can't be played past its e
     `{"year":1750,"moves":["next_market"` + `,"next_market"`.repeat(25) + "]}",
   )
   tab.reload()
-  expect text(tab, "#record") == "Hopeful Peddler takes 1,000p. Your best for 1750 is 2,683p."
+  expect text(tab, "#record") == "Hopeful Peddler takes 1,000p. Your record for 1750 is 2,683p."
 }
 
 test "the game goes on when it can't be saved" {

@@ -36,7 +36,12 @@ pub view Reckoning() {
       if Rank.all.first_where(rank => rank.purse > @accounts.purse) is some(next) {
         "{next.title} takes {money(next.purse)}. "
       }
-      "Your best for {session.year} is {money(max(session.best, @accounts.purse))}."
+      if session.records.best.get(session.year) is some(record) {
+        "Your record for {session.year} is {money(record)}. "
+      }
+      if session.records.best_with_hindsight.get(session.year) is some(best) {
+        "Your best for {session.year} with hindsight is {money(best)}."
+      }
     </p>
     <button class="primary" on.click={session.start(following_year())}>
       "On to {following_year()}"

@@ -1,11 +1,7 @@
-import test_tabs { BrowserTab }
-import ../helpers { known, open_game, open_rich_game, open_save, text }
+import test_tabs
+import ../helpers { finish, known, open_game, open_rich_game, open_save, text }
 
 with test_tabs
-
-fn finish(tab: BrowserTab) {
-  while tab.is_visible("Next market") { tab.click("Next market") }
-}
 
 test "the reckoning and the ledger account for a whole year" {
   set_time_limit(120s)
@@ -18,7 +14,7 @@ test "the reckoning and the ledger account for a whole year" {
   expect text(tab, "#date, #reckoning h2") == "31 Dec 1750 | Hopeful Peddler"
   expect text(tab, "#reckoning b") == "200p | +810p | +1,110p | −200p | 1,920p"
   expect text(tab, "#record")
-    == "Respectable Stallholder takes 5,000p. Your best for 1750 is 1,920p."
+    == "Respectable Stallholder takes 5,000p. Your record for 1750 is 1,920p."
 
   tab.click("Ledger")
   expect text(tab, "tbody td")
@@ -29,11 +25,13 @@ test "the reckoning and the ledger account for a whole year" {
   // A worse try at the same year leaves its record alone, and another year has its own.
   tab.click("Play 1750 again")
   finish(tab)
-  expect text(tab, "#record") == "Hopeful Peddler takes 1,000p. Your best for 1750 is 1,920p."
+  expect text(tab, "#record")
+    == "Hopeful Peddler takes 1,000p. Your record for 1750 is 1,920p."
+      + " Your best for 1750 with hindsight is 200p."
   tab.click("On to 1751")
   expect text(tab, ".terms b") == "8p | 17p | 37p"
   finish(tab)
-  expect text(tab, "#record") == "Hopeful Peddler takes 1,000p. Your best for 1751 is 200p."
+  expect text(tab, "#record") == "Hopeful Peddler takes 1,000p. Your record for 1751 is 200p."
 }
 
 test "each rank is won with just the purse that it takes" {
