@@ -61,6 +61,7 @@ h2 { font-family: var(--font-heading); letter-spacing: 0; }
 .masthead dt { color: var(--muted-foreground); font-size: 0.72rem; }
 .masthead dd { margin: 0; font: 700 1.35rem/1.1 var(--font-heading); font-variant-numeric: lining-nums; }
 #purse { color: var(--primary); }
+#hindsight { color: var(--muted-foreground); font-size: 0.85rem; font-style: italic; font-weight: 400; }
 
 main {
   display: grid;

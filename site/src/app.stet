@@ -94,6 +94,7 @@ view Masthead() {
       <div>
         <dt>"Market {session.game.today() + 1} of {calendar.day_count}"</dt>
         <dd id="date">"{date(session.game.today())} {session.year}"</dd>
+        if session.has_hindsight { <dd id="hindsight">"with hindsight"</dd> }
       </div>
       <div><dt>"Purse"</dt><dd id="purse">{money(session.game.books.purse)}</dd></div>
     </dl>

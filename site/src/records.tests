@@ -1,5 +1,5 @@
 // Which games have hindsight, and what they leave in the records.
-import test_tabs { BrowserTab }
+import test_tabs { BrowserTab, css, wait }
 import ./helpers { finish, open_game, open_save, sharpen, text }
 
 with test_tabs
@@ -7,7 +7,7 @@ with test_tabs
 // From 1 January 1750, this ends with 1,010p.
 fn play_candle_year(tab: BrowserTab) {
   tab.click("Buy candles")
-  tab.click(test_tabs.css("#due-2"))
+  tab.click(css("#due-2"))
   tab.click("Buy")
   finish(tab)
 }
@@ -16,6 +16,16 @@ fn start(tab: BrowserTab, year: Int) {
   tab.click("New year")
   tab.type("Year", "{year}")
   tab.click("Start")
+}
+
+fn has_hindsight(tab: BrowserTab) -> Bool { tab.is_visible("with hindsight") }
+
+fn warns_of(tab: BrowserTab, year: Int) -> Bool {
+  tab.click("New year")
+  tab.type("Year", "{year}")
+  warning = text(tab, "dialog [aria-live] .warning")
+  tab.click("Cancel")
+  warning == "You've seen some of this year's prices, so it won't count for the record."
 }
 
 // The reckoning's sentences about the records, without the one about the next rank.
@@ -43,8 +53,11 @@ test "a year's record is its first try, and later ones are kept apart" {
   tab = open_game()
   finish(tab)
   expect records(tab) == "Your record for 1750 is 200p."
+  expect not has_hindsight(tab)
   tab.click("Play 1750 again")
+  expect has_hindsight(tab)
   tab.reload()
+  expect has_hindsight(tab)
   play_candle_year(tab)
   expect text(tab, "#reckoning h2") == "Hopeful Peddler"
   expect records(tab) == both
@@ -52,36 +65,42 @@ test "a year's record is its first try, and later ones are kept apart" {
   finish(tab)
   expect records(tab) == both
   tab.click("On to 1751")
+  expect not has_hindsight(tab)
   finish(tab)
   expect records(tab) == "Your record for 1751 is 200p."
 }
 
 test "one detail in a game that's given up leaves its year with no record" {
+  set_time_limit(120s)
   tab = open_game()
   sharpen(tab, "candles on 29 Jan")
+  expect not warns_of(tab, 1751) and warns_of(tab, 1750)
   start(tab, 1750)
   play_candle_year(tab)
   expect records(tab) == "Your best for 1750 with hindsight is 1,010p."
 }
 
 test "trading and giving orders at the first market don't use up the first try" {
+  set_time_limit(120s)
   tab = open_game()
   tab.click("Buy onions")
   tab.type("How many", "1")
   tab.click("Buy")
   tab.type("The clerk’s orders", "Buy nothing")
   expect text(tab, "#purse") == "189p"
+  expect not warns_of(tab, 1750)
   start(tab, 1750)
   play_candle_year(tab)
   expect records(tab) == "Your record for 1750 is 1,010p."
 }
 
 test "an old best is the record, and an unfinished old save of its year can't beat it" {
+  set_time_limit(120s)
   tab = open_old(
     `{"year":1750,"moves":[{"buy":["candles",2,10]},"next_market"]}`,
     `{"best":[[1750,200]]}`,
   )
-  expect text(tab, "#date, #purse") == "15 Jan 1750 | 10p"
+  expect text(tab, "#date, #hindsight, #purse") == "15 Jan 1750 | with hindsight | 10p"
   finish(tab)
   expect records(tab) == both
   tab.reload()
@@ -99,7 +118,9 @@ test "any other old save is a first try, and other years keep their bests" {
 }
 
 test "a finished old save that's missing from the records still sets its year's" {
+  set_time_limit(120s)
   tab = open_save(idle_save(26))
+  expect not has_hindsight(tab)
   expect records(tab) == "Your record for 1750 is 200p."
   tab.click("Play 1750 again")
   play_candle_year(tab)
@@ -113,4 +134,95 @@ test "a game with hindsight sets no record, even once the records are lost" {
   tab.reload()
   finish(tab)
   expect records(tab) == "Your best for 1750 with hindsight is 200p."
+}
+
+test "an old save's year is seen, though no move has been made in it since" {
+  tab = open_save(each(idle_save(1), `{"year":1750,"moves":[{"ask":["wool",1]}]}`))
+  expect not has_hindsight(tab) and warns_of(tab, 1750)
+  start(tab, 1751)
+  tab.reload()
+  start(tab, 1750)
+  expect has_hindsight(tab)
+}
+
+test "a detail that never arrived leaves the first try unused" {
+  tab = open_game()
+  tab.click("Sharpen candles on 29 Jan")
+  start(tab, 1750)
+  wait(2s)
+  expect not has_hindsight(tab) and not warns_of(tab, 1750)
+}
+
+test "losing a save doesn't give its year another first try" {
+  tab = open_game()
+  tab.click("Next market")
+  tab.store(:local, "game", each(none, some("damaged")))
+  tab.reload()
+  expect text(tab, "#date, #hindsight") == "1 Jan 1750 | with hindsight"
+}
+
+test "a tab that has missed the records still starts a seen year with hindsight" {
+  tab = open_game()
+  tab.store(:local, "fortunes", `{"best":[[1750,900],[1751,900]]}`, is_heard: false)
+  tab.click(each("Next market", "New year"))
+  if tab.is_visible("Start") { tab.click("Start") }
+  expect has_hindsight(tab)
+}
+
+test "hindsight is known for as long as the page is open, even if nothing can be saved" {
+  tab = open_game()
+  tab.set_storage_full(true)
+  tab.click("Next market")
+  expect not has_hindsight(tab)
+  start(tab, 1751)
+  start(tab, 1750)
+  expect has_hindsight(tab)
+}
+
+test "the word by the date and the warning fit a phone" {
+  tab = open_old(idle_save(17), `{"best":[[1750,200]]}`)
+  tab.resize(360, 700)
+  expect has_hindsight(tab) and not tab.overflows_horizontally(css("html"))
+  tab.click("New year")
+  tab.type("Year", "1750")
+  expect not tab.overflows_horizontally(css("dialog"))
+}
+
+type Step = ask | give_orders | next_market | reload | start(Int)
+
+const steps: List<Step> = [
+  :give_orders, :reload, :start(1750), :ask, :reload, :next_market, :start(1751), :give_orders,
+  :start(1750), :reload, :start(1750), :ask, :start(1751), :next_market, :reload, :give_orders,
+  :start(1752), :start(1751), :next_market, :start(1752), :ask, :start(1752),
+]
+
+test "two tabs that take turns agree with a plain list of the games that were played" {
+  set_time_limit(120s)
+  tabs = [open_game(), open_game()]
+
+  // Each game's year, and whether it has spent a detail or left its first market.
+  var games: List<(Int, Bool)> = [(1750, false)]
+  for turn, step in steps {
+    tab = tabs[turn % 2]
+    match step {
+      :ask => {
+        tab.click("Let her choose")
+        wait(1s)
+      }
+      :give_orders => tab.type("The clerk’s orders", "Buy nothing")
+      :next_market => tab.click("Next market")
+      :reload => tab.reload()
+      :start(year) => {
+        expect warns_of(tab, year) == games.has((year, true))
+        start(tab, year)
+        games.push((year, false))
+      }
+    }
+
+    latest = games.size - 1
+    if step is :ask | :next_market { games[latest].1 = true }
+    for other in tabs {
+      expect has_hindsight(other) == games[..latest].has((games[latest].0, true))
+    }
+  }
 }

@@ -67,10 +67,17 @@ pub view NewYear(on.close) {
         "Year"
         <input inputmode="numeric" value={edit @year}/>
       </label>
-      <p class="muted">
-        "A year has the same prices for everyone, so you can challenge a friend to it."
-        if not session.game.is_over() { " Starting one gives up your game of {session.year}." }
-      </p>
+      <div class="stack" aria-live="polite">
+        <p class="muted">
+          "A year has the same prices for everyone, so you can challenge a friend to it."
+          if not session.game.is_over() { " Starting one gives up your game of {session.year}." }
+        </p>
+        if @year is some(year) and session.records.has_seen(year) {
+          <p class="alert warning">
+            "You've seen some of this year's prices, so it won't count for the record."
+          </p>
+        }
+      </div>
       <footer>
         <button type="button" on.click={on.close()}>"Cancel"</button>
         <button class="primary" disabled={@year is none}>"Start"</button>
