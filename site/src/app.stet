@@ -13,6 +13,7 @@ import ./views/ending { NewYear, Reckoning }
 import ./views/help { Help }
 import ./views/lane { Lane }
 import ./views/ledger { Ledger }
+import ./views/notices { Notices }
 import ./views/office { Clerk, Storehouse, Takings }
 import ./views/shop { Shop }
 import ./views/tent { Tent }
@@ -45,6 +46,7 @@ fn press(event: KeyEvent) {
 view Page() {
   <div class="fair dark" on.keydown={press(event)}>
     <Masthead/>
+    <Notices/>
     <main>
       <div class="booth">
         <Tent/>

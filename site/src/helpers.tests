@@ -17,6 +17,14 @@ pub fn open_save(save: Str) -> BrowserTab {
   tab
 }
 
+pub fn open_stored(save: Str, fortunes: Str) -> BrowserTab {
+  tab = open_game()
+  tab.store(:local, "fortunes", fortunes)
+  tab.store(:local, "game", save)
+  tab.reload()
+  tab
+}
+
 pub fn text(tab: BrowserTab, selector: Str) -> Text { tab.texts(css(selector)).join(" | ") }
 
 // `band` is a good and a date, as in "wool on 15 Jan".

@@ -1,6 +1,6 @@
 // Which games have hindsight, and what they leave in the records.
 import test_tabs { BrowserTab, css, wait }
-import ./helpers { finish, open_game, open_save, sharpen, text }
+import ./helpers { finish, open_game, open_save, open_stored, sharpen, text }
 
 with test_tabs
 
@@ -33,15 +33,7 @@ fn records(tab: BrowserTab) -> Text {
   text(tab, "#record").cut_text("p. ").1 else panic("no records")
 }
 
-// Both are as the page wrote them before there was hindsight.
-fn open_old(save: Str, fortunes: Str) -> BrowserTab {
-  tab = open_game()
-  tab.store(:local, "fortunes", fortunes)
-  tab.store(:local, "game", save)
-  tab.reload()
-  tab
-}
-
+// A save as the page wrote it before there was hindsight.
 fn idle_save(markets: Int) -> Text {
   `{"year":1750,"moves":[` + List.filled(markets, `"next_market"`).join(",") + "]}"
 }
@@ -96,11 +88,12 @@ test "trading and giving orders at the first market don't use up the first try" 
 
 test "an old best is the record, and an unfinished old save of its year can't beat it" {
   set_time_limit(120s)
-  tab = open_old(
+  tab = open_stored(
     `{"year":1750,"moves":[{"buy":["candles",2,10]},"next_market"]}`,
     `{"best":[[1750,200]]}`,
   )
   expect text(tab, "#date, #hindsight, #purse") == "15 Jan 1750 | with hindsight | 10p"
+  expect tab.count(css(".notice")) == 0
   finish(tab)
   expect records(tab) == both
   tab.reload()
@@ -108,7 +101,7 @@ test "an old best is the record, and an unfinished old save of its year can't be
 }
 
 test "any other old save is a first try, and other years keep their bests" {
-  tab = open_old(idle_save(24), `{"best":[[1751,9000],[1066,0]]}`)
+  tab = open_stored(idle_save(24), `{"best":[[1751,9000],[1066,0]]}`)
   tab.click("Next market")
   tab.reload()
   finish(tab)
@@ -128,7 +121,7 @@ test "a finished old save that's missing from the records still sets its year's"
 }
 
 test "a game with hindsight sets no record, even once the records are lost" {
-  tab = open_old(idle_save(24), `{"best":[[1750,9000]]}`)
+  tab = open_stored(idle_save(24), `{"best":[[1750,9000]]}`)
   tab.click("Next market")
   tab.store(:local, "fortunes", none)
   tab.reload()
@@ -180,7 +173,7 @@ test "hindsight is known for as long as the page is open, even if nothing can be
 }
 
 test "the word by the date and the warning fit a phone" {
-  tab = open_old(idle_save(17), `{"best":[[1750,200]]}`)
+  tab = open_stored(idle_save(17), `{"best":[[1750,200]]}`)
   tab.resize(360, 700)
   expect has_hindsight(tab) and not tab.overflows_horizontally(css("html"))
   tab.click("New year")

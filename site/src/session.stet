@@ -21,6 +21,11 @@ pub live has_hindsight = @fortunes.value.gives_hindsight(@saved.value, @game)
 // These count the game on show, which isn't in storage yet if it's old, or the records were lost.
 pub live records = with_game(@fortunes.value, @year, @game, @has_hindsight)
 
+// A slot that meets unreadable text while it has a value keeps that value, so nothing is lost. Each
+// move and each new year gives both slots a value, even if it can't be saved.
+pub live is_game_lost = @saved.is_unreadable and @saved.found is none
+pub live are_records_lost = @fortunes.is_unreadable and @fortunes.found is none
+
 // The ball is loading the first of these. A detail isn't spent until it arrives.
 pub var waiting: List<Question> = []
 pub var answer: Answer? = none

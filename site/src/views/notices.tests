@@ -1,0 +1,92 @@
+import test_tabs { BrowserTab, css, role, wait }
+import ../helpers { open_game, open_stored, text }
+
+with test_tabs
+
+const bad_game = `{"year":1751,"moves":["next_market",{"juggle":3}]}`
+const bad_records = `{"best":[[1750,9000],[1751,12`
+const about_game = "Your saved game couldn't be read, so this is a new one."
+const about_records = "Your records couldn't be read, so they start again."
+
+// These are what a screen reader is told.
+fn notices(tab: BrowserTab) -> Text { tab.texts(role(:alert)).join(" | ") }
+
+test "a game that can't be read is owned up to until a move is made, and its text is kept" {
+  tab = open_game()
+  expect notices(tab) == ""
+  tab.store(:local, "game", bad_game)
+  tab.reload()
+  wait(20s)
+  expect text(tab, "#date, #purse") == "1 Jan 1750 | 200p"
+  expect notices(tab) == about_game
+  tab.click("Next market")
+  expect (text(tab, "#date"), notices(tab)) == ("15 Jan 1750", "")
+  tab.reload()
+  expect (text(tab, "#date"), notices(tab)) == ("15 Jan 1750", "")
+  expect tab.stored(:local, "game.unread") == bad_game
+}
+
+test "records that can't be read have their own notice, and dismissing it changes nothing" {
+  save = `{"year":1750,"moves":["next_market"]}`
+  tab = open_stored(save, bad_records)
+  expect (text(tab, "#date"), notices(tab)) == ("15 Jan 1750", about_records)
+  tab.click("Dismiss")
+  expect (text(tab, "#date, #hindsight, #purse"), notices(tab)) == ("15 Jan 1750 | 200p", "")
+  expect tab.stored(:local, "game") == save
+  tab.click("Next market")
+  tab.reload()
+  expect notices(tab) == ""
+  expect tab.stored(:local, "fortunes.unread") == bad_records
+}
+
+test "each notice is dismissed by itself" {
+  tab = open_stored(bad_game, bad_records)
+  expect notices(tab) == "{about_game} | {about_records}"
+  tab.click(css(".notice:first-of-type button"))
+  expect notices(tab) == about_records
+  tab.press_in("Dismiss", "enter")
+  expect notices(tab) == ""
+  tab.press("n")
+  expect text(tab, "#date") == "15 Jan 1750"
+}
+
+test "any move or a new year ends both notices, even if it can't be saved" {
+  tab = open_stored(bad_game, bad_records)
+  tab.set_storage_full(each(false, true))
+  tab.click("New year")
+  tab.click("Cancel")
+  expect tab.count(css(".notice")) == 2
+  for label in each(
+    ["Sharpen wool on 15 Jan"][..],
+    ["Buy wool", "Buy"][..],
+    ["New year", "Start"][..],
+  ) {
+    tab.click(label)
+  }
+
+  wait(1s)
+  expect tab.count(css(".notice")) == 0
+}
+
+test "nothing is said to be lost while the page still has it" {
+  tab = open_stored(`{"year":1751,"moves":["next_market"]}`, `{"best":[[1750,9000]]}`)
+  tab.store(:local, "game", bad_game)
+  tab.store(:local, "fortunes", bad_records)
+  expect (text(tab, "#date"), notices(tab)) == ("15 Jan 1751", "")
+  tab.click("Next market")
+  tab.reload()
+  expect (text(tab, "#date"), notices(tab)) == ("29 Jan 1751", "")
+  expect tab.stored(:local, "fortunes")
+    == `{"best":[[1750,9000]],"best_with_hindsight":[],"seen":[1751]}`
+}
+
+test "the notices fit a phone, and cover nothing" {
+  tab = open_stored(bad_game, bad_records)
+  tab.resize(360, 700)
+  expect not tab.overflows_horizontally(css("html, .notice"))
+  for notice in tab.bounding_boxes(css(".notice")) {
+    expect notice.y + notice.height < tab.bounding_box(css("main")).y
+  }
+
+  expect tab.bounding_box("Next market").y < 660.0
+}
