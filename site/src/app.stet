@@ -2,6 +2,7 @@
 import icons { Icon }
 import widgets/shortcuts
 import ./calendar { date }
+import ./drawing/paint { Ink, Lettering }
 import ./fate
 import ./game { Game }
 import ./goods { Good }
@@ -25,6 +26,8 @@ claim never uses fate.prices except [Prophecy.new]
 claim never uses Prophecy.sharpen except [Game.play]
 claim never uses Prophecy.pass_fortnight except [Game.play]
 claim never uses Game.play except [session.play, session.with_answers, Save.replay]
+
+with Lettering = Ink {}
 
 type Popup = help | ledger | new_year
 

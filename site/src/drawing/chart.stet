@@ -3,7 +3,7 @@ import browser
 import ../calendar { Day, day_count }
 import ../game { Game }
 import ../goods { Good }
-import ./paint { Color, Sheet, cream, mint, mist, night, scatter }
+import ./paint { Color, Lettering, Sheet, cream, mint, mist, night, scatter }
 import ./timeline { Timeline }
 
 // Where a day's band is drawn, as fractions of the chart. Shapes glide to their places.
@@ -111,6 +111,11 @@ fn Chart.draw_static(self, day: Day) {
 
 // A band's floor turns green once it guarantees a profit.
 fn Chart.draw_ends(self, day: Day, is_sure: Bool) {
+  // The figures are the band's own ends, and an exact price is lettered once.
+  spec told = @game.prophecy.band(@good, day)
+  claim Lettering.write.calls.map(call => call.args.text)
+    == if told.low == told.high { ["{told.low}"] } else { ["{told.high}", "{told.low}"] }
+
   Area { left, top, width, height } = @area(day)
   band = @game.prophecy.band(@good, day)
   floor_color = if is_sure { mint } else { @color() }
@@ -143,6 +148,9 @@ fn Chart.draw_old_bands(self) {
 }
 
 fn Chart.draw_prices(self) {
+  claim Lettering.write.calls.map(call => call.args.text)
+    == ["{@game.prophecy.truth(@good, @game.today())}p"]
+
   var points = List<(F64, F64)>()
   for day in 0..day_count {
     price = @game.prophecy.price_on(@good, day) else break

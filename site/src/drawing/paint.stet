@@ -74,9 +74,22 @@ pub fn Sheet.write(self, text: Str, x: F64, y: F64, color: Color, size: Int = 12
   @pen.line_join = :round
   @pen.line_width = 4
   @pen.stroke_style = night.css(opacity: 0.8)
-  @pen.stroke_text(text, x, y)
   @pen.fill_style = color.css()
-  @pen.fill_text(text, x, y)
+  Lettering.write(@pen, text, x, y)
+}
+
+// Text can't be read back from pixels, so it reaches a canvas through a port that a test can hear.
+pub port Lettering {
+  write(pen: CanvasRenderingContext2D, text: Str, x: F64, y: F64)
+}
+
+pub data Ink {}
+
+pub Ink is Lettering {
+  fn write(self, pen: CanvasRenderingContext2D, text: Str, x: F64, y: F64) {
+    pen.stroke_text(text, x, y)
+    pen.fill_text(text, x, y)
+  }
 }
 
 pub fn Sheet.line(self, points: [(F64, F64)], color: Str, width: F64, dash: F64 = 0.0) {

@@ -80,3 +80,18 @@ test "today's price is drawn inside the band that foretold it" {
   expect color(tab, width * 0.155, 64) == TestColor { r: 250, g: 240, b: 220, a: 255 }
   expect painted(tab, width * 0.155) == [20, 110]
 }
+
+// chart.tests reads the figures on their way to the canvas, and this sees that they get there.
+test "a band's figures are inked in its color, over and under it" {
+  tab = open_game()
+  wait(1s)
+  x = column(tab, "15 Jan") - 25.0
+  height = tab.bounding_box(css(wool_chart)).height
+  for y in [11.0, height - 30.0] {
+    inked = List.filled_by(60, spot => {
+      tab.color_at(css(wool_chart), x - 5.0 + F64(spot % 10), y - 3.0 + F64(spot / 10))
+    })
+
+    expect inked.any(ink => ink.a > 200 and ink.b > 200 and ink.r < 140)
+  }
+}

@@ -1,0 +1,127 @@
+// These read back what the page letters on its charts, and where.
+import browser
+import test_tabs { BrowserTab, css, wait }
+import ../calendar { date, last_day }
+import ../fate
+import ../helpers { known, open_game, open_save, sharpen }
+
+data Listener {}
+
+Listener is Lettering {
+  fn write(self, _pen: CanvasRenderingContext2D, _text: Str, _x: F64, _y: F64) {}
+}
+
+with test_tabs, Lettering = Listener {}
+
+data Label { pen: CanvasRenderingContext2D, text: Text, x: Int, y: Int }
+
+fn pixel(place: F64) -> Int {
+  place.round().to_int() else panic("{place} isn't on a canvas")
+}
+
+// Each thing that's lettered on any canvas in the next few frames, once.
+fn listen() -> List<Label> {
+  earlier = Lettering.write.calls.size
+  wait(250ms)
+  var labels = List<Label>()
+  for call in Lettering.write.calls[earlier..] {
+    heard = call.args
+    label = Label { pen: heard.pen, text: heard.text, x: pixel(heard.x), y: pixel(heard.y) }
+    if not labels.has(label) { labels.push(label) }
+  }
+
+  labels
+}
+
+fn canvas(good: Good) -> Text { css(".lane.{good.name} .plot canvas") }
+
+// A chart's scale runs from its dearest price, 20 pixels below the top, to 0p, 40 above the bottom.
+fn height_of_price(height: F64, good: Good, price: Int) -> F64 {
+  20.0 + (height - 60.0) * F64(good.dearest - price) / F64(good.dearest)
+}
+
+// Every figure on a chart but its scale's, from left to right, as in "10p | 1 to 64 | 28". Each has
+// to be beside the height of its price, and a band's have to be under its own button.
+fn figures(tab: BrowserTab, labels: [Label], good: Good) -> Text {
+  // The charts are drawn in the goods' order, and each says "Now" once.
+  now = labels.filter(label => label.text == "Now")[Int(good)]
+  chart = tab.bounding_box(canvas(good))
+  buttons = css(".lane.{good.name} button.day")
+  var columns: List<Int> = [now.x]
+  if tab.count(buttons) > 0 {
+    columns += tab.bounding_boxes(buttons).map(box => pixel(box.x + box.width / 2.0 - chart.x))
+  }
+
+  var found = List.filled(columns.size, List<Text>()), scale = List<Int>()
+  for label in labels.filter(label => label.pen == now.pen).sorted_by(label => -label.y) {
+    // The dates are along the bottom.
+    if label.y == now.y and label.x <= now.x { continue }
+    price = label.text.replace("p", "").to_int() else panic("{label.text} isn't a price")
+    above = pixel(height_of_price(chart.height, good, price)) - label.y
+    if label.x < 20 {
+      expect above.abs() <= 1
+      scale.push(price)
+      continue
+    }
+
+    column = columns.find_where(x => (x - label.x).abs() <= 1)
+      else panic("{label.text} is in no day's column")
+    is_floor = column > 0 and found[column].is_empty()
+    expect 8 <= (if is_floor { -above } else { above }) <= 15
+    found[column].push(label.text)
+  }
+
+  expect scale == [good.dearest / 2, good.dearest]
+  found.map(column => column.join(" to ")).join(" | ")
+}
+
+test "a chart letters today's price, and both ends of each band" {
+  tab = open_game()
+  expect figures(tab, listen(), :onions) == "10p | 1 to 64 | 1 to 64"
+  sharpen(tab, "onions on 15 Jan")
+  expect figures(tab, listen(), :onions) == "10p | 1 to 32 | 1 to 64"
+  sharpen(tab, "onions on 15 Jan")
+  labels = listen()
+  expect figures(tab, labels, :onions) == "10p | 17 to 32 | 1 to 64"
+  expect figures(tab, labels, :candles) == "17p | 1 to 128 | 1 to 128"
+  expect figures(tab, labels, :wool) == "23p | 1 to 256 | 1 to 256"
+}
+
+test "a band that's down to one price letters it once" {
+  asks = `,{"ask":["onions",4]}`.repeat(6)
+  tab = open_save(
+    `{"year":1750,"moves":[{"buy":["candles",2,10]},"next_market","next_market",`
+      + `{"improve":"speed"},{"improve":"speed"}`
+      + asks
+      + "]}"
+  )
+  expect figures(tab, listen(), :onions) == "22p | 1 to 64 | 23"
+}
+
+test "all year, the figures are the day's true price and the bands that the buttons describe" {
+  set_time_limit(480s)
+  tab = open_save(
+    `{"year":1750,"moves":[{"buy":["candles",2,10]},"next_market","next_market",`
+      + `{"improve":"speed"},{"improve":"reach"}]}`
+  )
+  for today in 2..=last_day {
+    tab.press("s")
+
+    // A hidden tab draws nothing, which makes the wait much cheaper.
+    tab.hide()
+    wait(4s)
+    tab.show()
+    labels = listen()
+    for good in Good.all {
+      var expected: List<Text> = ["{fate.prices(1750, good)[today]}p"]
+      for day in today + 1..=min(today + 3, last_day) {
+        band = known(tab, "{good.name} on {date(day)}") else panic("no band")
+        expected.push(band.cut('p').0.replace("–", " to "))
+      }
+
+      expect figures(tab, labels, good) == expected.join(" | ")
+    }
+
+    tab.press("n")
+  }
+}
