@@ -1,9 +1,9 @@
-// These read back what the page letters on its charts, and where.
+// These read back what the page letters on its canvases, and what it shows of a loading detail.
 import browser
-import test_tabs { BrowserTab, css, wait }
+import test_tabs { BrowserTab, TestColor, css, open_blank_tab, wait }
 import ../calendar { date, last_day }
 import ../fate
-import ../helpers { known, open_game, open_save, sharpen }
+import ../helpers { known, open_game, open_save, sharpen, text }
 
 data Listener {}
 
@@ -41,7 +41,8 @@ fn height_of_price(height: F64, good: Good, price: Int) -> F64 {
 }
 
 // Every figure on a chart but its scale's, from left to right, as in "10p | 1 to 64 | 28". Each has
-// to be beside the height of its price, and a band's have to be under its own button.
+// to be beside the height of its price, and a band's have to be under its own button, by an end
+// that's drawn.
 fn figures(tab: BrowserTab, labels: [Label], good: Good) -> Text {
   // The charts are drawn in the goods' order, and each says "Now" once.
   now = labels.filter(label => label.text == "Now")[Int(good)]
@@ -57,7 +58,8 @@ fn figures(tab: BrowserTab, labels: [Label], good: Good) -> Text {
     // The dates are along the bottom.
     if label.y == now.y and label.x <= now.x { continue }
     price = label.text.replace("p", "").to_int() else panic("{label.text} isn't a price")
-    above = pixel(height_of_price(chart.height, good, price)) - label.y
+    y = height_of_price(chart.height, good, price)
+    above = pixel(y) - label.y
     if label.x < 20 {
       expect above.abs() <= 1
       scale.push(price)
@@ -68,6 +70,7 @@ fn figures(tab: BrowserTab, labels: [Label], good: Good) -> Text {
       else panic("{label.text} is in no day's column")
     is_floor = column > 0 and found[column].is_empty()
     expect 8 <= (if is_floor { -above } else { above }) <= 15
+    expect tab.color_at(canvas(good), F64(label.x), y).a == 255
     found[column].push(label.text)
   }
 
@@ -124,4 +127,61 @@ test "all year, the figures are the day's true price and the bands that the butt
 
     tab.press("n")
   }
+}
+
+// Which of these prices the candles' band for 29 January is painted over.
+fn painted(tab: BrowserTab) -> List<Int> {
+  (chart, button) =
+    (tab.bounding_box(canvas(:candles)), tab.bounding_box("Sharpen candles on 29 Jan"))
+  x = button.x + button.width / 2.0 - chart.x
+  [1, 10, 45, 60, 68, 110, 128].filter(price => {
+    tab.color_at(canvas(:candles), x, height_of_price(chart.height, :candles, price)).a > 10
+  })
+}
+
+test "a band is drawn and lettered as it was until its detail has arrived" {
+  tab = open_game()
+  tab.click("Sharpen candles on 29 Jan")
+  wait(250ms)
+  expect figures(tab, listen(), :candles) == "17p | 1 to 128 | 1 to 128"
+  expect painted(tab) == [1, 10, 45, 60, 68, 110, 128]
+  expect text(tab, ".queued") == "?"
+  wait(2s)
+  expect figures(tab, listen(), :candles) == "17p | 1 to 128 | 65 to 128"
+  expect painted(tab) == [68, 110, 128]
+}
+
+// What every canvas letters, and a grid of its pixels, while three details are loading.
+fn canvases_while_loading(year: Int) -> (List<(Text, Int, Int)>, List<TestColor>) {
+  tab = open_blank_tab(browser: "{year}")
+  tab.set_frame_rate(4)
+  tab.set_reduced_motion(true)
+  tab.store(:local, "game", "\{\"year\":{year}}")
+  tab.visit("/")
+  tab.click("Sharpen candles on 29 Jan")
+  tab.click("Let her choose")
+  labels = (listen() + listen()).map(label => (label.text, label.x, label.y))
+  var colors = List<TestColor>()
+  for target in Good.all.map(good => canvas(good)) + [css(".tent canvas")] {
+    box = tab.bounding_box(target)
+    for spot in 0..24 * 24 {
+      (across, down) = (F64(spot % 24) / 24.0, F64(spot / 24) / 24.0)
+      colors.push(tab.color_at(target, box.width * across, box.height * down))
+    }
+  }
+
+  expect text(tab, ".queued") == "? | ? | ?"
+  tab.close()
+  (labels, colors)
+}
+
+test "no canvas gives a detail away before it has loaded" {
+  set_time_limit(240s)
+
+  // These years open at the same prices, but candles fetch 100p on 29 January in one, and 24p in
+  // the other.
+  (one, other) = (canvases_while_loading(1750), canvases_while_loading(2888))
+  expect one.0.any(label => label.0 == "17p") and one.1.any(color => color.a == 255)
+  expect one.0 == other.0
+  expect one.1 == other.1
 }
