@@ -28,7 +28,7 @@ It's written in Stet, whose pages are experimental, and has been tried only in C
 - A game with hindsight plays and is ranked like any other. It says "with hindsight" by the date, and New year warns of it beforehand.
 - A year's record is the fortune of its first try, if that was finished. A game with hindsight never sets or changes it. The best fortune with hindsight is kept separately, and the reckoning gives whichever of the two exist.
 - A best that was stored before these rules counts as that year's record, though it may not have been a first try. So an unfinished save of that year from back then has hindsight, and any other old save is a first try.
-- The page knows only what this browser has kept. It can't tell that a year was seen in another browser, or given up before these rules, or played before the records were cleared or lost.
+- The page knows only what this browser has kept. It can't tell that a year was seen in another browser, or given up before these rules, or played before the records were cleared or lost. A tab that's been open since before these rules goes on recording as it did.
 
 **A chart shows just what the details spent so far have told,** in its shapes and in its figures. A detail that's still loading hasn't been spent.
 
@@ -57,25 +57,33 @@ These are proved, for every year and every sequence of moves.
 | Each grade of the ball costs something, and gives more than the one before. | `improvements_are_worth_having` |
 | A grade is on offer exactly when it would give more details, or show a band that's out of reach. | `Game.grade_on_offer` |
 | The stock is listed with its bands as they are now, and not as they were when it was bought. | `Game.stock` |
-| Playing a save's moves again gives the game that they first led to. | `Save.replay` |
+| Playing a save's moves again gives the game that they first led to, with hindsight or without. | `Save.replay` |
+| A game has seen prices exactly when it has spent a detail or left its first market. | `Game.new`, `Game.play` |
+| Noting a game in the records marks its year as seen if it has seen prices or has hindsight, and touches no other year. | `Fortunes.note` |
+| A game that's noted as having hindsight never sets or changes a record. Once it's finished, it counts towards the best with hindsight. A finished first try sets its year's record, if there's none. | `Fortunes.note` |
+| Nothing that's noted changes or removes a record, or forgets a year that was seen. | `Fortunes` |
+| A band's figures are its two ends, and today's figure is the true price, in the game that the chart is given. | `Chart.draw_ends`, `Chart.draw_prices` |
 
 The compiler also checks, by the claims in app.stet, that no view or handler makes prices, sharpens a band or passes time except through a new game or a move, and that only the session and a save make moves. By the limits in package.stet, only the session starts a game, so a view can't run one of its own to look ahead in.
 
-The proofs stop at the rules. They're about calls that return, so they don't rule out a panic, and they take the numbers in the tables as given. They don't say that the page draws what the rules worked out, or that session.stet keeps to itself what it could see ahead.
+The proofs stop at the rules. They're about calls that return, so they don't rule out a panic, and they take the numbers in the tables as given. Apart from a chart's figures, they don't say that the page draws what the rules worked out. Nor do they say that session.stet keeps to itself what it could see ahead.
 
 These are only tested:
 
 - That a year keeps its prices from one version to the next. fate.tests has a fingerprint of every price in all 9,999 years. The gate runs it natively, and as the page's JavaScript.
+- That a saved move keeps its meaning. save.tests has a fingerprint of a hundred years that are played with every kind of move.
+- Which games have hindsight, and that session.stet notes each game as the right kind. records.tests tries reloads, two tabs, old saves, and storage that's lost or full.
+- The notices about what can't be read. They're marked as alerts, but no real screen reader was tried.
 - The numbers: each grade's amount and cost, each good's range, storage and supply, the opening purse, the dates and the ranks.
 - That a save reaches the browser's storage and comes back, and that one from the first version still leads to the same game.
 - That a press changes only the game that's on show, even in a tab that has missed another's save. A browser can't lock its storage, so of two saves within a few milliseconds, one may be lost.
-- That the page's words give no detail away while it's loading, and that whatever is loading arrives before the market closes.
-- All that the page shows. Page tests compare its figures with sums done by hand, and read the bands, the dashed line and the prices back from the canvas's pixels.
+- That neither the page's words nor its canvases give a detail away while it's loading, and that whatever is loading arrives before the market closes.
+- All that the page shows. Page tests compare its figures with sums done by hand, and read the bands, the dashed line and the prices back from the canvas's pixels. chart.tests hears what each chart letters, and where, through a whole year.
 - The balance. Robots play whole years, to check that choosing where to look pays, that the first speed and reach earn their cost, and that the fastest ball isn't the best buy.
 
-The ranges of days, quantities and years are checked at run time, as a save is read. A save that breaks one starts a fresh game.
+The ranges of days, quantities and years are checked at run time, as a save is read. A save that breaks one can't be read, so it starts a fresh game.
 
-The pictures of the seer and the goods, and the numbers that are lettered on the canvas, were only checked by eye. No test listens to the chimes.
+The pictures of the seer and the goods, and the dates on the charts, were only checked by eye. The figures are checked as far as `Ink` in paint.stet, which hands them to the browser. Past that, a test sees that they leave ink, but can't read it. No test listens to the chimes.
 
 ## The code
 
@@ -83,6 +91,6 @@ It's all in site/src.
 
 - **The rules** have no vars or views. Start at game.stet, then read prophecy.stet, clerk.stet and books.stet.
 - **session.stet** has the state. A save is a year and its moves, which are played again on loading, so neither the prices nor what a move does may change. If fate.tests, save.tests or the old save in session.tests fails, one of them has, so mend the code.
-- **drawing/** paints the canvases, and **views/** has the markup. Each band has a real button over it, so the game can be played by keyboard.
+- **drawing/** paints the canvases, with all text going through `Sheet.write`, and **views/** has the markup. Each band has a real button over it, so the game can be played by keyboard.
 
-It uses Stet's look, dialog, shortcuts, icons and data_table. It leaves out toasts, since a market's sales should stay on show until the next one, and tooltips, since a band's question also has to show without a pointer, at the first market.
+It uses Stet's look, dialog, shortcuts, icons and data_table. It leaves out toasts, since a market's sales should stay on show until the next one. The notices use the look's alert, since a toast would cover the charts on a phone, and can be taken back at a move only if it has a second button. It also leaves out tooltips, since a band's question also has to show without a pointer, at the first market.
