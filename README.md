@@ -6,6 +6,7 @@ A trading game about how much certainty is worth buying. A fairground seer can s
 - **Get a whole band above the dashed line,** which is today's price plus storage. Your clerk buys on that guarantee as you leave for the next market, and sells on the day.
 - **Buy by hand** to take risks that he won't. Storage is paid in advance, and selling early refunds what's left of it.
 - **Spend profits on speed or reach.** A market has only so much for sale, so seeing a high price sooner lets you stock up more often. No more reach is sold once the ball sees 31 December.
+- **Buy a licence to promise goods now,** and buy them on the day. Then a low band earns something too.
 
 The game is saved in your browser. A year's number decides its prices, so a friend can play the same one. Tabs share one game. If a tab has fallen behind another, a press there only brings it up to date.
 
@@ -15,6 +16,24 @@ It's written in Stet, whose pages are experimental, and has been tried only in C
     stet prove          # proves the claims
     stet test --scripts # needs Node 22.15 or later, and Chromium
     stet release        # writes the site to site/dist
+
+## Promises
+
+**A contractor's licence** costs 300p and lasts the year. It's paid from profits like an improvement, works at once, isn't sold once the year is over, and counts under "Spent on certainty". Without it there are no promises, and a game has the trades and the fortune that it always had.
+
+**A promise** is for some units of one good, on a later market day within reach. On that day, each unit makes the customer's price less the true price, which may be a loss. There's no storage, and the stall and the stock are untouched.
+
+| Customer | Pays | Wants for any one day, from you and the clerk together |
+|-|-|-|
+| The innkeeper | 22p a sack of onions | up to 20 |
+| The bishop | 44p a crate of candles | up to 10 |
+| The navy | 88p a bale of wool | up to 6 |
+
+- **The deposit** for each unit is the amount by which the band's top exceeds the customer's price, if it does. A promise is refused if the purse can't pay that. When a detail arrives that lowers the top, the surplus returns at once. The rest returns on the day, with the profit or less the loss. A deposit can't be spent, but like stock it isn't a loss when working out what can be spared.
+- **A promise can be taken back** at the market where it was made, even after a detail has been spent on its band. That returns its deposit, and leaves nothing in the ledger. After that it's binding.
+- **The clerk** buys as before. As the market closes, he also promises all that's still wanted, for every good and day in reach whose band's top is below the customer's price. His 10% and 25% are measured against that top, and "Do nothing" stops both.
+- **A sure promise** is a band that's wholly below the customer's price, whether or not more is wanted. With a licence, a band is called "no profit" only if neither buying nor promising could make one.
+- **A kept promise** counts in the reckoning under whoever made it.
 
 ## Saves and records
 
