@@ -1,7 +1,8 @@
-// The purse, the storehouse and the ledger.
+// The purse, the storehouse, the open promises and the ledger.
 import ./calendar { Day }
 import ./goods { Good }
 import ./lot { Lot, Sale, Trader }
+import ./promise { Contract, Delivery, Promise }
 import ./prophecy { Prophecy }
 
 pub const opening_purse = 200
@@ -11,11 +12,19 @@ pub type Books {
   pub readonly lots: List<Lot>,
   pub readonly sales: List<Sale>,
   pub readonly invested: Int = 0,
+  pub readonly promises: List<Promise> = [],
+  pub readonly deliveries: List<Delivery> = [],
 }
   // Nobody goes into debt, and every penny is accounted for.
   claim @purse >= 0
-  claim @purse + @invested + @lots.sum(lot => lot.cost())
-    == opening_purse + @sales.sum(sale => sale.profit())
+  claim @purse + @invested + @lots.sum(lot => lot.cost()) + deposits(@promises)
+    == opening_purse + @profits()
+
+pub spec fn Books.profits(self) -> Int {
+  @sales.sum(sale => sale.profit()) + @deliveries.sum(delivery => delivery.profit())
+}
+
+pub fn deposits(promises: [Promise]) -> Int { promises.sum(promise => promise.deposit()) }
 
 pub fn Books.new() -> Books { Books { purse: opening_purse, lots: [], sales: [] } }
 
@@ -31,11 +40,12 @@ pub fn Books.trades(self) -> List<Sale> {
 
 pub fn Books.profit_by(self, trader: Trader) -> Int {
   @sales.filter(sale => sale.trader() == trader).sum(sale => sale.profit())
+    + @deliveries.filter(kept => kept.promise.maker == trader).sum(kept => kept.profit())
 }
 
 // The lines of the year's reckoning add up to the fortune.
 pub proof fn reckoning_adds_up(books: Books) {
-  require books.lots.is_empty()
+  require books.lots.is_empty() and books.promises.is_empty()
   claim books.purse
     == opening_purse + books.profit_by(:clerk) + books.profit_by(:player) - books.invested
 }
@@ -69,18 +79,35 @@ pub spec fn Books.taken(self, good: Good, day: Day) -> Int {
     )
 }
 
-// What can be spent on the ball without touching the opening purse, whether that's in coin or in
-// stock. Without this limit, a first click could leave the player with nothing to trade all year.
-pub fn Books.spare(self) -> Int {
-  claim result == max(0, min(@purse, @sales.sum(sale => sale.profit()) - @invested))
+// How much more of a good its customer wants for a day that's still to come.
+pub fn Books.wanted(self, good: Good, day: Day) -> Int {
+  claim result == good.wants - promised(@promises, good, day) and result <= good.wants
 
-  (@purse + @lots.sum(lot => lot.cost()) - opening_purse).clamp(0, @purse)
+  made = @promises.filter(promise => promise.contract.good == good and promise.contract.due == day)
+  good.wants - made.sum(promise => Int(promise.quantity))
+}
+
+// How many units of a good `promises` are for on that day.
+pub spec fn promised(promises: [Promise], good: Good, day: Day) -> Int {
+  promises.sum(promise => if promise.contract.good == good and promise.contract.due == day {
+    Int(promise.quantity)
+  } else {
+    0
+  })
+}
+
+// What can be spent on certainty without touching the opening purse, whether that's in coin, stock
+// or deposits. Without this limit, a first click could leave the player with nothing to trade.
+pub fn Books.spare(self) -> Int {
+  claim result == max(0, min(@purse, @profits() - @invested))
+
+  (@purse + @lots.sum(lot => lot.cost()) + deposits(@promises) - opening_purse).clamp(0, @purse)
 }
 
 pub fn Books.invest(edit self, cost: Size) {
   proved require 0 < cost <= @spare()
   claim @purse == old @purse - cost and @has_invested(cost, old self)
-  claim @invested <= @sales.sum(sale => sale.profit())
+  claim @invested <= @profits()
 
   @purse -= cost
   @invested += cost
@@ -114,7 +141,7 @@ pub fn Books.sell(edit self, index: Int, prophecy: Prophecy) {
 pub fn Books.sell_due(edit self, prophecy: Prophecy) {
   proved require every lot in @lots { lot.deal.due >= prophecy.today }
   claim every lot in @lots { lot.deal.due > prophecy.today }
-  claim @has_settled(old @lots, prophecy, old self)
+  claim @has_settled(old @lots, prophecy, old self) and @has_promises_of(old self)
   claim every good: Good {
     every day: Day { @taken(good, day) <= (old self).taken(good, day) }
   }
@@ -122,6 +149,7 @@ pub fn Books.sell_due(edit self, prophecy: Prophecy) {
   while @lots.find_where(lot => lot.deal.due == prophecy.today) is some(index) {
     invariant @lots.filter(lot => lot.deal.due != prophecy.today)
       == (old @lots).filter(lot => lot.deal.due != prophecy.today)
+    invariant @has_promises_of(old self)
     invariant @sales + sales_of(@lots, prophecy) == old @sales + sales_of(old @lots, prophecy)
 
     // No lot before this one is due, so its sale comes next.
@@ -136,9 +164,60 @@ pub fn Books.sell_due(edit self, prophecy: Prophecy) {
   }
 }
 
-// Each of these three says all that has happened to the books since `earlier`.
+pub fn Books.promise(edit self, promises: [Promise]) {
+  proved require deposits(promises) <= @purse
+
+  @purse -= deposits(promises)
+  @promises.extend(promises)
+}
+
+pub fn Books.take_back(edit self, index: Int) {
+  proved require 0 <= index < @promises.size
+  claim @has_taken_back(index, old self)
+
+  promise = @promises.remove(index)
+  @purse += promise.deposit()
+}
+
+// Gives each promise its band as it is now, and returns any deposit that's no longer needed.
+pub fn Books.return_surplus(edit self, prophecy: Prophecy) {
+  proved require every promise in @promises {
+    prophecy.band(promise.contract.good, promise.contract.due).high <= promise.contract.band.high
+  }
+
+  claim @has_returned_surplus(prophecy, old self) and @purse >= old @purse
+
+  held = deposits(@promises)
+  @promises = @promises.map(promise => {
+    band = prophecy.band(promise.contract.good, promise.contract.due)
+    Promise { ..promise, contract: Contract { ..promise.contract, band } }
+  })
+
+  @purse += held - deposits(@promises)
+}
+
+// A promise's deposit covers any loss, so keeping it never takes from the purse.
+pub fn Books.keep_due(edit self, prophecy: Prophecy) {
+  proved require every promise in @promises {
+    promise.contract.band == prophecy.band(promise.contract.good, promise.contract.due)
+  }
+
+  claim @has_kept(old @promises, prophecy, old self) and @has_trades_of(old self)
+  claim @purse >= old @purse
+
+  due = @promises.filter(promise => promise.contract.due == prophecy.today)
+  kept = due.map(promise => Delivery { promise, price: prophecy.price_today(promise.contract.good) })
+  @purse += kept.sum(delivery => delivery.promise.deposit() + delivery.profit())
+  @promises.retain(promise => promise.contract.due != prophecy.today)
+  @deliveries.extend(kept)
+}
+
+// Each of these four says all that has happened to the books since `earlier`.
 pub spec fn Books.has_invested(self, cost: Int, earlier: Books) -> Bool {
-  @invested == earlier.invested + cost and @lots == earlier.lots and @sales == earlier.sales
+  @invested == earlier.invested + cost
+    and @lots == earlier.lots
+    and @sales == earlier.sales
+    and @has_promises_of(earlier)
 }
 
 pub spec fn Books.has_sold(self, index: Int, prophecy: Prophecy, earlier: Books) -> Bool {
@@ -146,6 +225,36 @@ pub spec fn Books.has_sold(self, index: Int, prophecy: Prophecy, earlier: Books)
     and @lots == earlier.lots[..index] + earlier.lots[index + 1..]
     and @sales == earlier.sales + [sold_today(earlier.lots[index], prophecy)]
     and @invested == earlier.invested
+    and @has_promises_of(earlier)
+}
+
+pub spec fn Books.has_taken_back(self, index: Int, earlier: Books) -> Bool {
+  0 <= index < earlier.promises.size
+    and @promises == earlier.promises[..index] + earlier.promises[index + 1..]
+    and @purse == earlier.purse + earlier.promises[index].deposit()
+    and @deliveries == earlier.deliveries
+    and @has_trades_of(earlier)
+}
+
+pub spec fn Books.has_returned_surplus(self, prophecy: Prophecy, earlier: Books) -> Bool {
+  @promises == earlier.promises.map(promise => on_todays_band(promise, prophecy))
+    and @deliveries == earlier.deliveries
+    and @has_trades_of(earlier)
+}
+
+pub spec fn Books.has_promises_of(self, other: Books) -> Bool {
+  @promises == other.promises and @deliveries == other.deliveries
+}
+
+pub spec fn Books.has_trades_of(self, other: Books) -> Bool {
+  @lots == other.lots and @sales == other.sales and @invested == other.invested
+}
+
+// Of `promises`, those that are due today have been kept at today's price, and the rest are open.
+pub spec fn Books.has_kept(self, promises: [Promise], prophecy: Prophecy, earlier: Books) -> Bool {
+  due = promises.filter(promise => promise.contract.due == prophecy.today)
+  @promises == promises.filter(promise => promise.contract.due != prophecy.today)
+    and @deliveries == earlier.deliveries + due.map(promise => kept_today(promise, prophecy))
 }
 
 // Of `lots`, those that are due today have been sold, and the rest are in store.
@@ -153,6 +262,15 @@ pub spec fn Books.has_settled(self, lots: [Lot], prophecy: Prophecy, earlier: Bo
   @lots == lots.filter(lot => lot.deal.due != prophecy.today)
     and @sales == earlier.sales + sales_of(lots, prophecy)
     and @invested == earlier.invested
+}
+
+spec fn on_todays_band(promise: Promise, prophecy: Prophecy) -> Promise {
+  band = prophecy.band(promise.contract.good, promise.contract.due)
+  Promise { ..promise, contract: Contract { ..promise.contract, band } }
+}
+
+spec fn kept_today(promise: Promise, prophecy: Prophecy) -> Delivery {
+  Delivery { promise, price: prophecy.price_today(promise.contract.good) }
 }
 
 spec fn sold_today(lot: Lot, prophecy: Prophecy) -> Sale {

@@ -6,6 +6,7 @@ import ./calendar { Day, Year, last_day }
 import ./clerk { Orders }
 import ./goods { Good }
 import ./lot { Deal, Lot, Quantity, Sale }
+import ./promise { Contract, Promise, licence_cost }
 import ./prophecy { Prophecy }
 
 pub type Move =
@@ -15,6 +16,9 @@ pub type Move =
   | improve(Power)
   | instruct(Orders)
   | next_market
+  | buy_licence
+  | promise(Good, due: Day, quantity: Quantity)
+  | take_back(index: Int)
 
 pub Move is Json
 
@@ -24,6 +28,7 @@ pub type Game {
   pub readonly ball: Ball,
   pub readonly details_left: Int,
   pub readonly orders: Orders = :any_profit,
+  pub readonly is_licensed: Bool = false,
 }
   claim 0 <= @details_left <= @ball.amount(:speed)
   // Whatever methods are added later, the future stays fixed, no band widens, and none narrows
@@ -49,6 +54,27 @@ pub type Game {
   // No market sells more than it has.
   claim every good: Good {
     every day: Day { @books.taken(good, day) <= good.supply }
+  }
+  // Without a licence there are no promises.
+  claim @is_licensed or (@books.promises.is_empty() and @books.deliveries.is_empty())
+  // No promise is left open past its day.
+  claim every promise in @books.promises {
+    promise.contract.made <= @prophecy.today < promise.contract.due
+  }
+  // An open promise's deposit, worst and best go by its band as it is now.
+  claim every promise in @books.promises {
+    promise.contract.band == @prophecy.band(promise.contract.good, promise.contract.due)
+  }
+  // Every promise was kept at the true price of its day, and none ahead of that day.
+  claim every kept in @books.deliveries {
+    kept.price == @prophecy.truth(kept.promise.contract.good, kept.promise.contract.due)
+      and kept.promise.contract.due <= @prophecy.today
+  }
+  // No promise has lost more than the deposit that was held for it.
+  claim every kept in @books.deliveries { kept.promise.deposit() + kept.profit() >= 0 }
+  // No customer is promised more than he wants.
+  claim every good: Good {
+    every day: Day { books.promised(@books.promises, good, day) <= good.wants }
   }
 
 // This is worked out afresh, so that it can't share a slip with the sums in lot.stet.
@@ -77,14 +103,37 @@ spec fn Game.has_bought(self, good: Good, due: Day, quantity: Quantity, earlier:
     and earlier.offers(lot.deal)
     and @books.lots == earlier.books.lots + [lot]
     and @books.sales == earlier.books.sales
+    and @books.has_promises_of(earlier.books)
     and @books.purse
       == earlier.books.purse - quantity * (lot.deal.price + good.storage * (due - lot.deal.bought))
     and identical(self, Game { ..earlier, books: @books })
 }
 
+// The contract is licensed, made today, within reach, and on the very band that's on show.
+spec fn Game.offers_contract(self, contract: Contract) -> Bool {
+  @is_licensed
+    and contract.made == @prophecy.today
+    and contract.due <= @prophecy.today + @ball.amount(:reach)
+    and contract.band == @prophecy.band(contract.good, contract.due)
+}
+
+// All that has changed since `earlier` is that the player has put down one more promise's deposit.
+spec fn Game.has_promised(self, good: Good, due: Day, quantity: Quantity, earlier: Game) -> Bool {
+  promise = @books.promises.last() else return false
+  (promise.contract.good, promise.contract.due, promise.quantity, promise.maker)
+      == (good, due, quantity, :player)
+    and earlier.offers_contract(promise.contract)
+    and @books.promises == earlier.books.promises + [promise]
+    and @books.deliveries == earlier.books.deliveries
+    and @books.has_trades_of(earlier.books)
+    and @books.purse
+      == earlier.books.purse - quantity * max(0, @prophecy.band(good, due).high - good.pays)
+    and identical(self, Game { ..earlier, books: @books })
+}
+
 pub fn Game.new(year: Year) -> Game {
   claim result.prophecy == Prophecy(year)
-  claim not result.has_seen_prices()
+  claim not result.has_seen_prices() and not result.is_licensed
 
   ball = Ball {}
   Game { prophecy: Prophecy(year), books: Books(), ball, details_left: ball.amount(:speed) }
@@ -121,6 +170,35 @@ pub fn Game.deals(self, good: Good) -> List<Deal> {
 
 pub fn Game.most(self, deal: Deal) -> Quantity? {
   deal.most(@books.purse, @books.for_sale(deal.good, @today()))
+}
+
+// The ways to promise a good today, one for each day that the ball can see.
+pub fn Game.contracts(self, good: Good) -> List<Contract> {
+  claim result.size == if @is_licensed { max(@horizon() - @today(), 0) } else { 0 }
+  claim every contract in result { @offers_contract(contract) and contract.good == good }
+  claim every index in 0..result.size { result[index].due == @today() + 1 + index }
+
+  if not @is_licensed { return [] }
+  @deals(good).map(deal => Contract { good, made: deal.bought, due: deal.due, band: deal.band })
+}
+
+pub fn Game.contract(self, good: Good, due: Day) -> Contract? {
+  claim (result is not none) == (@is_licensed and @today() < due <= @horizon())
+  claim if result is some(contract) {
+    @offers_contract(contract) and contract.good == good and contract.due == due
+  }
+
+  @contracts(good).first_where(contract => contract.due == due)
+}
+
+pub fn Game.most_to_promise(self, contract: Contract) -> Quantity? {
+  contract.most(@books.purse, @books.wanted(contract.good, contract.due))
+}
+
+pub fn Game.can_take_back(self, promise: Promise) -> Bool { promise.contract.made == @today() }
+
+pub fn Game.can_buy_licence(self) -> Bool {
+  not @is_licensed and not @is_over() and licence_cost <= @books.spare()
 }
 
 // The lots in store, as the player is shown them. The books keep the band that a lot was bought on,
@@ -199,13 +277,22 @@ spec fn Game.allows(self, move: Move) -> Bool {
     :sell(index) => 0 <= index < @books.lots.size
     :improve(power) => {
       grade = @ball.next_grade(power) else return false
-      today < last_day
-        and grade.cost <= @books.purse
-        and @books.invested + grade.cost <= @books.sales.sum(sale => sale.profit())
+      today < last_day and @can_spare(grade.cost)
     }
     :instruct(_) => true
     :next_market => today < last_day
+    :buy_licence => not @is_licensed and today < last_day and @can_spare(300)
+    :promise(good, due, quantity) => @is_licensed
+      and today < due <= furthest
+      and quantity * (@prophecy.band(good, due).high - good.pays) <= @books.purse
+      and books.promised(@books.promises, good, due) + quantity <= good.wants
+    :take_back(index) =>
+      0 <= index < @books.promises.size and @books.promises[index].contract.made == today
   }
+}
+
+spec fn Game.can_spare(self, cost: Int) -> Bool {
+  cost <= @books.purse and @books.invested + cost <= @books.profits()
 }
 
 // This is the only way to change a game. It returns false if the move isn't allowed.
@@ -240,6 +327,9 @@ pub fn Game.play(edit self, move: Move) -> Bool {
   // The clerk's orders stand until the player gives new ones.
   claim if move is :instruct(orders) { @orders == orders } else { @orders == old @orders }
 
+  // A licence comes only by being bought, and lasts the year.
+  claim @is_licensed == (old @is_licensed or (result and move == :buy_licence))
+
   // The ball changes only by the grade that's bought, and the date only at the next market.
   claim every power: Power {
     @ball.level(power)
@@ -266,9 +356,16 @@ pub fn Game.play(edit self, move: Move) -> Bool {
       :sell(index) => @books.has_sold(index, @prophecy, old @books)
       :improve(power) =>
         (old @ball).next_grade(power) is some(grade) and @books.has_invested(grade.cost, old @books)
-      :next_market =>
-        @books.has_settled(old @books.lots + (old self).clerk_plan(), @prophecy, old @books)
-      :ask(_, _) | :instruct(_) => @books == old @books
+      :next_market => @books.has_settled(
+        old @books.lots + (old self).clerk_plan(),
+        @prophecy,
+        old @books,
+      ) and @books.has_kept(old @books.promises, @prophecy, old @books)
+      :ask(_, _) => @books.has_returned_surplus(@prophecy, old @books)
+      :instruct(_) => @books == old @books
+      :buy_licence => @books.has_invested(licence_cost, old @books)
+      :promise(good, due, quantity) => @has_promised(good, due, quantity, old self)
+      :take_back(index) => @books.has_taken_back(index, old @books)
     }
   }
 
@@ -279,12 +376,16 @@ pub fn Game.play(edit self, move: Move) -> Bool {
     :improve(power) => @improve(power)
     :instruct(orders) => @instruct(orders)
     :next_market => @next_market()
+    :buy_licence => @buy_licence()
+    :promise(good, due, quantity) => @promise(good, due, quantity)
+    :take_back(index) => @take_back(index)
   }
 }
 
 fn Game.ask(edit self, good: Good, day: Day) -> Bool {
   if not @can_ask(good, day) { return false }
   @prophecy.sharpen(good, day)
+  @books.return_surplus(@prophecy)
   @details_left -= 1
   true
 }
@@ -314,6 +415,35 @@ fn Game.improve(edit self, power: Power) -> Bool {
   @books.invest(grade.cost)
   @ball.improve(power)
   @details_left += @ball.amount(:speed) - old_speed
+  true
+}
+
+fn Game.buy_licence(edit self) -> Bool {
+  if not @can_buy_licence() { return false }
+  @books.invest(licence_cost)
+  @is_licensed = true
+  true
+}
+
+fn Game.promise(edit self, good: Good, due: Day, quantity: Quantity) -> Bool {
+  claim result == (old self).allows(:promise(good, due, quantity))
+  claim if result {
+    @has_promised(good, due, quantity, old self)
+  } else {
+    identical(self, old self)
+  }
+
+  contract = @contract(good, due) else return false
+  most = @most_to_promise(contract) else return false
+  if quantity > most { return false }
+  @books.promise([Promise { contract, quantity }])
+  true
+}
+
+fn Game.take_back(edit self, index: Int) -> Bool {
+  promise = @books.promises.get(index) else return false
+  if not @can_take_back(promise) { return false }
+  @books.take_back(index)
   true
 }
 
@@ -348,6 +478,7 @@ fn Game.next_market(edit self) -> Bool {
   @books.buy(plan)
   @prophecy.pass_fortnight()
   @books.sell_due(@prophecy)
+  @books.keep_due(@prophecy)
   @details_left = @ball.amount(:speed)
   true
 }

@@ -151,6 +151,69 @@ test "only profits that are in the purse can buy an improvement" {
   expect played(rich + [:buy(:wool, 3, 6)]).books.spare() == 632
 }
 
+// These leave 710p in the purse on the third market day.
+const licensed: List<Move> = rich + [:buy_licence]
+
+test "a licence is paid for from profits, once, and not after the year's end" {
+  expect is_refused(:buy_licence) and is_refused(:buy_licence, earlier: licensed)
+  books = played(licensed).books
+  expect (books.purse, books.spare(), books.invested) == (710, 510, 300)
+
+  // These leave 460p in the purse, but only 260p to spare.
+  expect is_refused(:buy_licence, earlier: rich + [:improve(:reach), :improve(:reach)])
+
+  expect not is_refused(:buy_licence, earlier: rich + List.filled(23, Move.next_market))
+  expect is_refused(:buy_licence, earlier: rich + List.filled(24, Move.next_market))
+}
+
+test "a promise needs a licence, a later day within reach, and its deposit" {
+  expect is_refused(:promise(:onions, 1, 1)) and is_refused(:promise(:onions, 3, 1), earlier: rich)
+  expect is_refused(:promise(:onions, 2, 1), earlier: licensed)
+  expect is_refused(:promise(:onions, 5, 1), earlier: licensed)
+  expect is_refused(:promise(:wool, 3, 5), earlier: licensed)
+  expect played(licensed + [:promise(:wool, 3, 4)]).books.purse == 38
+}
+
+test "the customers want 20 sacks, 10 crates and 6 bales for any one day" {
+  (good, wants) = each((Good.onions, 20), (Good.candles, 10), (Good.wool, 6))
+  moves = richer + [:buy_licence, :promise(good, 5, wants - 1), :promise(good, 6, 1)]
+  expect is_refused(:promise(good, 5, 2), earlier: moves)
+  expect not is_refused(:promise(good, 5, 1), earlier: moves)
+}
+
+test "each detail returns the deposit that it frees, and the day returns the rest" {
+  promised = licensed + [:instruct(:rest), :promise(:wool, 3, 4)]
+  ask = Move.ask(:wool, 3)
+  expect played(promised + [:ask(:wool, 4)]).books.purse == 38
+  expect played(promised + [ask]).books.purse == 550
+  expect played(promised + [ask, ask]).books.purse == 710
+  books = played(promised + List.filled(each(0, 1, 2), ask) + [:next_market]).books
+  expect (books.purse, books.profit_by(:player) - 810) == (814, 104)
+  expect books.promises.is_empty() and books.lots.is_empty() and books.for_sale(:wool, 3) == 6
+}
+
+test "a promise that loses is paid for from its deposit" {
+  books = played(licensed + [:promise(:wool, 4, 4), :next_market, :next_market]).books
+  expect (books.purse, books.spare()) == (62, 0)
+  expect books.deliveries.map(kept => (kept.price, kept.profit())) == [(250, -648)]
+}
+
+test "a deposit can't be spent, but isn't a loss" {
+  expect played(licensed + [:promise(:onions, 3, 5)]).books.spare() == 500
+  expect played(licensed + [:promise(:onions, 3, 1)]).books.spare() == 510
+  expect is_refused(:improve(:reach), earlier: licensed + [:promise(:wool, 3, 4)])
+  expect is_refused(:buy(:wool, 3, 1), earlier: licensed + [:promise(:wool, 3, 4)])
+}
+
+test "a promise can be taken back only at the market where it was made" {
+  promised = licensed + [:promise(:onions, 4, 5), :promise(:wool, 4, 1)]
+  expect played(promised + [:take_back(0)]).books.purse == 710 - 168
+  expect played(promised + [:ask(:onions, 4), :take_back(1), :take_back(0)]).books
+    == played(licensed).books
+  expect is_refused(:take_back(0), earlier: promised + [:next_market])
+  expect is_refused(:take_back(each(-1, 2)), earlier: promised)
+}
+
 // The days are counted from today, so that most generated moves are allowed.
 type Ahead = Int where 1 <= it <= 3
 type Step = ask(Good, Ahead) | buy(Good, Ahead, Quantity) | other(Move)
