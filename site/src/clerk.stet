@@ -1,16 +1,19 @@
-// The clerk, who never gambles. He's shown only deals, which hold bands and no future price.
+// The clerk, who never gambles. He's shown only deals and contracts, which hold bands and no future
+// price.
 import json { Json }
 import ./books { Books, units }
 import ./calendar { Day }
 import ./goods { Good }
-import ./lot { Deal, Lot }
+import ./lot { Deal, Lot, Quantity }
+import ./promise { Contract, Promise }
 
-// The player's standing orders. A trade has to be sure to earn `percent` of what it costs.
+// The player's standing orders. A trade has to be sure to earn `percent` of what it costs, and a
+// promise `percent` of the most that its goods could cost.
 pub table Orders | label: Str                | percent: Int? {
   any_profit     | "Take any sure profit"    | 0
   tenth          | "Hold out for a sure 10%" | 10
   quarter        | "Hold out for a sure 25%" | 25
-  rest           | "Buy nothing"             | none
+  rest           | "Do nothing"              | none
 }
 
 pub Orders is Json
@@ -33,6 +36,36 @@ pub fn Orders.allow(self, deal: Deal) -> Bool {
 
   percent = @percent else return false
   deal.worst() > 0 and deal.worst() * 100 >= percent * deal.unit_cost(deal.due)
+}
+
+pub fn Orders.allow_promise(self, contract: Contract) -> Bool {
+  claim result == @accept_top(contract.band.high, contract.good.pays)
+  claim if result { contract.band.high < contract.good.pays }
+
+  percent = @percent else return false
+  contract.worst() > 0 and contract.worst() * 100 >= percent * contract.band.high
+}
+
+// Whether he'd promise goods that could cost as much as `top` to a customer who pays `price`.
+pub spec fn Orders.accept_top(self, top: Int, price: Int) -> Bool {
+  match self {
+    :any_profit => price > top
+    :tenth => price * 10 >= top * 11
+    :quarter => price * 4 >= top * 5
+    :rest => false
+  }
+}
+
+// A sure promise takes no deposit, so he needn't choose, and promises all that's still wanted.
+pub fn promises(offered: [Contract], orders: Orders, books: Books) -> List<Promise> {
+  var made = List<Promise>()
+  for contract in offered {
+    if not orders.allow_promise(contract) { continue }
+    quantity = Quantity.of(books.wanted(contract.good, contract.due)) else continue
+    made.push(Promise { contract, quantity, maker: :clerk })
+  }
+
+  made
 }
 
 // He spends what the player has left, on his best deal first, and takes at most one lot of each

@@ -72,6 +72,11 @@ pub type Game {
   }
   // No promise has lost more than the deposit that was held for it.
   claim every kept in @books.deliveries { kept.promise.deposit() + kept.profit() >= 0 }
+  // The clerk's promises are sure to make a profit, and each that he has kept has made one.
+  claim every promise in @books.promises {
+    promise.maker == :player or promise.contract.band.high < promise.contract.good.pays
+  }
+  claim every kept in @books.deliveries { kept.promise.maker == :player or kept.profit() > 0 }
   // No customer is promised more than he wants.
   claim every good: Good {
     every day: Day { books.promised(@books.promises, good, day) <= good.wants }
@@ -251,12 +256,40 @@ pub fn Game.clerk_plan(self) -> List<Lot> {
   clerk.plan(@deals(:onions) + @deals(:candles) + @deals(:wool), @orders, @books)
 }
 
-// The clerk can't peek. If the player can't tell two games apart, he buys the same in both, however
-// their futures differ.
+// What the clerk would promise if the market closed now.
+pub fn Game.clerk_promises(self) -> List<Promise> {
+  claim every promise in result {
+    @offers_contract(promise.contract) and promise.maker == :clerk
+  }
+
+  claim every promise in result { promise.worst() > 0 and promise.deposit() == 0 }
+
+  // He promises all that's still wanted wherever his orders allow it, and nothing elsewhere.
+  claim every good: Good {
+    every day: Day {
+      books.promised(result, good, day)
+        == if @is_worth_promising(good, day) { @books.wanted(good, day) } else { 0 }
+    }
+  }
+
+  offered = @contracts(:onions) + @contracts(:candles) + @contracts(:wool)
+  clerk.promises(offered, @orders, @books)
+}
+
+spec fn Game.is_worth_promising(self, good: Good, day: Day) -> Bool {
+  @is_licensed
+    and @prophecy.today < day <= @prophecy.today + @ball.amount(:reach)
+    and @orders.accept_top(@prophecy.band(good, day).high, good.pays)
+}
+
+// The clerk can't peek. If the player can't tell two games apart, he buys and promises the same in
+// both, however their futures differ.
 pub proof fn clerk_cannot_peek(one: Game, other: Game) {
   require one.prophecy.looks_like(other.prophecy)
   require one.books == other.books and one.ball == other.ball and one.orders == other.orders
+  require one.is_licensed == other.is_licensed
   claim one.clerk_plan() == other.clerk_plan()
+  claim one.clerk_promises() == other.clerk_promises()
 }
 
 // Which moves are allowed. Like `covers_its_costs`, it does its own sums.
@@ -360,7 +393,12 @@ pub fn Game.play(edit self, move: Move) -> Bool {
         old @books.lots + (old self).clerk_plan(),
         @prophecy,
         old @books,
-      ) and @books.has_kept(old @books.promises, @prophecy, old @books)
+      )
+        and @books.has_kept(
+          old @books.promises + (old self).clerk_promises(),
+          @prophecy,
+          old @books,
+        )
       :ask(_, _) => @books.has_returned_surplus(@prophecy, old @books)
       :instruct(_) => @books == old @books
       :buy_licence => @books.has_invested(licence_cost, old @books)
@@ -459,6 +497,7 @@ fn Game.next_market(edit self) -> Bool {
 
   if @is_over() { return false }
   plan = @clerk_plan()
+  promises = @clerk_promises()
 
   // He buys only at today's market, and all that has left it is still in store, so it has enough.
   prove every good: Good {
@@ -476,6 +515,7 @@ fn Game.next_market(edit self) -> Bool {
   }
 
   @books.buy(plan)
+  @books.promise(promises)
   @prophecy.pass_fortnight()
   @books.sell_due(@prophecy)
   @books.keep_due(@prophecy)

@@ -214,6 +214,35 @@ test "a promise can be taken back only at the market where it was made" {
   expect is_refused(:take_back(each(-1, 2)), earlier: promised)
 }
 
+fn promising(moves: [Move]) -> List<Text> {
+  played(moves).clerk_promises().map(promise => {
+    "{promise.contract.good.amount(promise.quantity)} for day {promise.contract.due}"
+  })
+}
+
+test "the clerk promises what the player leaves, for every sure band, even with no money" {
+  twice: List<Move> = [:ask(:wool, 3), :ask(:wool, 3)]
+  expect promising(rich + twice).is_empty() and promising(licensed + twice[1..]).is_empty()
+  expect promising(licensed + twice) == ["6 bales of wool for day 3"]
+  expect promising(licensed + twice + [:promise(:wool, 3, 4)]) == ["2 bales of wool for day 3"]
+  expect promising(licensed + twice + [:promise(:wool, 3, 6)]).is_empty()
+  expect promising(licensed + twice + [:instruct(:rest)]).is_empty()
+
+  // Candles will fetch 27p on day 5, and wool 28p.
+  spent: List<Move> = [:improve(:speed), :improve(:reach), :buy(:onions, 3, 9)]
+  asks: List<Move> = [:ask(:candles, 5), :ask(:candles, 5), :ask(:wool, 5), :ask(:wool, 5)]
+  expect played(licensed + spent + asks).books.purse == 3
+  expect promising(licensed + spent + asks)
+    == ["10 crates of candles for day 5", "6 bales of wool for day 5"]
+}
+
+test "a promise of the clerk's is binding, and isn't made twice" {
+  moves = licensed + [:improve(:reach), :ask(:wool, 5), :ask(:wool, 5), :next_market]
+  expect played(moves).books.promises.size == 1 and promising(moves).is_empty()
+  expect is_refused(:take_back(0), earlier: moves)
+  expect played(moves + [:next_market, :next_market]).books.profit_by(:clerk) == 6 * (88 - 28)
+}
+
 // The days are counted from today, so that most generated moves are allowed.
 type Ahead = Int where 1 <= it <= 3
 type Step = ask(Good, Ahead) | buy(Good, Ahead, Quantity) | other(Move)

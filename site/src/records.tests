@@ -78,7 +78,7 @@ test "trading and giving orders at the first market don't use up the first try" 
   tab.click("Buy onions")
   tab.type("How many", "1")
   tab.click("Buy")
-  tab.type("The clerk’s orders", "Buy nothing")
+  tab.type("The clerk’s orders", "Do nothing")
   expect text(tab, "#purse") == "189p"
   expect not warns_of(tab, 1750)
   start(tab, 1750)
@@ -202,7 +202,7 @@ test "two tabs that take turns agree with a plain list of the games that were pl
         tab.click("Let her choose")
         wait(1s)
       }
-      :give_orders => tab.type("The clerk’s orders", "Buy nothing")
+      :give_orders => tab.type("The clerk’s orders", "Do nothing")
       :next_market => tab.click("Next market")
       :reload => tab.reload()
       :start(year) => {

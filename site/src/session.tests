@@ -187,7 +187,7 @@ const presses: List<List<Text>> = [
   ["Sell now: 2 bales of wool, +0p"],
   ["A faster ball for 300p"],
   ["A longer reach for 200p"],
-  ["Buy nothing"],
+  ["Do nothing"],
   ["Next market"],
   ["Sharpen wool on 26 Feb", "Sharpen wool on 26 Feb", "Next market"],
   ["New year", "Start"],
@@ -218,7 +218,7 @@ test "a press changes only the game that's on show, and a tab that's behind catc
     tab.reload()
     miss_save(tab, newer)
     for label in labels {
-      if label == "Buy nothing" { tab.type("The clerk’s orders", label) } else { tab.click(label) }
+      if label == "Do nothing" { tab.type("The clerk’s orders", label) } else { tab.click(label) }
     }
 
     wait(3s)

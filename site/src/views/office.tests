@@ -55,10 +55,10 @@ test "lots of one good that sell on the same day are added up" {
   expect text(tab, "#takings li > *") == "12 bales of wool at 250p | +2,214p"
 }
 
-test "the clerk can be told to buy nothing" {
+test "the clerk can be told to do nothing" {
   tab = open_game()
   sharpen(tab, "candles on 29 Jan")
-  tab.type("The clerk’s orders", "Buy nothing")
+  tab.type("The clerk’s orders", "Do nothing")
   expect text(tab, "#clerk p") == "He has his feet up, as you asked."
   tab.click("Next market")
   expect text(tab, "#purse") == "200p"
