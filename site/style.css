@@ -87,7 +87,7 @@ main {
 .sell { display: block; flex: none; height: auto; padding: 0.15rem 0.5rem; font-size: 0.76rem; line-height: 1.2; }
 .price:not([aria-disabled="true"]) { border-color: var(--primary); color: var(--primary); font-weight: 700; }
 
-#store { min-height: 4.5rem; overflow-y: auto; }
+#store, #promises { min-height: 4.5rem; overflow-y: auto; }
 #takings { animation: ring-up 1.2s ease-out; }
 @keyframes ring-up { from { border-color: var(--primary); box-shadow: 0 0 22px -4px var(--primary); } }
 
@@ -112,7 +112,7 @@ dialog.help li b { color: var(--primary); }
   main { grid-template: none / repeat(auto-fit, minmax(min(19rem, 100%), 1fr)); gap: 0.5rem; padding: 0 0.5rem 5rem; }
   .booth, .office { display: contents; }
   .tent, #reckoning { grid-column: 1 / -1; order: -1; }
-  #shop, #store { order: 1; }
+  #shop, #licence, #store, #promises { order: 1; }
   .lanes { grid-area: auto / 1 / auto / -1; gap: 0.5rem; min-height: 0; }
   .next { position: fixed; z-index: 1; inset: auto 0.5rem 0.5rem; width: auto; box-shadow: 0 0 1rem 0.6rem var(--background); }
 }

@@ -16,7 +16,8 @@ import ./views/lane { Lane }
 import ./views/ledger { Ledger }
 import ./views/notices { Notices }
 import ./views/office { Clerk, Storehouse, Takings }
-import ./views/shop { Shop }
+import ./views/promises { OpenPromises }
+import ./views/shop { Licence, Shop }
 import ./views/tent { Tent }
 import ./words { money }
 
@@ -53,7 +54,10 @@ view Page() {
     <main>
       <div class="booth">
         <Tent/>
-        if not session.game.is_over() { <Shop/> }
+        if not session.game.is_over() {
+          <Shop/>
+          <Licence/>
+        }
       </div>
       <div class="lanes">
         for good in Good.all { <Lane good={good}/> }
@@ -67,6 +71,7 @@ view Page() {
           <Clerk/>
           <Takings/>
           <Storehouse/>
+          if session.game.is_licensed { <OpenPromises/> }
         }
       </div>
     </main>

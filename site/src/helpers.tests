@@ -46,6 +46,27 @@ pub fn open_rich_game() -> BrowserTab {
   tab
 }
 
+pub const licence = "A contractor’s licence for 300p"
+
+// Goes on from there to buy a licence, which leaves 710p.
+pub fn open_licensed_game() -> BrowserTab {
+  tab = open_rich_game()
+  tab.click(licence)
+  tab
+}
+
+// Opens a customer's dialog, and chooses a day.
+pub fn offer(tab: BrowserTab, good: Str, day: Int) {
+  tab.click("Promise {good}")
+  tab.click(css("#due-{day}"))
+}
+
+pub fn promise_by_hand(tab: BrowserTab, good: Str, day: Int, quantity: Int) {
+  offer(tab, good, day)
+  tab.type("How many", "{quantity}")
+  tab.click("Promise")
+}
+
 pub fn finish(tab: BrowserTab) {
   while tab.is_visible("Next market") { tab.click("Next market") }
 }

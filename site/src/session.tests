@@ -1,5 +1,5 @@
 import test_tabs { BrowserTab, css, wait }
-import ./helpers { known, open_game, open_save, sharpen, text }
+import ./helpers { known, licence, open_game, open_save, sharpen, text }
 
 with test_tabs
 
@@ -230,6 +230,24 @@ test "a press changes only the game that's on show, and a tab that's behind catc
       expect tab.value("The clerk’s orders") == "any_profit"
     }
   }
+}
+
+test "a tab that's behind buys no licence, and makes or takes back no promise" {
+  set_time_limit(120s)
+  promised = `,"buy_licence",{"promise":["onions",3,5]}`
+  (moves, buttons) = each(
+    ("", licence),
+    (promised, "Promise candles|Promise"),
+    (promised, "Take back: 5 sacks of onions for 12 Feb"),
+  )
+
+  seen = with_wool(1750, moves)
+  newer = each(copy seen, with_wool(1750, moves + `,{"sell":0}`))
+  tab = open_save(seen)
+  miss_save(tab, newer)
+  for label in buttons.split('|') { tab.click(label) }
+  expect (tab.stored(:local, "game") == newer) == (newer != seen)
+  expect tab.is_visible("Nothing but a cat.") == (newer != seen)
 }
 
 // A save as the published game wrote it, with every kind of move. Players have saves like this one,

@@ -2,6 +2,7 @@
 import ./game { Game }
 import ./goods { Good }
 import ./lot { Deal, Lot }
+import ./promise { Contract, Promise }
 
 pub fn money(pennies: Int) -> Text { "{pennies.with_commas()}p" }
 
@@ -11,8 +12,13 @@ pub fn gain(pennies: Int) -> Text {
 
 // The least and the most that a lot can make if it's kept until its day.
 pub fn outlook(lot: Lot) -> Text {
-  worst = gain(lot.quantity * lot.deal.worst())
-  if lot.deal.band.is_exact() { worst } else { "{worst} to {gain(lot.quantity * lot.deal.best())}" }
+  spread(lot.quantity * lot.deal.worst(), lot.quantity * lot.deal.best())
+}
+
+pub fn promise_outlook(promise: Promise) -> Text { spread(promise.worst(), promise.best()) }
+
+fn spread(worst: Int, best: Int) -> Text {
+  if worst == best { gain(worst) } else { "{gain(worst)} to {gain(best)}" }
 }
 
 // Why the clerk's plan is empty.
@@ -43,6 +49,13 @@ pub fn verdict(deal: Deal) -> Verdict {
   claim (result == :hopeless) == (deal.band.high <= cost)
 
   if deal.worst() > 0 { :sure } else if deal.best() > 0 { :open } else { :hopeless }
+}
+
+pub fn promise_verdict(contract: Contract) -> Verdict {
+  claim (result == :sure) == (contract.band.high < contract.good.pays)
+  claim (result == :hopeless) == (contract.band.low >= contract.good.pays)
+
+  if contract.worst() > 0 { :sure } else if contract.best() > 0 { :open } else { :hopeless }
 }
 
 expect gain(1200) == "+1,200p" and gain(-3) == "−3p"

@@ -10,6 +10,7 @@ import ../lot { Deal }
 import ../seer { Question }
 import ../session
 import ../words { gain, money, verdict }
+import ./promises { PromiseButton }
 import ./stall { BuyButton }
 
 pub view Lane(good: Good) {
@@ -23,7 +24,10 @@ pub view Lane(good: Good) {
         <b>{money(session.game.prophecy.price_today(good))}</b>
         " a {good.unit} · storage {money(good.storage)} a fortnight"
       </p>
-      if not session.game.is_over() { <BuyButton good={good}/> }
+      if not session.game.is_over() {
+        <BuyButton good={good}/>
+        if session.game.is_licensed { <PromiseButton good={good}/> }
+      }
     </header>
     <div class="plot">
       <canvas

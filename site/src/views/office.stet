@@ -19,7 +19,9 @@ pub view Clerk() {
       <ul class="rows">
         for lot in @plan key lot.deal.good {
           <li>
-            <Stock lot={lot}>"{money(lot.cost())}, to sell on {date(lot.deal.due)}"</Stock>
+            <Stock good={lot.deal.good} quantity={lot.quantity}>
+              <small>"{money(lot.cost())}, to sell on {date(lot.deal.due)}"</small>
+            </Stock>
             <div class="figure">
               <b class="sure">{gain(lot.quantity * lot.deal.worst())}</b>
               <small>"at least"</small>
@@ -80,7 +82,9 @@ view StoredLot(index: Int, lot: Lot) {
   live profit = gain(lot.profit(session.game.today(), @price))
 
   <li>
-    <Stock lot={lot}>"{date(lot.deal.due)}: {words.outlook(lot)}"</Stock>
+    <Stock good={lot.deal.good} quantity={lot.quantity}>
+      <small>"{date(lot.deal.due)}: {words.outlook(lot)}"</small>
+    </Stock>
     // The next lot slides under the pointer, so a double click mustn't sell that too.
     <button
       class="small sell"
@@ -92,10 +96,10 @@ view StoredLot(index: Int, lot: Lot) {
   </li>
 }
 
-view Stock(lot: Lot, children: view()) {
-  <div class="stock {lot.deal.good.name}">
-    <span>{lot.deal.good.amount(lot.quantity)}</span>
-    <small>children()</small>
+pub view Stock(good: Good, quantity: Int, children: view()) {
+  <div class="stock {good.name}">
+    <span>{good.amount(quantity)}</span>
+    children()
   </div>
 }
 

@@ -1,5 +1,6 @@
-// Improvements for the ball.
+// What profits can buy: improvements for the ball, and a licence.
 import ../ball { Power }
+import ../promise { licence_cost }
 import ../session
 import ../words { money }
 
@@ -45,4 +46,27 @@ view Offer(power: Power) {
       </span>
     }
   </li>
+}
+
+pub view Licence() {
+  <section id="licence" class="panel" tabindex="-1">
+    <h2>"The guildhall"</h2>
+    <ul class="rows">
+      <li>
+        <div>"A contractor’s licence"<small>"Promise now, buy on the day"</small></div>
+        if session.game.is_licensed {
+          <span class="muted">"Yours"</span>
+        } else {
+          <button
+            class="small price"
+            aria-label="A contractor’s licence for {money(licence_cost)}"
+            aria-disabled={not session.game.can_buy_licence()}
+            on.click={session.play(:buy_licence)}
+          >
+            {money(licence_cost)}
+          </button>
+        }
+      </li>
+    </ul>
+  </section>
 }

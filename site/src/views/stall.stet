@@ -1,10 +1,11 @@
 // Buying by hand, where the player may take the risks that the clerk won't.
 import widgets/dialog { Dialog }
+import ../band { Band }
 import ../calendar { Day, date }
 import ../goods { Good }
 import ../lot { Deal, Lot }
 import ../session
-import ../words { money, verdict }
+import ../words { Verdict, money }
 import ./office { Profit }
 
 pub view BuyButton(good: Good) {
@@ -41,7 +42,15 @@ view Stall(good: Good, on.close) {
       <fieldset>
         <legend>"When will you sell?"</legend>
         for deal in @deals key deal.due {
-          <Choice deal={deal} is_chosen={deal.due == @due} on.choose={@due = deal.due}/>
+          <Choice
+            due={deal.due}
+            band={deal.band}
+            verdict={words.verdict(deal)}
+            is_chosen={deal.due == @due}
+            on.choose={@due = deal.due}
+          >
+            "{words.outlook(Lot { deal, quantity: 1 })} each"
+          </Choice>
         }
       </fieldset>
       if @lot is some(lot) {
@@ -82,17 +91,21 @@ fn order(chosen: Deal?, wanted: Int) -> Lot? {
   Lot { deal, quantity: wanted.clamp(1, try session.game.most(deal)) }
 }
 
-view Choice(deal: Deal, is_chosen: Bool, on.choose) {
+// A day to choose. `children` says what one unit would make.
+pub view Choice(
+  due: Day,
+  band: Band,
+  verdict: Verdict,
+  is_chosen: Bool,
+  children: view(),
+  on.choose,
+) {
   <label class="choice">
-    <input type="radio" name="due" id="due-{deal.due}" checked={is_chosen} on.change={on.choose()}/>
-    <b>{date(deal.due)}</b>
-    <span class="muted">"at {deal.band.text()}"</span>
-    <span
-      class="outcome"
-      class.sure={verdict(deal) == :sure}
-      class.loss={verdict(deal) == :hopeless}
-    >
-      "{words.outlook(Lot { deal, quantity: 1 })} each"
+    <input type="radio" name="due" id="due-{due}" checked={is_chosen} on.change={on.choose()}/>
+    <b>{date(due)}</b>
+    <span class="muted">"at {band.text()}"</span>
+    <span class="outcome" class.sure={verdict == :sure} class.loss={verdict == :hopeless}>
+      children()
     </span>
   </label>
 }

@@ -1,0 +1,121 @@
+import test_tabs { css, wait }
+import ../helpers {
+  licence, offer, open_game, open_licensed_game, open_rich_game, promise_by_hand, sharpen, text,
+}
+
+with test_tabs
+
+test "the opening purse can't buy a licence, and nothing can be promised without one" {
+  tab = open_game()
+  expect tab.is_disabled(licence) and not tab.is_visible("Promise wool")
+  sharpen(tab, "candles on 29 Jan")
+  for _ in 0..2 { tab.click("Next market") }
+  expect not tab.is_visible("Promise wool") and text(tab, "#promises") == ""
+  for _ in 0..2 { sharpen(tab, "wool on 12 Feb") }
+  expect text(tab, "#clerk p") == "He won’t buy until a whole band is above its dashed line."
+  tab.click("Next market")
+  expect text(tab, "#date, #purse") == "12 Feb 1750 | 1,010p"
+}
+
+test "a licence works at once, and is sold only once" {
+  tab = open_rich_game()
+  tab.double_click(licence)
+  expect text(tab, "#purse, #shop p") == "710p | Paid from profits. You can spare 510p."
+  expect not tab.is_visible(licence) and text(tab, "#licence .muted") == "Yours"
+  expect tab.is_visible("Promise wool") and text(tab, "#promises p") == "Nothing to anyone."
+}
+
+test "a deposit comes back as details arrive, and not while they load" {
+  tab = open_licensed_game()
+  offer(tab, "wool", 3)
+  expect text(tab, "dialog h2, #amount")
+    == "The navy pays 88p a bale | 4 bales of wool, of 6 wanted"
+  tab.type("How many", "5")
+  expect tab.value("How many") == "4" and text(tab, "#bill dd") == "672p | −672p | +348p"
+  tab.click("Promise")
+  listed = "#purse, #promises small"
+  expect text(tab, "#promises .stock span") == "4 bales of wool"
+  expect text(tab, listed) == "38p | 12 Feb: −672p to +348p | Deposit 672p"
+
+  tab.click("Sharpen wool on 12 Feb")
+  wait(500ms)
+  expect text(tab, listed) == "38p | 12 Feb: −672p to +348p | Deposit 672p"
+  wait(500ms)
+  expect text(tab, listed) == "550p | 12 Feb: −160p to +348p | Deposit 160p"
+  sharpen(tab, "wool on 12 Feb")
+  expect text(tab, listed) == "710p | 12 Feb: +96p to +348p | Deposit 0p"
+  tab.reload()
+  expect text(tab, listed) == "710p | 12 Feb: +96p to +348p | Deposit 0p"
+  tab.click("Next market")
+  expect text(tab, "#purse, #promises p") == "866p | Nothing to anyone."
+}
+
+test "a promise is binding once its market has closed, and can lose" {
+  tab = open_licensed_game()
+  promise_by_hand(tab, "wool", 4, 4)
+  sharpen(tab, "wool on 26 Feb")
+  expect text(tab, "#promises small") == "26 Feb: −672p to −164p | Deposit 672p"
+  expect tab.is_visible("Take back: 4 bales of wool for 26 Feb")
+  offer(tab, "wool", 3)
+  expect text(tab, ".outcome") == "−168p to +87p each | −168p to −41p each"
+  expect tab.is_visible("Your purse can’t pay the deposit for a bale.")
+    and tab.is_disabled("Promise")
+  tab.click("Cancel")
+
+  tab.click("Next market")
+  expect text(tab, "#promises .stock span, #promises button") == "4 bales of wool"
+  tab.click("Next market")
+  expect text(tab, "#purse, #shop p") == "62p | Paid from profits. You can spare 0p."
+}
+
+test "a band that ends at the customer's price takes no deposit, and can make nothing" {
+  tab = open_licensed_game()
+  tab.click("A faster ball for 300p")
+  for _ in 0..4 { tab.click("Next market") }
+  for _ in 0..5 { sharpen(tab, "onions on 9 Apr") }
+  expect text(tab, "#date, #clerk li") == "26 Mar 1750"
+  tab.click("Promise onions")
+  expect tab.is_checked(css("#due-7")) and text(tab, "#bill dd") == "0p | +0p | +20p"
+  expect text(tab, "#amount") == "20 sacks of onions, of 20 wanted"
+  tab.click("Promise")
+  offer(tab, "onions", 7)
+  expect tab.is_visible("The innkeeper wants no more for that day.") and tab.is_disabled("Promise")
+  tab.click("Cancel")
+  tab.click("Next market")
+  expect text(tab, "#date, #purse") == "9 Apr 1750 | 410p"
+}
+
+test "a promise that's taken back returns its deposit, and leaves no trace" {
+  tab = open_licensed_game()
+  promise_by_hand(tab, "onions", 3, 5)
+  expect text(tab, "#promises small") == "12 Feb: −210p to +105p | Deposit 210p"
+  expect text(tab, "#purse, #shop p") == "500p | Paid from profits. You can spare 500p."
+  offer(tab, "onions", 3)
+  expect text(tab, "#amount") == "11 sacks of onions, of 15 wanted"
+  tab.click("Cancel")
+  tab.click("Take back: 5 sacks of onions for 12 Feb")
+  expect text(tab, "#purse") == "710p"
+  tab.click("Next market")
+  tab.click("Ledger")
+  expect text(tab, "tbody td")
+    == "10 crates of candles | 1 Jan at 17p | 29 Jan at 100p | 20p | Clerk | +810p"
+}
+
+test "a double click takes back one promise" {
+  tab = open_licensed_game()
+  promise_by_hand(tab, "onions", 3, 5)
+  promise_by_hand(tab, "candles", 4, 2)
+  tab.double_click("Take back: 5 sacks of onions for 12 Feb")
+  expect text(tab, "#purse, #promises .stock span") == "542p | 2 crates of candles"
+}
+
+test "two tabs share their promises, and the dialog closes when one leaves the market" {
+  (first, second) = (open_licensed_game(), open_game())
+  offer(first, "wool", 4)
+  promise_by_hand(second, "wool", 4, 3)
+  wait(1s)
+  expect text(first, "#amount") == "1 bale of wool, of 3 wanted"
+  second.click("Next market")
+  wait(1s)
+  expect not first.is_visible("Cancel")
+}
