@@ -38,6 +38,10 @@ pub fn Books.trades(self) -> List<Sale> {
   @sales.filter(sale => sale.day > sale.lot.deal.bought)
 }
 
+pub fn Books.kept_on(self, day: Day) -> List<Delivery> {
+  @deliveries.filter(kept => kept.promise.contract.due == day)
+}
+
 pub fn Books.profit_by(self, trader: Trader) -> Int {
   @sales.filter(sale => sale.trader() == trader).sum(sale => sale.profit())
     + @deliveries.filter(kept => kept.promise.maker == trader).sum(kept => kept.profit())

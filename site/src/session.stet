@@ -125,7 +125,8 @@ pub fn next_market() {
 
   if not play(:next_market) { return }
   clear_ball()
-  if @game.books.sales.any(sale => sale.day == @game.today()) { sound.coins() }
+  has_sold = @game.books.sales.any(sale => sale.day == @game.today())
+  if has_sold or not @game.books.kept_on(@game.today()).is_empty() { sound.coins() }
 }
 
 // Returns false if another tab has moved on, so that a game is never given up unseen.

@@ -21,13 +21,20 @@ fn spread(worst: Int, best: Int) -> Text {
   if worst == best { gain(worst) } else { "{gain(worst)} to {gain(best)}" }
 }
 
-// Why the clerk's plan is empty.
+// Why the clerk will neither buy nor promise.
 pub fn clerk_excuse(game: Game) -> Text {
   if game.orders == :rest { return "He has his feet up, as you asked." }
   sure = Good.all.flat_map(good => game.deals(good)).filter(deal => deal.worst() > 0)
   allowed = sure.filter(deal => game.orders.allow(deal))
-  if sure.is_empty() {
-    "He won’t buy until a whole band is above its dashed line."
+  contracts = Good.all.flat_map(good => game.contracts(good))
+  if sure.is_empty() and not contracts.any(contract => contract.worst() > 0) {
+    if game.is_licensed {
+      "He’s waiting for a whole band above its dashed line, or below its solid one."
+    } else {
+      "He won’t buy until a whole band is above its dashed line."
+    }
+  } else if allowed.is_empty() and contracts.any(contract => game.orders.allow_promise(contract)) {
+    "He sees a sure promise, but the customer wants no more."
   } else if allowed.is_empty() {
     "There’s a sure profit, but it’s less than you told him to hold out for."
   } else if allowed.any(deal => game.books.for_sale(deal.good, game.today()) > 0) {

@@ -1,5 +1,8 @@
 import test_tabs
-import ../helpers { finish, known, open_game, open_rich_game, open_save, text }
+import ../helpers {
+  finish, known, licence, open_game, open_licensed_game, open_rich_game, open_save, promise_by_hand,
+  sharpen, text,
+}
 
 with test_tabs
 
@@ -32,6 +35,30 @@ test "the reckoning and the ledger account for a whole year" {
   expect text(tab, ".terms b") == "8p | 17p | 37p"
   finish(tab)
   expect text(tab, "#record") == "Hopeful Peddler takes 1,000p. Your record for 1751 is 200p."
+}
+
+test "the reckoning counts a promise and the licence, which doesn't outlast the year" {
+  set_time_limit(120s)
+  tab = open_licensed_game()
+  promise_by_hand(tab, "wool", 4, 4)
+  sharpen(tab, "wool on 26 Feb")
+  for _ in 0..2 { tab.click("Next market") }
+  expect text(tab, "#takings small, #takings b") == "Your promise, bought at 250p | −648p"
+  finish(tab)
+  expect text(tab, "#reckoning b") == "200p | +810p | −648p | −300p | 62p"
+  expect text(tab, "#licence") == "" and not tab.is_visible("Promise wool")
+  tab.click("On to 1751")
+  expect tab.is_disabled(licence) and not tab.is_visible("Promise wool")
+}
+
+test "the reckoning counts the clerk's promises among his sure things" {
+  tab = open_save(
+    `{"moves":[{"ask":["candles",2]},"next_market","next_market","buy_licence",`
+      + `{"promise":["wool",3,4]},{"ask":["wool",3]},{"ask":["wool",3]}`
+      + `,"next_market"`.repeat(24)
+      + "]}"
+  )
+  expect text(tab, "#reckoning b") == "200p | +862p | +104p | −300p | 866p"
 }
 
 test "each rank is won with just the purse that it takes" {

@@ -1,9 +1,11 @@
-// Every trade of the year.
+// Every trade of the year, and every promise that was kept.
 import fields
 import extra/data_table
 import widgets/dialog { Dialog }
+import ../books { Books }
 import ../calendar { Day, date }
-import ../lot { Sale }
+import ../lot { Sale, Trader }
+import ../promise { Delivery }
 import ../session
 import ./office { Profit }
 
@@ -31,14 +33,38 @@ fn entry(number: Int, sale: Sale) -> Entry {
     paid: deal.price,
     fetched: sale.price,
     storage: sale.lot.quantity * (deal.unit_cost(sale.day) - deal.price),
-    trader: if sale.trader() == :clerk { "Clerk" } else { "You" },
+    trader: name_of(sale.trader()),
     profit: sale.profit(),
   }
 }
 
+// A promise's goods are bought and sold on the same day.
+fn promise_entry(number: Int, kept: Delivery) -> Entry {
+  contract = kept.promise.contract
+  Entry {
+    number,
+    goods: "Promise of {contract.good.amount(kept.promise.quantity)}",
+    bought: contract.due,
+    sold: contract.due,
+    paid: kept.price,
+    fetched: contract.good.pays,
+    storage: 0,
+    trader: name_of(kept.promise.maker),
+    profit: kept.profit(),
+  }
+}
+
+fn name_of(trader: Trader) -> Text { if trader == :clerk { "Clerk" } else { "You" } }
+
+fn newest_first(books: Books) -> List<Entry> {
+  (trades, kept) = (books.trades(), books.deliveries)
+  sales = List.filled_by(trades.size, i => entry(i, trades[i]))
+  promises = List.filled_by(kept.size, i => promise_entry(trades.size + i, kept[i]))
+  (sales + promises).sorted_by(row => row.sold).reversed()
+}
+
 pub view Ledger(on.close) {
-  live trades = session.game.books.trades()
-  live entries = List.filled_by(@trades.size, i => entry(i, @trades[i])).reversed()
+  live entries = newest_first(session.game.books)
   live columns = [
     data_table.column("goods", "Goods", sortable: false),
     data_table.column("bought", "Bought"),

@@ -1,19 +1,18 @@
-// The business side: what the clerk means to buy, what was just sold, and what's in store.
+// The business side: what the clerk means to do, what was just sold, and what's in store.
 import ../calendar { date }
 import ../clerk { Orders }
 import ../goods { Good }
-import ../lot { Lot }
+import ../lot { Lot, Trader }
 import ../session
 import ../words { gain, money }
 
 pub view Clerk() {
   live plan = session.game.clerk_plan()
+  live promises = session.game.clerk_promises()
 
   <section id="clerk" class="panel">
-    <h2>
-      if @plan.is_empty() { "Your clerk" } else { "Your clerk will buy" }
-    </h2>
-    if @plan.is_empty() {
+    <h2>{clerk_heading(not @plan.is_empty(), not @promises.is_empty())}</h2>
+    if @plan.is_empty() and @promises.is_empty() {
       <p class="muted">{words.clerk_excuse(session.game)}</p>
     } else {
       <ul class="rows">
@@ -22,10 +21,16 @@ pub view Clerk() {
             <Stock good={lot.deal.good} quantity={lot.quantity}>
               <small>"{money(lot.cost())}, to sell on {date(lot.deal.due)}"</small>
             </Stock>
-            <div class="figure">
-              <b class="sure">{gain(lot.quantity * lot.deal.worst())}</b>
-              <small>"at least"</small>
-            </div>
+            <Guarantee pennies={lot.quantity * lot.deal.worst()}/>
+          </li>
+        }
+        for promise in @promises key (promise.contract.good, promise.contract.due) {
+          good = promise.contract.good
+          <li>
+            <Stock good={good} quantity={promise.quantity}>
+              <small>"A promise for {date(promise.contract.due)}, at {money(good.pays)}"</small>
+            </Stock>
+            <Guarantee pennies={promise.worst()}/>
           </li>
         }
       </ul>
@@ -40,10 +45,25 @@ pub view Clerk() {
   </section>
 }
 
+table clerk_heading(will_buy: Bool, will_promise: Bool) -> Str {
+  false | false => "Your clerk"
+  true  | false => "Your clerk will buy"
+  false | true  => "Your clerk will promise"
+  true  | true  => "Your clerk will buy and promise"
+}
+
+view Guarantee(pennies: Int) {
+  <div class="figure">
+    <b class="sure">{gain(pennies)}</b>
+    <small>"at least"</small>
+  </div>
+}
+
 pub view Takings() {
   live sales = session.game.books.trades().filter(sale => sale.day == session.game.today())
+  live deliveries = session.game.books.kept_on(session.game.today())
 
-  if not @sales.is_empty() {
+  if not (@sales.is_empty() and @deliveries.is_empty()) {
     <section id="takings" class="panel" key={session.game.today()}>
       <h2>"Sold today"</h2>
       <ul class="rows">
@@ -56,6 +76,21 @@ pub view Takings() {
             </span>
             <Profit pennies={sold.sum(sale => sale.profit())}/>
           </li>
+        }
+        for good in Good.all {
+          for maker in Trader.all {
+            kept = @deliveries.filter(
+              it => it.promise.contract.good == good and it.promise.maker == maker
+            )
+            first = kept.first() else continue
+            whose = if maker == :clerk { "Clerk’s" } else { "Your" }
+            <li>
+              <Stock good={good} quantity={kept.sum(it => Int(it.promise.quantity))}>
+                <small>"{whose} promise, bought at {money(first.price)}"</small>
+              </Stock>
+              <Profit pennies={kept.sum(it => it.profit())}/>
+            </li>
+          }
         }
       </ul>
     </section>

@@ -1,5 +1,7 @@
 import test_tabs { css }
-import ../helpers { open_game, open_rich_game, open_save, sharpen, text }
+import ../helpers {
+  open_game, open_licensed_game, open_rich_game, open_save, promise_by_hand, sharpen, text,
+}
 
 with test_tabs
 
@@ -125,4 +127,87 @@ test "a double click buys one improvement" {
   tab.double_click("A faster ball for 300p")
   expect text(tab, "#purse, #details") == "710p | 5 details left"
   expect text(tab, "#shop small") == "5 → 7 details a fortnight | 2 → 3 markets ahead"
+}
+
+const planned = "#clerk h2, #clerk p, #clerk .stock > *, #clerk b"
+const taken = "#takings .stock > *, #takings b"
+
+test "the clerk says what he'll promise, and it shows as a promise once it's kept" {
+  tab = open_licensed_game()
+  for _ in 0..2 { sharpen(tab, "wool on 12 Feb") }
+  expect text(tab, planned)
+    == "Your clerk will promise | 6 bales of wool | A promise for 12 Feb, at 88p | +144p"
+  tab.click("Next market")
+  expect text(tab, "#purse, .wool .terms b") == "866p | 62p"
+  expect text(tab, taken) == "6 bales of wool | Clerk’s promise, bought at 62p | +156p"
+  tab.click("Buy wool")
+  expect text(tab, "#amount") == "6 bales of wool, of 6 for sale"
+  tab.click("Cancel")
+  tab.click("Ledger")
+  expect text(tab, "tbody tr:first-child td")
+    == "Promise of 6 bales of wool | 12 Feb at 62p | 12 Feb at 88p | 0p | Clerk | +156p"
+  tab.click("Close")
+  tab.click("Next market")
+  expect text(tab, "#takings") == ""
+}
+
+test "the clerk promises what the player leaves, and each is counted under its maker" {
+  tab = open_licensed_game()
+  for quantity in [3, 1] { promise_by_hand(tab, "wool", 3, quantity) }
+  for _ in 0..2 { sharpen(tab, "wool on 12 Feb") }
+  tab.reload()
+  expect text(tab, planned)
+    == "Your clerk will promise | 2 bales of wool | A promise for 12 Feb, at 88p | +48p"
+  tab.click("Next market")
+  expect text(tab, "#purse") == "866p"
+  expect text(tab, taken)
+    == "4 bales of wool | Your promise, bought at 62p | +104p"
+      + " | 2 bales of wool | Clerk’s promise, bought at 62p | +52p"
+  tab.click("Ledger")
+  expect text(tab, "tbody td:nth-child(n + 5)")
+    == "Clerk | +52p | You | +26p | You | +78p | Clerk | +810p"
+}
+
+test "the clerk's orders go for his promises too" {
+  tab = open_licensed_game()
+  tab.click("A faster ball for 300p")
+  for _ in 0..3 { sharpen(tab, "onions on 12 Feb") }
+  expect text(tab, planned)
+    == "Your clerk | He’s waiting for a whole band above its dashed line, or below its solid one."
+  sharpen(tab, "onions on 12 Feb")
+  sacks = "Your clerk will promise | 20 sacks of onions | A promise for 12 Feb, at 22p | +40p"
+  expect text(tab, planned) == sacks
+  tab.type("The clerk’s orders", "Hold out for a sure 25%")
+  expect text(tab, planned)
+    == "Your clerk | There’s a sure profit, but it’s less than you told him to hold out for."
+  tab.type("The clerk’s orders", "Do nothing")
+  expect text(tab, planned) == "Your clerk | He has his feet up, as you asked."
+  tab.type("The clerk’s orders", "Hold out for a sure 10%")
+  expect text(tab, planned) == sacks
+  tab.click("Next market")
+  expect text(tab, "#purse") == "470p"
+}
+
+test "the clerk buys and promises at the same market" {
+  tab = open_licensed_game()
+  for day in ["26 Feb", "12 Feb", "12 Feb"] { sharpen(tab, "wool on {day}") }
+  expect text(tab, planned)
+    == "Your clerk will buy and promise | 6 bales of wool | 396p, to sell on 26 Feb | +378p"
+      + " | 6 bales of wool | A promise for 12 Feb, at 88p | +144p"
+  tab.click("Next market")
+  expect text(tab, "#purse") == "470p"
+  for _ in 0..2 { sharpen(tab, "wool on 12 Mar") }
+  expect text(tab, "#clerk .stock > *")
+    == "6 bales of wool | 390p, to sell on 26 Feb | 6 bales of wool | A promise for 12 Mar, at 88p"
+  tab.click("Next market")
+  expect text(tab, "#purse, #promises small, #promises button")
+    == "3,080p | 12 Mar: +144p to +522p | Deposit 0p"
+  expect text(tab, planned)
+    == "Your clerk | He sees a sure promise, but the customer wants no more."
+  tab.click("Next market")
+  expect text(tab, "#purse") == "3,440p"
+
+  // The ledger has sales and promises together, with the latest first.
+  tab.click("Ledger")
+  expect text(tab, "tbody b") == "+360p | +1,110p | +1,104p | +156p | +810p"
 }
