@@ -26,6 +26,7 @@
   --primary-foreground: #24160a;
   --sure: #78ebaa;
   --loss: #ff9a8f;
+  --customer: #c9a0ff;
 }
 
 .onions { --good: #f587be; }
@@ -88,6 +89,13 @@ main {
 .price:not([aria-disabled="true"]) { border-color: var(--primary); color: var(--primary); font-weight: 700; }
 
 #store, #promises { min-height: 4.5rem; overflow-y: auto; }
+
+/* With promises there's too much to fit the window, so the column grows instead of squeezing its lists. */
+@media (width >= 68rem) {
+  .office:has(#promises) { max-height: none; }
+  .office:has(#promises) :is(#store, #promises) { max-height: 20rem; }
+}
+
 #takings { animation: ring-up 1.2s ease-out; }
 @keyframes ring-up { from { border-color: var(--primary); box-shadow: 0 0 22px -4px var(--primary); } }
 

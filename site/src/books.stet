@@ -210,7 +210,8 @@ pub fn Books.keep_due(edit self, prophecy: Prophecy) {
   claim @purse >= old @purse
 
   due = @promises.filter(promise => promise.contract.due == prophecy.today)
-  kept = due.map(promise => Delivery { promise, price: prophecy.price_today(promise.contract.good) })
+  kept =
+    due.map(promise => Delivery { promise, price: prophecy.price_today(promise.contract.good) })
   @purse += kept.sum(delivery => delivery.promise.deposit() + delivery.profit())
   @promises.retain(promise => promise.contract.due != prophecy.today)
   @deliveries.extend(kept)

@@ -33,9 +33,16 @@ table shortage_news(good: Good) -> Str {
   :wool    => "The navy wants ten thousand stockings by Friday. Just look at the price of wool!"
 }
 
+// With a licence, a low band can pay after all, so she says the second of these instead.
+const on_low_bands =
+  "A band that’s all under the dashed line can’t pay today. Spend my breath elsewhere."
+
+const on_promises =
+  "A band that’s all under the solid line is a sure promise. Even my “No” is worth money."
+
 const remarks: List<Text> = [
   "Each market has only so much to sell. See a high price early, and you can stock up more than once.",
-  "A band that’s all under the dashed line can’t pay today. Spend my breath elsewhere.",
+  on_low_bands,
   "Every good runs short three times a year. One question is enough to spot it.",
   "Your clerk won’t cross the road without a guarantee. You may buy on a hunch.",
   "Onions are dearest in spring, wool in autumn, and candles in the dark of the year.",
@@ -60,7 +67,8 @@ pub fn small_talk(game: Game) -> Text {
 
   scarce = Good.all.first_where(good => game.prophecy.price_today(good) * 100 > good.dearest * 54)
   if scarce is some(good) { return shortage_news(good) }
-  remarks[(game.today() - 1) % remarks.size]
+  remark = remarks[(game.today() - 1) % remarks.size]
+  if game.is_licensed and remark == on_low_bands { on_promises } else { remark }
 }
 
 test "she spreads the details evenly, and stops when they run out" {
@@ -71,4 +79,17 @@ test "she spreads the details evenly, and stops when they run out" {
   }
 
   expect asked == [(:onions, 1), (:candles, 1), (:wool, 1)]
+}
+
+test "with a licence, she never says that a low band can't pay" {
+  is_licensed = each(false, true)
+  var game = Game(1750), said = List<Text>()
+  expect game.play(:buy(:candles, 2, 10))
+  while game.play(:next_market) {
+    if is_licensed { _ = game.play(:buy_licence) }
+    said.push(small_talk(game))
+  }
+
+  expect said.any(line => line.contains("can’t pay")) == not is_licensed
+  expect said.any(line => line.contains("sure promise")) == is_licensed
 }

@@ -1,4 +1,5 @@
 // How the page words its figures.
+import ./calendar { Day }
 import ./game { Game }
 import ./goods { Good }
 import ./lot { Deal, Lot }
@@ -44,11 +45,7 @@ pub fn clerk_excuse(game: Game) -> Text {
   }
 }
 
-pub table Verdict | label: Str {
-  sure            | "sure profit"
-  open            | "could go either way"
-  hopeless        | "no profit"
-}
+pub type Verdict = sure | open | hopeless
 
 pub fn verdict(deal: Deal) -> Verdict {
   spec cost = deal.price + deal.good.storage * (deal.due - deal.bought)
@@ -63,6 +60,32 @@ pub fn promise_verdict(contract: Contract) -> Verdict {
   claim (result == :hopeless) == (contract.band.low >= contract.good.pays)
 
   if contract.worst() > 0 { :sure } else if contract.best() > 0 { :open } else { :hopeless }
+}
+
+// Whether promising on a band would pay. It can't without a licence, or out of reach.
+pub fn prospect(game: Game, good: Good, day: Day) -> Verdict {
+  spec band = game.prophecy.band(good, day)
+  spec is_offered = game.is_licensed and game.today() < day <= game.horizon()
+  claim (result == :sure) == (is_offered and band.high < good.pays)
+  claim (result == :hopeless) == (not is_offered or band.low >= good.pays)
+
+  promise_verdict(game.contract(good, day) else return :hopeless)
+}
+
+// What a band is called, by both of the ways in which it could pay.
+pub table band_label(buying: Verdict, promising: Verdict) -> Str {
+  :sure     | :sure     => "sure profit, sure promise"
+  :sure     | _         => "sure profit"
+  _         | :sure     => "sure promise"
+  :hopeless | :hopeless => "no profit"
+  _         | _         => "could go either way"
+}
+
+claim every buying: Verdict {
+  every promising: Verdict {
+    (band_label(buying, promising) == "no profit")
+      == (buying == :hopeless and promising == :hopeless)
+  }
 }
 
 expect gain(1200) == "+1,200p" and gain(-3) == "−3p"

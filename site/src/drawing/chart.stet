@@ -3,7 +3,8 @@ import browser
 import ../calendar { Day, day_count }
 import ../game { Game }
 import ../goods { Good }
-import ./paint { Color, Lettering, Sheet, cream, mint, mist, night, scatter }
+import ../words
+import ./paint { Color, Lettering, Sheet, cream, lilac, mint, mist, night, scatter }
 import ./timeline { Timeline }
 
 // Where a day's band is drawn, as fractions of the chart. Shapes glide to their places.
@@ -57,6 +58,7 @@ pub fn Chart.draw(self) {
   @draw_scale()
   @draw_fog()
   for day in @game.today() + 1..=@game.horizon() { @draw_static(day) }
+  if @game.is_licensed { @draw_customer() }
   @draw_break_even()
   for deal in @game.deals(@good) { @draw_ends(deal.due, is_sure: deal.worst() > 0) }
   @draw_old_bands()
@@ -109,7 +111,7 @@ fn Chart.draw_static(self, day: Day) {
   @sheet.pen.global_alpha = 1
 }
 
-// A band's floor turns green once it guarantees a profit.
+// A band's floor turns green once it guarantees a profit, and its top once it's a sure promise.
 fn Chart.draw_ends(self, day: Day, is_sure: Bool) {
   // The figures are the band's own ends, and an exact price is lettered once.
   spec told = @game.prophecy.band(@good, day)
@@ -119,10 +121,20 @@ fn Chart.draw_ends(self, day: Day, is_sure: Bool) {
   Area { left, top, width, height } = @area(day)
   band = @game.prophecy.band(@good, day)
   floor_color = if is_sure { mint } else { @color() }
-  @sheet.box(left, top - 1.0, width, 2.0, @color().css())
+  top_color = if words.prospect(@game, @good, day) == :sure { mint } else { @color() }
+  @sheet.box(left, top - 1.0, width, 2.0, top_color.css())
   @sheet.box(left, top + height - 1.0, width, 3.0, floor_color.css())
-  if not band.is_exact() { @sheet.write("{band.high}", @x(day), top - 9.0, @color()) }
+  if not band.is_exact() { @sheet.write("{band.high}", @x(day), top - 9.0, top_color) }
   @sheet.write("{band.low}", @x(day), top + height + 11.0, floor_color)
+}
+
+// The solid line is the customer's price. It's lettered in the margin, where no band comes.
+fn Chart.draw_customer(self) {
+  claim Lettering.write.calls.map(call => call.args.text) == ["{@good.pays}p"]
+
+  y = @y(@good.pays)
+  @sheet.box(26.0, y - 1.0, @sheet.width - 26.0, 2.0, lilac.css(opacity: 0.85))
+  @sheet.write("{@good.pays}p", 14.0, y, lilac, size: 11)
 }
 
 // The dashed line is today's price plus storage.

@@ -3,7 +3,7 @@ import browser
 import test_tabs { BrowserTab, TestColor, css, open_blank_tab, wait }
 import ../calendar { date, last_day }
 import ../fate
-import ../helpers { known, open_game, open_save, sharpen, text }
+import ../helpers { known, licence, open_game, open_rich_game, open_save, sharpen, text }
 
 data Listener {}
 
@@ -99,6 +99,30 @@ test "a band that's down to one price letters it once" {
       + "]}"
   )
   expect figures(tab, listen(), :onions) == "22p | 1 to 64 | 23"
+}
+
+// The prices that the charts letter in their margins, each of which has to be at its own height.
+fn customer_prices(tab: BrowserTab) -> List<Text> {
+  labels = listen()
+  var found = List<Text>()
+  for good in Good.all {
+    pen = labels.filter(label => label.text == "Now")[Int(good)].pen
+    height = tab.bounding_box(canvas(good)).height
+    for label in labels.filter(label => label.pen == pen and label.x < 20) {
+      price = label.text.strip_suffix("p")?.to_int() else continue
+      expect (pixel(height_of_price(height, good, price)) - label.y).abs() <= 1
+      found.push("{good.name} {label.text}")
+    }
+  }
+
+  found
+}
+
+test "with a licence, each chart letters its customer's price" {
+  tab = open_rich_game()
+  expect customer_prices(tab).is_empty()
+  tab.click(licence)
+  expect customer_prices(tab) == ["onions 22p", "candles 44p", "wool 88p"]
 }
 
 test "all year, the figures are the day's true price and the bands that the buttons describe" {

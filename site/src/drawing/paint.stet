@@ -7,6 +7,7 @@ pub data Color { red: u8, green: u8, blue: u8 }
 
 pub const cream = Color { red: 250, green: 240, blue: 220 }
 pub const gold = Color { red: 240, green: 196, blue: 100 }
+pub const lilac = Color { red: 201, green: 160, blue: 255 }
 pub const mint = Color { red: 120, green: 235, blue: 170 }
 pub const mist = Color { red: 176, green: 160, blue: 220 }
 pub const night = Color { red: 22, green: 15, blue: 40 }

@@ -5,6 +5,7 @@
   border-radius: var(--radius);
   background: linear-gradient(100deg, color-mix(in srgb, var(--good) 9%, var(--card)), var(--card) 45%);
   overflow: hidden;
+  container-type: inline-size;
 }
 
 header { display: flex; align-items: center; gap: 0.6rem; min-height: 2.6rem; padding: 0.4rem 0.6rem 0 0.8rem; }
@@ -12,6 +13,14 @@ header { display: flex; align-items: center; gap: 0.6rem; min-height: 2.6rem; pa
 h2 { margin: 0; color: var(--good); font-size: 1.25rem; }
 .terms { flex: 1; margin: 0; color: var(--muted-foreground); font-size: 0.82rem; line-height: 1.2; }
 .terms b { color: var(--foreground); }
+.customer { display: block; color: var(--customer); }
+
+/* In a narrow lane, a second button leaves no room for the terms beside it. */
+@container (width < 38rem) {
+  header.licensed { flex-wrap: wrap; gap: 0.1rem 0.4rem; }
+  .licensed h2 { flex: 1; }
+  .licensed .terms { order: 1; flex-basis: 100%; }
+}
 
 .plot { position: relative; flex: 1; min-height: 8.5rem; }
 .plot canvas { position: absolute; inset: 0; width: 100%; height: 100%; }
@@ -34,6 +43,9 @@ button.day.loading { box-shadow: inset 0 0 18px -4px var(--good); }
   :hover > .hint { opacity: 1; }
 }
 
+/* This sits over the customer's line, which is about a third of the way up the chart's scale. */
+.pledge { position: absolute; inset: auto 0 calc(58px + (100% - 60px) / 3); text-shadow: 0 0 3px var(--card), 0 0 3px var(--card); color: var(--sure); font-size: 0.72rem; line-height: 1; font-weight: 600; text-align: center; white-space: normal; }
+
 .when { position: absolute; inset: auto 0 3px; display: flex; justify-content: center; gap: 0.3rem; font-size: 0.72rem; line-height: 18px; font-weight: 600; white-space: nowrap; }
 .unseen { display: grid; place-items: center; color: var(--muted-foreground); text-align: center; }
 .unseen em { margin-bottom: 1.2rem; font: italic 0.85rem var(--font-heading); }
@@ -42,5 +54,6 @@ button.day.loading { box-shadow: inset 0 0 18px -4px var(--good); }
 @container (width < 4.7rem) {
   .when { font-size: 0.64rem; }
   .hint { padding: 0 0.2rem; font-size: 0.62rem; }
+  .pledge { font-size: 0.58rem; }
   .when b { display: none; }
 }

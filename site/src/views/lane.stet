@@ -9,7 +9,7 @@ import ../goods { Good }
 import ../lot { Deal }
 import ../seer { Question }
 import ../session
-import ../words { gain, money, verdict }
+import ../words { band_label, gain, money, verdict }
 import ./promises { PromiseButton }
 import ./stall { BuyButton }
 
@@ -17,12 +17,15 @@ pub view Lane(good: Good) {
   live timeline = Timeline(session.game.today(), session.game.ball.amount(:reach))
 
   <section class="lane {good.name}" aria-label={good.label}>
-    <header>
+    <header class.licensed={session.game.is_licensed}>
       <canvas class="ware" aria-hidden="true" on.mount={draw_ware(element, good)}></canvas>
       <h2>{good.label}</h2>
       <p class="terms">
         <b>{money(session.game.prophecy.price_today(good))}</b>
         " a {good.unit} · storage {money(good.storage)} a fortnight"
+        if session.game.is_licensed {
+          <span class="customer">"{good.customer} pays {money(good.pays)}"</span>
+        }
       </p>
       if not session.game.is_over() {
         <BuyButton good={good}/>
@@ -48,16 +51,18 @@ pub view Lane(good: Good) {
 view BandButton(deal: Deal) {
   live question = Question { good: deal.good, day: deal.due }
   live loading = session.waiting.count(other => other == @question)
+  live promising = words.prospect(session.game, deal.good, deal.due)
 
   <button
     class="plain day"
     aria-label="Sharpen {deal.good.name} on {date(deal.due)}"
-    aria-description="{deal.band.text()}, {verdict(deal).label}"
+    aria-description="{deal.band.text()}, {band_label(verdict(deal), @promising)}"
     aria-disabled={not session.can_ask(@question)}
     class.inviting={deal.bought == 0}
     class.loading={@loading > 0}
     on.click={session.ask(@question)}
   >
+    if @promising == :sure { <span class="pledge">"sure promise"</span> }
     if @loading > 0 {
       <span class="queued">{"?".repeat(@loading)}</span>
     } else if session.can_ask(@question) {

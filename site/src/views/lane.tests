@@ -1,6 +1,8 @@
 // These read the charts back from their pixels.
 import test_tabs { BrowserTab, TestColor, css, wait }
-import ../helpers { known, open_game, open_rich_game, open_save, sharpen, text }
+import ../helpers {
+  known, licence, open_game, open_licensed_game, open_rich_game, open_save, sharpen, text,
+}
 
 with test_tabs
 
@@ -65,6 +67,64 @@ test "the dashed line rises with storage" {
   wait(1s)
   x = column(tab, "29 Jan")
   expect has_dash(tab, x, 29) and not has_dash(tab, x, 23)
+}
+
+test "the customer's line has no gaps, and is drawn only with a licence" {
+  tab = open_rich_game()
+  sharpen(tab, "wool on 26 Feb")
+  x = column(tab, "26 Feb")
+  expect color(tab, x, 88).a <= 10
+  tab.click(licence)
+  wait(1s)
+  expect List.filled_by(10, offset => color(tab, x + F64(offset), 88)).all(ink => ink.a > 200)
+  expect color(tab, x, 80).a <= 10 and color(tab, x, 96).a <= 10
+  expect text(tab, ".customer")
+    == "The innkeeper pays 22p | The bishop pays 44p | The navy pays 88p"
+}
+
+test "with a licence, a band that's all under the customer's price is a sure promise" {
+  tab = open_rich_game()
+  for _ in 0..2 { sharpen(tab, "wool on 12 Feb") }
+  x = column(tab, "12 Feb")
+  expect known(tab, "wool on 12 Feb") == "1–64p, could go either way" and text(tab, ".pledge") == ""
+  expect color(tab, x, 65).b > 240
+  tab.click(licence)
+  wait(1s)
+  expect known(tab, "wool on 12 Feb") == "1–64p, sure promise"
+  expect text(tab, ".pledge") == "sure promise" and text(tab, ".wool .pledge") == "sure promise"
+  top = color(tab, x, 65)
+  expect (top.r, top.g, top.b) == (120, 235, 170)
+  expect color(tab, column(tab, "26 Feb"), 256).b > 240
+}
+
+test "a band isn't marked as a sure promise while its detail is loading" {
+  tab = open_licensed_game()
+  sharpen(tab, "wool on 12 Feb")
+  tab.click("Sharpen wool on 12 Feb")
+  wait(500ms)
+  expect known(tab, "wool on 12 Feb") == "1–128p, could go either way"
+  expect text(tab, ".pledge, #clerk li") == "" and text(tab, ".queued") == "?"
+}
+
+test "with a licence, a band is called no profit only if a promise can't make one either" {
+  // Candles cost 100p today, and will fetch 36p on 12 February and 49p on 26 February.
+  tab = open_licensed_game()
+  tab.click("A faster ball for 300p")
+  sharpen(tab, "candles on 12 Feb")
+  expect known(tab, "candles on 12 Feb") == "1–64p, could go either way"
+  for _ in 0..3 { sharpen(tab, "candles on 26 Feb") }
+  expect known(tab, "candles on 26 Feb") == "49–64p, no profit"
+}
+
+test "a band can be sure both ways" {
+  // On 12 March wool costs 28p.
+  tab = open_save(
+    `{"moves":[{"buy":["candles",2,10]},"next_market","next_market","buy_licence"`
+      + `,"next_market"`.repeat(3)
+      + `,{"ask":["wool",6]}`.repeat(3)
+      + "]}"
+  )
+  expect known(tab, "wool on 26 Mar") == "33–64p, sure profit, sure promise"
 }
 
 test "today's price is drawn inside the band that foretold it" {

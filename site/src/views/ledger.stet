@@ -54,7 +54,9 @@ fn promise_entry(number: Int, kept: Delivery) -> Entry {
   }
 }
 
-fn name_of(trader: Trader) -> Text { if trader == :clerk { "Clerk" } else { "You" } }
+fn name_of(trader: Trader) -> Text {
+  if trader == :clerk { "Clerk" } else { "You" }
+}
 
 fn newest_first(books: Books) -> List<Entry> {
   (trades, kept) = (books.trades(), books.deliveries)

@@ -1,6 +1,7 @@
 import test_tabs { css, wait }
 import ../helpers {
-  licence, offer, open_game, open_licensed_game, open_rich_game, promise_by_hand, sharpen, text,
+  known, licence, offer, open_game, open_licensed_game, open_rich_game, promise_by_hand, sharpen,
+  text,
 }
 
 with test_tabs
@@ -74,6 +75,8 @@ test "a band that ends at the customer's price takes no deposit, and can make no
   for _ in 0..4 { tab.click("Next market") }
   for _ in 0..5 { sharpen(tab, "onions on 9 Apr") }
   expect text(tab, "#date, #clerk li") == "26 Mar 1750"
+  expect known(tab, "onions on 9 Apr") == "21–22p, could go either way"
+    and text(tab, ".pledge") == ""
   tab.click("Promise onions")
   expect tab.is_checked(css("#due-7")) and text(tab, "#bill dd") == "0p | +0p | +20p"
   expect text(tab, "#amount") == "20 sacks of onions, of 20 wanted"
@@ -118,4 +121,29 @@ test "two tabs share their promises, and the dialog closes when one leaves the m
   second.click("Next market")
   wait(1s)
   expect not first.is_visible("Cancel")
+}
+
+test "a promise can be made and taken back by keyboard" {
+  tab = open_licensed_game()
+  tab.focus("Buy onions")
+  for key in ["tab", "enter", "down", "tab", "left"] { tab.press(key) }
+  tab.press_in("Promise", "enter")
+  expect tab.is_focused("Promise onions")
+  tab.press_in("Take back: 15 sacks of onions for 26 Feb", "enter")
+  expect text(tab, "#purse") == "710p" and tab.is_focused(css("#promises"))
+}
+
+test "promising fits a phone" {
+  tab = open_licensed_game()
+  tab.resize(360, 700)
+  promise_by_hand(tab, "onions", 3, 5)
+  expect not tab.overflows_horizontally(css("html"))
+  for good in Good.all {
+    (buy, promise) = (tab.bounding_box("Buy {good.name}"), tab.bounding_box("Promise {good.name}"))
+    expect buy.y == promise.y and promise.x + promise.width < 352.0
+    expect tab.bounding_box(css(".lane.{good.name} > header")).height < 90.0
+  }
+
+  tab.click("Promise candles")
+  expect not tab.overflows_horizontally(css("dialog"))
 }
