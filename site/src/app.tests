@@ -45,6 +45,14 @@ test "the keys play the game, but not from inside a dialog" {
   expect tab.is_visible("Nothing has been sold yet.")
 }
 
+test "how to play explains promises" {
+  tab = open_game()
+  tab.click("How to play")
+  for words in ["licence, for 300p", "sure promise", "deposit", "take a promise back"] {
+    expect tab.has_text(css("dialog"), words)
+  }
+}
+
 test "the page fits a phone, with the main button in reach" {
   tab = open_game()
   tab.resize(360, 700)

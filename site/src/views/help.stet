@@ -1,6 +1,8 @@
 // How to play, and the keys.
 import widgets/dialog { Dialog }
 import widgets/shortcuts { Command }
+import ../promise { licence_cost }
+import ../words { money }
 
 pub type Shortcut = next_market | leave_to_seer | ledger | help
 
@@ -41,6 +43,18 @@ pub view Help(on.close) {
       <li>
         <b>"Improve the ball. "</b>
         "Speed gives more details, and reach gives more markets to stock up at. Neither can be sold back."
+      </li>
+      <li>
+        <b>"Make a “No” pay. "</b>
+        "With a contractor’s licence, for {money(licence_cost)}, you can promise goods now and buy them on the day. "
+        "The customer pays a fixed price, which is the solid line, and wants only so many for any one day. "
+        "A whole band below that line is a sure promise, and your clerk makes those as you leave."
+      </li>
+      <li>
+        <b>"Promise on a hunch. "</b>
+        "Under Promise…, you put down a deposit of the most that you could lose. "
+        "Some returns whenever a detail lowers the band’s top, and the rest on the day, with the profit or less the loss. "
+        "You can take a promise back until you leave the market, and then it’s binding."
       </li>
     </ol>
     <shortcuts.Sheet commands={commands} class="wide-only"/>
