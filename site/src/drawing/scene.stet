@@ -15,7 +15,7 @@ const ball_radius = 54.0
 pub data Vision { good: Good, pixels: Int, progress: F64?, word: Text }
 
 // `scratch` is a canvas that isn't on the page.
-pub fn draw(sheet: Sheet, vision: Vision?, scratch: HTMLCanvasElement) {
+pub fn draw(sheet: Sheet, vision: Vision?, scratch: HTMLCanvasElement, is_year_over: Bool) {
   light = vision.map(seen => paint.color_of(seen.good)) else mist
   is_loading = vision?.progress is not none
   sheet.pen.scale(sheet.width / width, sheet.width / width)
@@ -23,7 +23,12 @@ pub fn draw(sheet: Sheet, vision: Vision?, scratch: HTMLCanvasElement) {
   draw_seer(sheet, is_loading)
   draw_table(sheet)
   draw_glass(sheet, light)
-  if vision is some(seen) { draw_vision(sheet, seen, scratch) } else { draw_spinner(sheet) }
+  if vision is some(seen) {
+    draw_vision(sheet, seen, scratch)
+  } else if not is_year_over {
+    draw_spinner(sheet)
+  }
+
   sheet.outline("M101 150 A42 42 0 0 1 124 127", cream.css(opacity: 0.55), 4.0)
   for side in [-1.0, 1.0] { draw_hand(sheet, side, is_loading) }
 }

@@ -13,6 +13,7 @@ table Rank    | title: Str                | purse: Int {
   merchant    | "Uncanny Merchant"        | 10_000
   baron       | "Onion Baron"             | 14_000
   owner       | "Owner of Tomorrow"       | 17_000
+  contractor  | "Owner of Next Week"      | 23_000
 }
 
 fn rank_for(purse: Int) -> Rank {

@@ -1,4 +1,5 @@
-import test_tabs
+import math
+import test_tabs { BrowserTab, css, wait }
 import ../helpers {
   finish, known, licence, open_game, open_licensed_game, open_rich_game, open_save, promise_by_hand,
   sharpen, text,
@@ -62,11 +63,33 @@ test "the reckoning counts the clerk's promises among his sure things" {
 }
 
 test "each rank is won with just the purse that it takes" {
-  ranks = [1000, 5000, 10_000, 14_000, 17_000].map(purse => (rank_for(purse - 1), rank_for(purse)))
+  ranks = [1000, 5000, 10_000, 14_000, 17_000, 23_000].map(
+    purse => (rank_for(purse - 1), rank_for(purse))
+  )
   expect ranks == [
     (:sweeper, :peddler), (:peddler, :stallholder), (:stallholder, :merchant), (:merchant, :baron),
-    (:baron, :owner),
+    (:baron, :owner), (:owner, :contractor),
   ]
+  expect rank_for(23_000).title == "Owner of Next Week"
+}
+
+// The spinner's dots are cream, and nothing else on their ring is as bright.
+fn has_spinner(tab: BrowserTab) -> Bool {
+  wait(1s)
+  scale = tab.bounding_box(css(".tent canvas")).width / 280.0
+  List.filled_by(10, dot => F64(dot) * math.tau / 10.0).any(angle => {
+    (x, y) = (140.0 + angle.cos() * 19.0, 166.0 + angle.sin() * 19.0)
+    tab.color_at(css(".tent canvas"), x * scale, y * scale).g > 180
+  })
+}
+
+test "the ball's spinner stops once the year has loaded" {
+  tab = open_save(`{"moves":["next_market"` + `,"next_market"`.repeat(24) + "]}")
+  expect has_spinner(tab)
+  tab.click("Next market")
+  expect not has_spinner(tab)
+  tab.click("On to 1751")
+  expect has_spinner(tab)
 }
 
 test "the year after 9999 is year 1" {

@@ -83,6 +83,6 @@ fn animate(canvas: HTMLCanvasElement) {
     }
 
     sheet = paint.fresh_sheet(canvas, now) else continue
-    scene.draw(sheet, vision(now - beat_began), scratch)
+    scene.draw(sheet, vision(now - beat_began), scratch, is_year_over: session.game.is_over())
   }
 }
