@@ -52,6 +52,13 @@ pub proof fn reckoning_adds_up(books: Books) {
   require books.lots.is_empty() and books.promises.is_empty()
   claim books.purse
     == opening_purse + books.profit_by(:clerk) + books.profit_by(:player) - books.invested
+
+  prove books.sales.sum(sale => sale.profit())
+    == books.sales.filter(sale => sale.trader() == :clerk).sum(sale => sale.profit())
+      + books.sales.filter(sale => sale.trader() == :player).sum(sale => sale.profit())
+  prove books.deliveries.sum(kept => kept.profit())
+    == books.deliveries.filter(kept => kept.promise.maker == :clerk).sum(kept => kept.profit())
+      + books.deliveries.filter(kept => kept.promise.maker == :player).sum(kept => kept.profit())
 }
 
 // How much of a good the market still has for sale today.
@@ -170,6 +177,8 @@ pub fn Books.sell_due(edit self, prophecy: Prophecy) {
 
 pub fn Books.promise(edit self, promises: [Promise]) {
   proved require deposits(promises) <= @purse
+  claim @promises == old @promises + promises and @deliveries == old @deliveries
+  claim @has_trades_of(old self)
 
   @purse -= deposits(promises)
   @promises.extend(promises)
@@ -208,12 +217,21 @@ pub fn Books.keep_due(edit self, prophecy: Prophecy) {
 
   claim @has_kept(old @promises, prophecy, old self) and @has_trades_of(old self)
   claim @purse >= old @purse
+  claim every good: Good {
+    every day: Day {
+      promised(@promises, good, day) <= promised(old @promises, good, day)
+    }
+  }
 
   due = @promises.filter(promise => promise.contract.due == prophecy.today)
   kept =
     due.map(promise => Delivery { promise, price: prophecy.price_today(promise.contract.good) })
+  prove every delivery in kept { delivery.promise.deposit() + delivery.profit() >= 0 }
+  prove kept.sum(delivery => delivery.promise.deposit() + delivery.profit())
+    == deposits(due) + kept.sum(delivery => delivery.profit())
   @purse += kept.sum(delivery => delivery.promise.deposit() + delivery.profit())
   @promises.retain(promise => promise.contract.due != prophecy.today)
+  prove deposits(old @promises) == deposits(due) + deposits(@promises)
   @deliveries.extend(kept)
 }
 

@@ -1,7 +1,7 @@
 // The clerk, who never gambles. He's shown only deals and contracts, which hold bands and no future
 // price.
 import json { Json }
-import ./books { Books, units }
+import ./books { Books, promised, units }
 import ./calendar { Day }
 import ./goods { Good }
 import ./lot { Deal, Lot, Quantity }
@@ -58,14 +58,44 @@ pub spec fn Orders.accept_top(self, top: Int, price: Int) -> Bool {
 
 // A sure promise takes no deposit, so he needn't choose, and promises all that's still wanted.
 pub fn promises(offered: [Contract], orders: Orders, books: Books) -> List<Promise> {
+  proved require every later in 0..offered.size {
+    every earlier in 0..later {
+      offered[earlier].good != offered[later].good or offered[earlier].due != offered[later].due
+    }
+  }
+
+  claim every promise in result {
+    offered.has(promise.contract)
+      and orders.allow_promise(promise.contract)
+      and promise.maker == :clerk
+  }
+
+  claim promises_all_wanted(result, offered, orders, books)
+
   var made = List<Promise>()
-  for contract in offered {
+  for at, contract in offered {
+    invariant promises_all_wanted(made, offered[..at], orders, books)
+
     if not orders.allow_promise(contract) { continue }
     quantity = Quantity.of(books.wanted(contract.good, contract.due)) else continue
     made.push(Promise { contract, quantity, maker: :clerk })
   }
 
   made
+}
+
+spec fn promises_all_wanted(
+  made: [Promise],
+  offered: [Contract],
+  orders: Orders,
+  books: Books,
+) -> Bool {
+  every good: Good {
+    every day: Day {
+      is_sure = offered.any(it => it.good == good and it.due == day and orders.allow_promise(it))
+      promised(made, good, day) == if is_sure { max(books.wanted(good, day), 0) } else { 0 }
+    }
+  }
 }
 
 // He spends what the player has left, on his best deal first, and takes at most one lot of each

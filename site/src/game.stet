@@ -273,6 +273,25 @@ pub fn Game.clerk_promises(self) -> List<Promise> {
   }
 
   offered = @contracts(:onions) + @contracts(:candles) + @contracts(:wool)
+
+  // Each good has a contract for each day in reach, at this place in the list.
+  spec days = offered.size / 3
+  prove every good: Good {
+    every day: Day {
+      if @is_licensed and @today() < day <= @horizon() {
+        contract = offered[Int(good) * days + day - @today() - 1]
+        contract.good == good and contract.due == day and @offers_contract(contract)
+      }
+    }
+  }
+
+  prove every good: Good {
+    every day: Day {
+      @is_worth_promising(good, day)
+        == offered.any(it => it.good == good and it.due == day and @orders.allow_promise(it))
+    }
+  }
+
   clerk.promises(offered, @orders, @books)
 }
 
@@ -496,6 +515,19 @@ fn Game.next_market(edit self) -> Bool {
   }
 
   if @is_over() { return false }
+  @close_market()
+  @open_market()
+  true
+}
+
+// The clerk does what he planned.
+fn Game.close_market(edit self) {
+  claim @books.lots == old @books.lots + (old self).clerk_plan()
+  claim @books.promises == old @books.promises + (old self).clerk_promises()
+  claim @books.sales == old @books.sales and @books.deliveries == old @books.deliveries
+  claim @books.invested == old @books.invested
+  claim identical(self, Game { ..old self, books: @books })
+
   plan = @clerk_plan()
   promises = @clerk_promises()
 
@@ -516,9 +548,16 @@ fn Game.next_market(edit self) -> Bool {
 
   @books.buy(plan)
   @books.promise(promises)
+}
+
+// A fortnight passes, and whatever is due is settled.
+fn Game.open_market(edit self) {
+  proved require not @is_over()
+  claim @books.has_settled(old @books.lots, @prophecy, old @books)
+  claim @books.has_kept(old @books.promises, @prophecy, old @books)
+
   @prophecy.pass_fortnight()
   @books.sell_due(@prophecy)
   @books.keep_due(@prophecy)
   @details_left = @ball.amount(:speed)
-  true
 }

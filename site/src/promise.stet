@@ -43,18 +43,15 @@ pub fn Promise.best(self) -> Int { @quantity * @contract.best() }
 // A promise that was kept, by buying its goods at `price`.
 pub data Delivery { promise: Promise, price: Price }
 
-pub fn Delivery.profit(self) -> Int {
-  claim result == @promise.quantity * (@promise.contract.good.pays - @price)
-
-  @promise.quantity * (@promise.contract.good.pays - @price)
-}
+pub fn Delivery.profit(self) -> Int { @promise.quantity * (@promise.contract.good.pays - @price) }
 
 // Whatever the price in its band, a promise loses no more than its deposit. The worst and the best
 // that the player is told of are what it makes at the band's ends.
 pub proof fn can_be_kept(promise: Promise, price: Price) {
   require promise.contract.band.low <= price <= promise.contract.band.high
 
-  spec made = Delivery { promise, price }.profit()
+  spec made = promise.quantity * promise.contract.good.pays - promise.quantity * price
+  claim Delivery { promise, price }.profit() == made
   claim promise.deposit() + made >= 0
   claim promise.worst() <= made <= promise.best()
   claim if price == promise.contract.band.high { made == promise.worst() }
