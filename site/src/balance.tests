@@ -21,9 +21,10 @@ fn most_promising(game: Game) -> Question? {
 }
 
 // The robot improves its ball towards `goal` in the first half of the year.
-fn final_purse(year: Year, style: Style, goal: Ball) -> Int {
+fn final_purse(year: Year, style: Style, goal: Ball, wants_licence: Bool) -> Int {
   var game = Game(year)
   while not game.is_over() {
+    if wants_licence and game.books.purse >= 900 { _ = game.play(:buy_licence) }
     for power in Power.all {
       grade = game.ball.next_grade(power) else continue
       is_wanted = game.ball.level(power) < goal.level(power) and game.today() < 13
@@ -40,8 +41,8 @@ fn final_purse(year: Year, style: Style, goal: Ball) -> Int {
   game.books.purse
 }
 
-fn average(style: Style, goal: Ball) -> Int {
-  List.filled_by(20, i => final_purse(1700 + i, style, goal)).sum() / 20
+fn average(style: Style, goal: Ball, wants_licence: Bool = false) -> Int {
+  List.filled_by(20, i => final_purse(1700 + i, style, goal, wants_licence)).sum() / 20
 }
 
 test "choosing where to look earns far more than leaving it to the seer" {
@@ -54,4 +55,9 @@ test "speed and reach each pay for themselves, but there's such a thing as too m
   expect average(:hunt, Ball { reach_level: 1 }) > plain + 1000
   fastest = average(:hunt, Ball { speed_level: 3, reach_level: 3 })
   expect average(:hunt, Ball { speed_level: 1, reach_level: 3 }) > fastest > plain
+}
+
+test "a licence pays for itself" {
+  ball = Ball { speed_level: 2, reach_level: 3 }
+  expect average(:hunt, ball, wants_licence: true) > average(:hunt, ball) + 1000
 }
