@@ -101,7 +101,8 @@ fn draft(chosen: Contract?, asked: Int) -> Promise? {
 pub view OpenPromises() {
   live promises = session.game.books.promises
 
-  <section id="promises" class="panel" tabindex="-1">
+  // A long list scrolls, and may have no button in it, so the Tab key has to stop here.
+  <section id="promises" class="panel" aria-label="Open promises" tabindex="0">
     <h2>"Promised"</h2>
     if @promises.is_empty() {
       <p class="muted">"Nothing to anyone."</p>

@@ -147,3 +147,11 @@ test "promising fits a phone" {
   tab.click("Promise candles")
   expect not tab.overflows_horizontally(css("dialog"))
 }
+
+test "the keyboard reaches a list of promises that has no buttons" {
+  tab = open_licensed_game()
+  promise_by_hand(tab, "wool", 4, 4)
+  tab.click("Next market")
+  tab.press_in("The clerk’s orders", "tab")
+  expect tab.is_focused(css("#promises"))
+}
