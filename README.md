@@ -37,7 +37,7 @@ It's written in Stet, whose pages are experimental, and has been tried only in C
 
 ## Saves and records
 
-**Saves have no version.** A year's prices and the meaning of a saved move never change, so a save always leads to the same game.
+**Saves have no version.** A year's prices and the meaning of a saved move never change, so a save always leads to the same game. Promises added three kinds of move, so a page from before them can't read a save that has a licence.
 
 **The page says when it can't read a save.** There's one notice for a fresh game that stands in for a saved one, and another for records that start again. Each stays until it's dismissed, a move is made or a year is started. The unread text stays where it is until something new is saved over it, and is then kept under `game.unread` or `fortunes.unread`. Until then, a reload meets the same text, and says so again.
 
@@ -63,16 +63,22 @@ These are proved, for every year and every sequence of moves.
 | No move widens a band, at either end. | `Game`, `Game.play` |
 | A band narrows only when a detail is spent on it. A question costs one detail, and halves that band and no other. The half depends only on the yes or no. | `Game.play`, `Band.half_with`, `tells_one_bit` |
 | Details come only with a new market or a faster ball, and unused ones are lost. | `Game.play` |
-| A move is accepted exactly when the details, reach, purse, supply, profits and date allow it. One that's refused changes nothing. | `Game.play`, `Game.allows` |
+| A move is accepted exactly when the details, reach, purse, supply, profits, licence, customer and date allow it. One that's refused changes nothing. | `Game.play`, `Game.allows` |
 | The clerk buys only when the bottom of the band on show is above today's price plus storage, by as much as his orders ask. | `Orders.allow`, `Game.deals`, `Game.clerk_plan` |
-| He can't peek. In two games that look the same to you, he buys the same, however their futures differ. | `clerk_cannot_peek` |
+| He can't peek. In two games that look the same to you, he buys and promises the same, however their futures differ. | `clerk_cannot_peek` |
 | He takes the best sure return first, and as much of it as he can. He stops only when no good that he hasn't bought has a deal that his orders, the purse and the market allow. | `Game.clerk_plan`, `clerk.plan` |
-| As a market closes, he buys just what he planned. Then just the lots that are due are sold. | `Game.play` |
+| He promises only when the top of the band on show is below the customer's price, by as much as his orders ask. Wherever that's so within reach, he promises all that's still wanted. Each of his promises makes a profit. | `Game.clerk_promises`, `Game` |
+| As a market closes, he buys and promises just what he planned. Then just the lots that are due are sold, and just the promises that are due are kept. | `Game.play` |
 | His orders stand until you change them, and the ball changes only by the grade that you buy. | `Game.play` |
 | A lot of his that's sold on its day always makes a profit after storage. If you sell it early, it counts as your trade, and can lose. | `Game`, `Sale.trader` |
 | No market sells more than it has. A lot that's handed back on the same day doesn't count. | `Game` |
-| The purse is never negative, and every penny is in it, in stock or spent on the ball. The year's reckoning adds up. | `Books`, `Game.play`, `reckoning_adds_up` |
+| Without a licence there are no promises, open or kept. A licence comes only by being bought, and no move takes it away. | `Game`, `Game.new`, `Game.play` |
+| Every promise is kept on its day, at that day's true price. Whatever that price, it loses no more than the deposit that's held for it. | `Game`, `Game.play`, `can_be_kept` |
+| An open promise's deposit, worst and best go by its band as it is now, so a detail returns the surplus at once. | `Game`, `Game.play`, `Promise.deposit`, `can_be_kept` |
+| No customer is promised more than he wants for a day. A promise can be taken back just at the market where it was made, which returns its deposit and leaves no trade. | `Game`, `Game.play` |
+| The purse is never negative, and every penny is in it, in stock, in a deposit or spent on certainty. The year's reckoning adds up. | `Books`, `Game.play`, `reckoning_adds_up` |
 | A deal's worst and best are what it makes at the ends of its band. "Sure profit" and "no profit" hold for every price in the band. | `outlook_is_true`, `verdict` |
+| A band in reach is judged a sure promise exactly when there's a licence and it's wholly below the customer's price. It's labelled "no profit" only if it's judged hopeless both to buy and to promise on. | `prospect`, `band_label` |
 | Each grade of the ball costs something, and gives more than the one before. | `improvements_are_worth_having` |
 | A grade is on offer exactly when it would give more details, or show a band that's out of reach. | `Game.grade_on_offer` |
 | The stock is listed with its bands as they are now, and not as they were when it was bought. | `Game.stock` |
@@ -81,7 +87,7 @@ These are proved, for every year and every sequence of moves.
 | Noting a game in the records marks its year as seen if it has seen prices or has hindsight, and touches no other year. | `Fortunes.note` |
 | A game that's noted as having hindsight never sets or changes a record. Once it's finished, it counts towards the best with hindsight. A finished first try sets its year's record, if there's none. | `Fortunes.note` |
 | Nothing that's noted changes or removes a record, or forgets a year that was seen. | `Fortunes` |
-| A band's figures are its two ends, and today's figure is the true price, in the game that the chart is given. | `Chart.draw_ends`, `Chart.draw_prices` |
+| A band's figures are its two ends, today's figure is the true price, and the solid line's is the customer's, in the game that the chart is given. | `Chart.draw_ends`, `Chart.draw_prices`, `Chart.draw_customer` |
 
 The compiler also checks, by the claims in app.stet, that no view or handler makes prices, sharpens a band or passes time except through a new game or a move, and that only the session and a save make moves. By the limits in package.stet, only the session starts a game, so a view can't run one of its own to look ahead in.
 
@@ -90,15 +96,16 @@ The proofs stop at the rules. They're about calls that return, so they don't rul
 These are only tested:
 
 - That a year keeps its prices from one version to the next. fate.tests has a fingerprint of every price in all 9,999 years. The gate runs it natively, and as the page's JavaScript.
-- That a saved move keeps its meaning. save.tests has a fingerprint of a hundred years that are played with every kind of move.
+- That a saved move keeps its meaning. save.tests has two fingerprints of a hundred years. The first is from before promises, and shows that a game without a licence has the fortune that it had. The second has every kind of move.
+- That the reckoning counts each promise under its maker. promise.tests also plays generated years beside a plain model of promises.
 - Which games have hindsight, and that session.stet notes each game as the right kind. records.tests tries reloads, two tabs, old saves, and storage that's lost or full.
-- The notices about what can't be read. They're marked as alerts, but no real screen reader was tried.
-- The numbers: each grade's amount and cost, each good's range, storage and supply, the opening purse, the dates and the ranks.
+- The notices about what can't be read, which are marked as alerts, and a sure promise's description. But no real screen reader was tried.
+- The numbers: each grade's amount and cost, each good's range, storage and supply, each customer's price and limit, the opening purse, the dates and the ranks.
 - That a save reaches the browser's storage and comes back, and that one from the first version still leads to the same game.
 - That a press changes only the game that's on show, even in a tab that has missed another's save. A browser can't lock its storage, so of two saves within a few milliseconds, one may be lost.
 - That neither the page's words nor its canvases give a detail away while it's loading, and that whatever is loading arrives before the market closes.
-- All that the page shows. Page tests compare its figures with sums done by hand, and read the bands, the dashed line and the prices back from the canvas's pixels. chart.tests hears what each chart letters, and where, through a whole year.
-- The balance. Robots play whole years, to check that choosing where to look pays, that the first speed and reach earn their cost, and that the fastest ball isn't the best buy.
+- All that the page shows. Page tests compare its figures with sums done by hand, and read the bands, the dashed and solid lines and the prices back from the canvas's pixels. chart.tests hears what each chart letters, and where, through a whole year.
+- The balance. Robots play whole years, to check that choosing where to look pays, that the first speed and reach and the licence earn their cost, and that the fastest ball isn't the best buy.
 
 The ranges of days, quantities and years are checked at run time, as a save is read. A save that breaks one can't be read, so it starts a fresh game.
 
@@ -108,7 +115,7 @@ The pictures of the seer and the goods, and the dates on the charts, were only c
 
 It's all in site/src.
 
-- **The rules** have no vars or views. Start at game.stet, then read prophecy.stet, clerk.stet and books.stet.
+- **The rules** have no vars or views. Start at game.stet, then read prophecy.stet, clerk.stet, promise.stet and books.stet.
 - **session.stet** has the state. A save is a year and its moves, which are played again on loading, so neither the prices nor what a move does may change. If fate.tests, save.tests or the old save in session.tests fails, one of them has, so mend the code.
 - **drawing/** paints the canvases, with all text going through `Sheet.write`, and **views/** has the markup. Each band has a real button over it, so the game can be played by keyboard.
 
