@@ -7,6 +7,7 @@ A trading game about how much certainty is worth buying. A fairground seer can s
 - **Buy by hand** to take risks that he won't. Storage is paid in advance, and selling early refunds what's left of it.
 - **Spend profits on speed or reach.** A market has only so much for sale, so seeing a high price sooner lets you stock up more often. No more reach is sold once the ball sees 31 December.
 - **Buy a licence to promise goods now,** and buy them on the day. Then a low band earns something too.
+- **Undo a slip** with the button or the key U, until you leave the market.
 
 The game is saved in your browser. A year's number decides its prices, so a friend can play the same one. Tabs share one game. If a tab has fallen behind another, a press there only brings it up to date.
 
@@ -31,13 +32,24 @@ It's written in Stet, whose pages are experimental, and has been tried only in C
 
 - **The deposit** for each unit is the amount by which the band's top exceeds the customer's price, if it does. A promise is refused if the purse can't pay that. When a detail arrives that lowers the top, the surplus returns at once. The rest returns on the day, with the profit or less the loss. A deposit can't be spent, but like stock it isn't a loss when working out what can be spared.
 - **A promise can be taken back** at the market where it was made, even after a detail has been spent on its band. That returns its deposit, and leaves nothing in the ledger. After that it's binding.
+- **Open promises are listed** soonest first, with ties in the order made.
 - **The clerk** buys as before. As the market closes, he also promises all that's still wanted, for every good and day in reach whose band's top is below the customer's price. His 10% and 25% are measured against that top, and "Do nothing" stops both.
 - **A sure promise** is a band that's wholly below the customer's price, whether or not more is wanted. With a licence, a band is called "no profit" only if neither buying nor promising could make one.
 - **A kept promise** counts in the reckoning under whoever made it.
 
+## Undo
+
+A *slip* is buying by hand, "Sell now", making a promise or taking one back, or buying a faster ball, a longer reach or the licence. Undo reverses the latest slip at this market that hasn't been undone. Nothing from an earlier market can be undone, and there's no redo.
+
+- **It's as if the slip had never been made.** Undo costs nothing, and leaves no trace in the takings, the ledger or the reckoning. A lot that comes back is its first buyer's again, in its old place. A promise that comes back has the deposit that its band now calls for.
+- **It reverses nothing else.** The clerk's orders stay as they are, and a detail stays spent.
+- **An improvement that has been used can't be undone,** and nor can the slips before it. A faster ball is used once more details have been spent at this market than the slower one gave. A longer reach is used once a detail has been spent on a day that only it could see. The ticket for Undo doesn't make this exception, but older rules do: undoing one would have to widen a band, or else leave a detail that the ball couldn't have given.
+- **A detail that's still loading hasn't been spent,** so it doesn't stop an undo. It goes on loading if the ball can still give it, and is dropped if not.
+- **The button** says what it will undo, or is dimmed and says why. It isn't shown once the year is over. A double click or a held key counts once.
+
 ## Saves and records
 
-**Saves have no version.** A year's prices and the meaning of a saved move never change, so a save always leads to the same game. Promises added three kinds of move, so a page from before them can't read a save that has a licence.
+**Saves have no version.** A year's prices and the meaning of a saved move never change, so a save always leads to the same game. Promises added three kinds of move, so a page from before them can't read a save that has a licence. Undo adds none, since it takes the slip out of the save.
 
 **The page says when it can't read a save.** There's one notice for a fresh game that stands in for a saved one, and another for records that start again. Each stays until it's dismissed, a move is made or a year is started. The unread text stays where it is until something new is saved over it, and is then kept under `game.unread` or `fortunes.unread`. Until then, a reload meets the same text, and says so again.
 
@@ -49,7 +61,7 @@ It's written in Stet, whose pages are experimental, and has been tried only in C
 - A best that was stored before these rules counts as that year's record, though it may not have been a first try. So an unfinished save of that year from back then has hindsight, and any other old save is a first try.
 - The page knows only what this browser has kept. It can't tell that a year was seen in another browser, or given up before these rules, or played before the records were cleared or lost. A tab that's been open since before these rules goes on recording as it did.
 
-**A chart shows just what the details spent so far have told,** in its shapes and in its figures. A detail that's still loading hasn't been spent.
+**A chart shows just what the details spent so far have told,** in its shapes and in its figures. A detail that's still loading hasn't been spent. The solid line never runs into a band's figure.
 
 ## The rules that it keeps
 
