@@ -6,6 +6,7 @@ limits site
 
   // Only the session starts a game, so no view can run one of its own ahead to see the prices.
   only site/src/session may use site/src/save.Save.replay
+  only site/src/session may use site/src/save.Save.latest_slip
   only site/src/save may use site/src/game.Game.new
   only site/src/game may use site/src/prophecy.Prophecy.new
 

@@ -99,6 +99,48 @@ fn after(take game: Game, move: Move) -> Game {
   game
 }
 
+// A move that Undo can reverse, and the game that it was made in. `undone` is the save without it,
+// and is none if a detail that has been spent since needed it.
+pub data Slip { move: Move, before: Game, undone: Save? }
+
+table is_slip(move: Move) -> Bool {
+  :buy(_, _, _) or :sell(_)                 => true
+  :promise(_, _, _) or :take_back(_)        => true
+  :improve(_) or :buy_licence               => true
+  :ask(_, _) or :instruct(_) or :next_market => false
+}
+
+// The latest slip at this market. Undo isn't a move, but takes one out of the save.
+pub fn Save.latest_slip(self) -> Slip? {
+  opened = (@moves.find_last_where(move => move == :next_market) else -1) + 1
+  (earlier, today) = (@moves[..opened], @moves[opened..])
+  if not today.any(is_slip) { return none }
+  opening = Save { ..self, moves: earlier }.replay()
+
+  // A move that was refused is no slip, and mustn't come true once the slip is gone.
+  made = accepted(opening, today)
+  at = try made.find_last_where(is_slip)
+  before = after_all(opening, made[..at])
+  later = made[at + 1..]
+  undone = Save { ..self, moves: earlier + made[..at] + later }
+  Slip { move: made[at], before, undone: if accepted(before, later) == later { undone } else { none } }
+}
+
+fn after_all(take game: Game, moves: [Move]) -> Game {
+  for move in moves { _ = game.play(move) }
+  game
+}
+
+// Those of the moves that aren't refused, when they're played in turn.
+fn accepted(take game: Game, moves: [Move]) -> List<Move> {
+  var made = List<Move>()
+  for move in moves {
+    if game.play(move) { made.push(move) }
+  }
+
+  made
+}
+
 test "a move that isn't allowed is skipped" {
   game = Save { moves: [:sell(3), :improve(:speed), :next_market] }.replay()
   expect (game.today(), game.books.purse) == (1, 200)
