@@ -99,7 +99,8 @@ main {
 #takings { animation: ring-up 1.2s ease-out; }
 @keyframes ring-up { from { border-color: var(--primary); box-shadow: 0 0 22px -4px var(--primary); } }
 
-.next { display: block; flex: none; width: 100%; height: auto; padding: 0.45rem; font-size: 1.05rem; font-weight: 700; line-height: 1.3; }
+.controls { display: grid; flex: none; gap: 0.6rem; }
+.next { display: block; width: 100%; height: auto; padding: 0.45rem; font-size: 1.05rem; font-weight: 700; line-height: 1.3; }
 .next:not(.primary) { border-color: var(--primary); background: var(--muted); }
 .next small { display: block; color: inherit; font-size: 0.76rem; font-weight: 400; }
 
@@ -113,7 +114,7 @@ dialog.help { width: min(38rem, 100vw - 1rem); max-width: none; }
 dialog.help li { margin-bottom: 0.4rem; }
 dialog.help li b { color: var(--primary); }
 
-/* On a tablet or a phone, the panels go above and below the charts, and the main button stays in
+/* On a tablet or a phone, the panels go above and below the charts, and the main buttons stay in
    reach at the bottom of the window. */
 @media (width < 68rem) {
   :root { scroll-padding-bottom: 5rem; }
@@ -122,7 +123,7 @@ dialog.help li b { color: var(--primary); }
   .tent, #reckoning { grid-column: 1 / -1; order: -1; }
   #shop, #licence, #store, #promises { order: 1; }
   .lanes { grid-area: auto / 1 / auto / -1; gap: 0.5rem; min-height: 0; }
-  .next { position: fixed; z-index: 1; inset: auto 0.5rem 0.5rem; width: auto; box-shadow: 0 0 1rem 0.6rem var(--background); }
+  .controls { position: fixed; z-index: 1; inset: auto 0.5rem 0.5rem; grid-template-columns: 5fr 4fr; background: var(--background); box-shadow: 0 0 1rem 0.6rem var(--background); }
 }
 
 @media (width < 52rem) {

@@ -19,6 +19,7 @@ import ./views/office { Clerk, Storehouse, Takings }
 import ./views/promises { OpenPromises }
 import ./views/shop { Licence, Shop }
 import ./views/tent { Tent }
+import ./views/undo { Undo }
 import ./words { money }
 
 // The future leaks out only through a move. No handler or view works out a year's prices for
@@ -26,7 +27,13 @@ import ./words { money }
 claim never uses fate.prices except [Prophecy.new]
 claim never uses Prophecy.sharpen except [Game.play]
 claim never uses Prophecy.pass_fortnight except [Game.play]
-claim never uses Game.play except [session.play, session.with_answers, Save.replay]
+
+claim never uses Game.play except [
+  session.play,
+  session.with_answers,
+  Save.replay,
+  Save.latest_slip,
+]
 
 with Lettering = Ink {}
 
@@ -42,6 +49,7 @@ fn press(event: KeyEvent) {
   match shortcut {
     :next_market => session.next_market()
     :leave_to_seer => session.leave_to_seer()
+    :undo => session.undo()
     :ledger => @popup = :ledger
     :help => @popup = :help
   }
@@ -67,7 +75,10 @@ view Page() {
           <Reckoning/>
           <Takings/>
         } else {
-          <NextMarket/>
+          <div class="controls">
+            <NextMarket/>
+            <Undo/>
+          </div>
           <Clerk/>
           <Takings/>
           <Storehouse/>

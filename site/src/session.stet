@@ -15,6 +15,7 @@ live fortunes = storage.slot("fortunes", Fortunes())
 
 pub live year = @saved.value.year
 pub live game = @saved.value.replay()
+pub live slip = @saved.value.latest_slip()
 
 pub live has_hindsight = @fortunes.value.gives_hindsight(@saved.value, @game)
 
@@ -66,11 +67,18 @@ fn store(next: Save) -> Bool {
 // Returns false if the move wasn't made.
 pub fn play(move: Move) -> ignorable Bool {
   var trial = copy @game
-  if not trial.play(move) { return false }
+  trial.play(move) and store_moves(@saved.value.moves + [move])
+}
+
+pub fn undo() {
+  undone = copy (@slip?.undone else return)
+  _ = store_moves(undone.moves)
+}
+
+fn store_moves(take moves: List<Move>) -> Bool {
   @fortunes.read_again()
-  next = Save { year: @year, moves: @saved.value.moves + [move], has_hindsight: @has_hindsight }
-  if not store(next) { return false }
-  remember(@year, trial, @has_hindsight)
+  if not store(Save { year: @year, moves, has_hindsight: @has_hindsight }) { return false }
+  remember(@year, @game, @has_hindsight)
   true
 }
 

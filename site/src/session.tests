@@ -188,6 +188,7 @@ const presses: List<List<Text>> = [
   ["A faster ball for 300p"],
   ["A longer reach for 200p"],
   ["Do nothing"],
+  ["Undo: buying 2 bales of wool"],
   ["Next market"],
   ["Sharpen wool on 26 Feb", "Sharpen wool on 26 Feb", "Next market"],
   ["New year", "Start"],

@@ -4,11 +4,12 @@ import widgets/shortcuts { Command }
 import ../promise { licence_cost }
 import ../words { money }
 
-pub type Shortcut = next_market | leave_to_seer | ledger | help
+pub type Shortcut = next_market | leave_to_seer | undo | ledger | help
 
 pub const commands: List<Command<Shortcut>> = [
   Command { id: :next_market, label: "Go to the next market", keys: "n" },
   Command { id: :leave_to_seer, label: "Let the seer choose", keys: "s" },
+  Command { id: :undo, label: "Undo a slip", keys: "u" },
   Command { id: :ledger, label: "Open the ledger", keys: "l" },
   Command { id: :help, label: "Open this page", keys: "?" },
 ]
