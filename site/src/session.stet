@@ -72,7 +72,15 @@ pub fn play(move: Move) -> ignorable Bool {
 
 pub fn undo() {
   undone = copy (@slip?.undone else return)
-  _ = store_moves(undone.moves)
+  if not store_moves(undone.moves) { return }
+
+  // The ball may now be too slow or too short for some of the questions that are waiting.
+  questions = replace(edit @waiting, [])
+  for question in questions {
+    if can_ask(question) { @waiting.push(question) }
+  }
+
+  if @waiting.first() != questions.first() { @beat += 1 }
 }
 
 fn store_moves(take moves: List<Move>) -> Bool {

@@ -32,6 +32,13 @@ view Customer(good: Good, on.close) {
   live wanted = @due.map(day => session.game.books.wanted(good, day)) else 0
   live promise = draft(@contract, @asked)
 
+  // Another tab may undo the reach that sees the chosen day.
+  task close_out_of_reach {
+    run while @due is some(day) and day > session.game.horizon()
+
+    on.close()
+  }
+
   fn sign() {
     chosen = @promise else return
     if session.play(:promise(good, chosen.contract.due, chosen.quantity)) { on.close() }

@@ -31,6 +31,13 @@ view Stall(good: Good, on.close) {
 
   live lot = order(@deals.first_where(deal => deal.due == @due), @wanted)
 
+  // Another tab may undo the reach that sees the chosen day.
+  task close_out_of_reach {
+    run while @due is some(day) and day > session.game.horizon()
+
+    on.close()
+  }
+
   fn buy() {
     chosen = @lot else return
     if session.play(:buy(good, chosen.deal.due, chosen.quantity)) { on.close() }

@@ -192,3 +192,58 @@ test "on a phone, Undo stays in one place beside Next market, and its words fit"
   expect reason.y + reason.height <= place.y + place.height
   expect not tab.overflows_horizontally(css("html"))
 }
+
+test "a detail that's loading goes on through an undo" {
+  tab = open_licensed_game()
+  tab.click("Sharpen wool on 26 Feb")
+  wait(500ms)
+  undo(tab)
+  expect text(tab, "#purse, .queued") == "1,010p | ?"
+  wait(400ms)
+  expect known(tab, "wool on 26 Feb") == "129–256p, sure profit"
+}
+
+test "undoing a faster ball drops the waiting details that only it could give" {
+  tab = open_rich_game()
+  tab.click(faster)
+  for _ in 0..5 { tab.click("Sharpen wool on 26 Feb") }
+  tab.click("Undo: a faster ball")
+  expect text(tab, "#purse, #details, .queued") == "1,010p | 0 details left | ???"
+  wait(5s)
+  expect known(tab, "wool on 26 Feb") == "225–256p, sure profit" and text(tab, ".queued") == ""
+}
+
+test "undoing a longer reach drops the questions beyond the shorter one, and the rest go on" {
+  tab = open_rich_game()
+  tab.click(longer)
+  for day in ["12 Mar", "26 Feb"] { tab.click("Sharpen wool on {day}") }
+  wait(500ms)
+  tab.click("Undo: a longer reach")
+  expect text(tab, "#speech, #details")
+    == "Will wool fetch over 128p on 26 Feb? Loading… | 2 details left"
+  if each(false, true) {
+    tab.click("Next market")
+    expect text(tab, "#date") == "12 Feb 1750"
+  } else {
+    wait(500ms)
+    expect text(tab, ".queued") == "?"
+    wait(500ms)
+    tab.click(longer)
+  }
+
+  expect known(tab, "wool on 26 Feb") == "129–256p, sure profit"
+  expect known(tab, "wool on 12 Mar") == "1–256p, could go either way"
+}
+
+test "a dialog closes when another tab undoes the reach to its chosen day" {
+  set_time_limit(120s)
+  first = open_licensed_game()
+  first.click(longer)
+  second = open_game()
+  day = each(4, 5)
+  second.click(each("Buy onions", "Promise onions"))
+  second.click(css("#due-{day}"))
+  undo(first)
+  wait(1s)
+  expect second.is_visible("Cancel") == (day == 4)
+}
