@@ -53,6 +53,13 @@ test "how to play explains promises" {
   }
 }
 
+test "how to play explains Undo, and lists its key" {
+  tab = open_game()
+  tab.click("How to play")
+  expect tab.has_text(css("dialog ol"), "Undo or the key U reverses")
+  expect tab.has_text(css("dialog dl"), "Undo a slip")
+}
+
 test "the page fits a phone, with the main button in reach" {
   tab = open_game()
   tab.resize(360, 700)

@@ -43,7 +43,7 @@ pub view Help(on.close) {
       </li>
       <li>
         <b>"Improve the ball. "</b>
-        "Speed gives more details, and reach gives more markets to stock up at. Neither can be sold back."
+        "Speed gives more details, and reach gives more markets to stock up at. Neither can be sold back later."
       </li>
       <li>
         <b>"Make a “No” pay. "</b>
@@ -56,6 +56,11 @@ pub view Help(on.close) {
         "Under Promise…, you put down a deposit of the most that you could lose. "
         "Some returns whenever a detail lowers the band’s top, and the rest on the day, with the profit or less the loss. "
         "You can take a promise back until you leave the market, and then it’s binding."
+      </li>
+      <li>
+        <b>"Undo a slip. "</b>
+        "Until you leave the market, Undo or the key U reverses your purchases, sales and promises for nothing, the latest first. "
+        "A detail stays spent, so an improvement can’t be undone once you’ve used it to see more."
       </li>
     </ol>
     <shortcuts.Sheet commands={commands} class="wide-only"/>
