@@ -42,6 +42,12 @@ pub fn Books.kept_on(self, day: Day) -> List<Delivery> {
   @deliveries.filter(kept => kept.promise.contract.due == day)
 }
 
+// The open promises' places in the books, soonest first, with ties in the order made. A saved move
+// names a promise by its place, so the books themselves stay in the order made.
+pub fn Books.soonest_first(self) -> List<Int> {
+  List.filled_by(@promises.size, at => at).sorted_by(at => (@promises[at].contract.due, at))
+}
+
 pub fn Books.profit_by(self, trader: Trader) -> Int {
   @sales.filter(sale => sale.trader() == trader).sum(sale => sale.profit())
     + @deliveries.filter(kept => kept.promise.maker == trader).sum(kept => kept.profit())

@@ -115,7 +115,9 @@ pub view OpenPromises() {
       <p class="muted">"Nothing to anyone."</p>
     } else {
       <ul class="rows">
-        for index, promise in @promises key index { <OpenPromise index={index} promise={promise}/> }
+        for row, index in session.game.books.soonest_first() key row {
+          <OpenPromise index={index} promise={@promises[index]}/>
+        }
       </ul>
     }
   </section>

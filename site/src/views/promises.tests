@@ -104,6 +104,32 @@ test "a promise that's taken back returns its deposit, and leaves no trace" {
     == "10 crates of candles | 1 Jan at 17p | 29 Jan at 100p | 20p | Clerk | +810p"
 }
 
+test "open promises are listed soonest first, and the one that's pressed is taken back" {
+  tab = open_licensed_game()
+  promise_by_hand(tab, "wool", 4, 1)
+  expect text(tab, "#purse") == "542p"
+  promise_by_hand(tab, "onions", 3, 2)
+  listed = "#purse, #promises .stock span"
+  expect text(tab, listed) == "458p | 2 sacks of onions | 1 bale of wool"
+  tab.click("Take back: 1 bale of wool for 26 Feb")
+  expect text(tab, listed) == "626p | 2 sacks of onions"
+  tab.click("Undo: taking back 1 bale of wool")
+  expect text(tab, listed) == "458p | 2 sacks of onions | 1 bale of wool"
+}
+
+test "promises for the same day are listed in the order made, even after an undo" {
+  tab = open_licensed_game()
+  for (good, day) in [("wool", 4), ("candles", 3), ("onions", 4), ("onions", 3)] {
+    promise_by_hand(tab, good, day, 1)
+  }
+
+  order = "1 crate of candles | 1 sack of onions | 1 bale of wool | 1 sack of onions"
+  expect text(tab, "#promises .stock span") == order
+  tab.click("Take back: 1 bale of wool for 26 Feb")
+  tab.press("u")
+  expect text(tab, "#promises .stock span") == order
+}
+
 test "a double click takes back one promise" {
   tab = open_licensed_game()
   promise_by_hand(tab, "onions", 3, 5)
