@@ -3,6 +3,7 @@ import browser
 import ../calendar { Day, day_count }
 import ../game { Game }
 import ../goods { Good }
+import ../lot { Deal }
 import ../words
 import ./paint { Color, Lettering, Sheet, cream, lilac, mint, mist, night, scatter }
 import ./timeline { Timeline }
@@ -60,7 +61,7 @@ pub fn Chart.draw(self) {
   for day in @game.today() + 1..=@game.horizon() { @draw_static(day) }
   if @game.is_licensed { @draw_customer() }
   @draw_break_even()
-  for deal in @game.deals(@good) { @draw_ends(deal.due, is_sure: deal.worst() > 0) }
+  for deal in @game.deals(@good) { @draw_ends(deal) }
   @draw_old_bands()
   @draw_prices()
   @draw_dates()
@@ -112,20 +113,39 @@ fn Chart.draw_static(self, day: Day) {
 }
 
 // A band's floor turns green once it guarantees a profit, and its top once it's a sure promise.
-fn Chart.draw_ends(self, day: Day, is_sure: Bool) {
+fn Chart.draw_ends(self, deal: Deal) {
   // The figures are the band's own ends, and an exact price is lettered once.
-  spec told = @game.prophecy.band(@good, day)
+  spec told = @game.prophecy.band(@good, deal.due)
   claim Lettering.write.calls.map(call => call.args.text)
     == if told.low == told.high { ["{told.low}"] } else { ["{told.high}", "{told.low}"] }
 
+  day = deal.due
   Area { left, top, width, height } = @area(day)
   band = @game.prophecy.band(@good, day)
-  floor_color = if is_sure { mint } else { @color() }
+  floor_color = if deal.worst() > 0 { mint } else { @color() }
   top_color = if words.prospect(@game, @good, day) == :sure { mint } else { @color() }
   @sheet.box(left, top - 1.0, width, 2.0, top_color.css())
   @sheet.box(left, top + height - 1.0, width, 3.0, floor_color.css())
-  if not band.is_exact() { @sheet.write("{band.high}", @x(day), top - 9.0, top_color) }
-  @sheet.write("{band.low}", @x(day), top + height + 11.0, floor_color)
+  if not band.is_exact() {
+    @sheet.write("{band.high}", @x(day), @figure_y(deal, top, -9.0), top_color)
+  }
+
+  @sheet.write("{band.low}", @x(day), @figure_y(deal, top + height, 11.0), floor_color)
+}
+
+// A figure's middle has to be this far from a line for the two not to touch.
+const clearance = 9.0
+
+// A figure goes just outside its end of the band, unless the solid line is there and would look
+// like a minus sign. Then it goes inside the band if there's room, or else beyond the line.
+fn Chart.figure_y(self, deal: Deal, end: F64, offset: F64) -> F64 {
+  (solid, dashed) = (@y(@good.pays), @y(deal.unit_cost(deal.due)))
+  outside = end + offset
+  if not @game.is_licensed or (outside - solid).abs() >= clearance { return outside }
+  outward = if offset < 0.0 { -clearance } else { clearance }
+  inside = end - outward
+  has_room = @area(deal.due).height >= 2.0 * clearance and (inside - dashed).abs() >= 6.0
+  if has_room { inside } else { solid + outward }
 }
 
 // The solid line is the customer's price. It's lettered in the margin, where no band comes.

@@ -125,6 +125,46 @@ test "with a licence, each chart letters its customer's price" {
   expect customer_prices(tab) == ["onions 22p", "candles 44p", "wool 88p"]
 }
 
+// The wool chart's figures that are in a day's column, from the top down.
+fn wool_figures(tab: BrowserTab, labels: [Label], day: Str) -> List<Label> {
+  pen = labels.filter(label => label.text == "Now")[Int(Good.wool)].pen
+  button = tab.bounding_box("Sharpen wool on {day}")
+  x = pixel(button.x + button.width / 2.0 - tab.bounding_box(canvas(:wool)).x)
+  labels.filter(label => label.pen == pen and (label.x - x).abs() <= 1).sorted_by(label => label.y)
+}
+
+test "the solid line never runs into a band's figure, which stays by its own end" {
+  set_time_limit(240s)
+
+  // Wool will fetch 62p on 12 February and 250p on 26 February, and the navy pays 88p.
+  (day, due, details, ends) = each(
+    ("12 Feb", 3, 1, "128 1"),
+    ("12 Feb", 3, 2, "64 1"),
+    ("12 Feb", 3, 3, "64 33"),
+    ("12 Feb", 3, 5, "64 57"),
+    ("26 Feb", 4, 1, "256 129"),
+  )
+
+  tab = open_save(
+    `{"moves":[{"buy":["candles",2,10]},"next_market","next_market","buy_licence",`
+      + `{"improve":"speed"}`
+      + ",\{\"ask\":[\"wool\",{due}]}".repeat(details)
+      + "]}"
+  )
+  for (across, down) in [(360, 700), (1280, 720), (1400, 1100)] {
+    tab.resize(across, down)
+    height = tab.bounding_box(canvas(:wool)).height
+    found = wool_figures(tab, listen(), day)
+    expect found.map(label => label.text).join(" ") == ends
+    expect found[1].y - found[0].y >= 12
+    for label in found {
+      price = label.text.to_int() else panic("{label.text} isn't a price")
+      expect (F64(label.y) - height_of_price(height, :wool, 88)).abs() >= 8.5
+      expect (F64(label.y) - height_of_price(height, :wool, price)).abs() <= 29.0
+    }
+  }
+}
+
 test "all year, the figures are the day's true price and the bands that the buttons describe" {
   set_time_limit(480s)
   tab = open_save(
