@@ -45,6 +45,13 @@ pub fn Books.kept_on(self, day: Day) -> List<Delivery> {
 // The open promises' places in the books, soonest first, with ties in the order made. A saved move
 // names a promise by its place, so the books themselves stay in the order made.
 pub fn Books.soonest_first(self) -> List<Int> {
+  claim is_permutation(result, range_list(0, @promises.size))
+  claim every at in result { 0 <= at < @promises.size }
+  claim every row in 1..result.size {
+    (above, below) = (result[row - 1], result[row])
+    (@promises[above].contract.due, above) <= (@promises[below].contract.due, below)
+  }
+
   List.filled_by(@promises.size, at => at).sorted_by(at => (@promises[at].contract.due, at))
 }
 

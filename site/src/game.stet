@@ -312,7 +312,7 @@ pub proof fn clerk_cannot_peek(one: Game, other: Game) {
 }
 
 // Which moves are allowed. Like `covers_its_costs`, it does its own sums.
-spec fn Game.allows(self, move: Move) -> Bool {
+pub spec fn Game.allows(self, move: Move) -> Bool {
   today = @prophecy.today
   furthest = today + @ball.amount(:reach)
   match move {
