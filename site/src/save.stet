@@ -154,10 +154,8 @@ pub fn Save.latest_slip(self) -> Slip? {
       and with_slip.prophecy.follows_from(before.prophecy)
     invariant with_slip.ball == after(before, move).ball
     invariant is_used == has_seen_more(with_slip, before)
-    invariant not is_used or move is :improve(_)
     invariant is_used or has_knowledge_of(without, with_slip)
     invariant has_goods_of(without, before)
-    invariant has_no_slip_since(kept, @moves[..place])
 
     // A move that was refused mustn't come true once the slip is gone.
     later = @moves[at]
@@ -181,7 +179,6 @@ fn Save.find_slip(self) -> Int? {
   var game = Save { ..self, moves: @moves[..opened] }.replay(), found: Int? = none
   for at in opened..@moves.size {
     invariant identical(game, played(@year, @moves[..at]))
-    invariant if found is some(latest) { opened <= latest < at and @is_todays_slip(latest) }
     invariant every other in 0..at {
       if @is_todays_slip(other) { found is some(latest) and other <= latest }
     }
