@@ -219,3 +219,17 @@ test "two tabs that take turns agree with a plain list of the games that were pl
     }
   }
 }
+
+test "an undo changes neither a game's hindsight nor what its year has shown" {
+  is_second = each(false, true)
+  tab = open_save(`{"moves":[{"buy":["onions",1,1]}],"has_hindsight":` + "{is_second}}")
+  tab.click("Undo: buying 1 sack of onions")
+  tab.reload()
+  expect has_hindsight(tab) == is_second and warns_of(tab, 1750) == is_second
+  tab.click("Buy onions")
+  tab.click("Buy")
+  sharpen(tab, "wool on 15 Jan")
+  tab.press("u")
+  expect text(tab, "#purse") == "200p"
+  expect has_hindsight(tab) == is_second and warns_of(tab, 1750)
+}
