@@ -45,7 +45,7 @@ A *slip* is buying by hand, "Sell now", making a promise or taking one back, or 
 - **It reverses nothing else.** The clerk's orders stay as they are, and a detail stays spent.
 - **An improvement that has been used can't be undone,** and nor can the slips before it. A faster ball is used once more details have been spent at this market than the slower one gave. A longer reach is used once a detail has been spent on a day that only it could see. The ticket for Undo doesn't make this exception, but older rules do: undoing one would have to widen a band, or else leave a detail that the ball couldn't have given.
 - **A detail that's still loading hasn't been spent,** so it doesn't stop an undo. It goes on loading if the ball can still give it, and is dropped if not.
-- **The button** says what it will undo, or is dimmed and says why. It isn't shown once the year is over. A double click or a held key counts once.
+- **The button** says what it will undo, or is dimmed and says why. It isn't shown once the year is over. A double click or a held key counts once. Like the other keys, U does nothing in a dialog, or while the clerk's orders have the focus.
 
 ## Saves and records
 
@@ -65,7 +65,7 @@ A *slip* is buying by hand, "Sell now", making a promise or taking one back, or 
 
 ## The rules that it keeps
 
-These are proved, for every year and every sequence of moves.
+These are proved, for every year and every sequence of moves. Undo isn't a move. It takes one out of the save, so what it leaves is a game that some moves lead to, and it has rows of its own.
 
 | Rule | Claimed on |
 |-|-|
@@ -95,6 +95,11 @@ These are proved, for every year and every sequence of moves.
 | A grade is on offer exactly when it would give more details, or show a band that's out of reach. | `Game.grade_on_offer` |
 | The stock is listed with its bands as they are now, and not as they were when it was bought. | `Game.stock` |
 | Playing a save's moves again gives the game that they first led to, with hindsight or without. | `Save.replay` |
+| Undo picks the latest slip that wasn't refused, and none from before the market was last left. It leaves the moves before that one as they were, with no slip after them. | `Save.find_slip`, `Save.latest_slip` |
+| After an undo, the purse, the stock, the promises, the ledger, the ball and the licence are as they were before the slip, but for deposits that details have freed since. | `Save.latest_slip` |
+| An undo changes no band, price, date or orders, and neither gives back a detail that was spent nor spends one. | `Save.latest_slip` |
+| The latest slip can be undone unless it's an improvement, and the player has since had more details, or looked further, than the ball allowed without it. | `Save.latest_slip` |
+| The open promises are sorted soonest first, each once, with ties in the books' order. | `Books.soonest_first` |
 | A game has seen prices exactly when it has spent a detail or left its first market. | `Game.new`, `Game.play` |
 | Noting a game in the records marks its year as seen if it has seen prices or has hindsight, and touches no other year. | `Fortunes.note` |
 | A game that's noted as having hindsight never sets or changes a record. Once it's finished, it counts towards the best with hindsight. A finished first try sets its year's record, if there's none. | `Fortunes.note` |
@@ -110,13 +115,14 @@ These are only tested:
 - That a year keeps its prices from one version to the next. fate.tests has a fingerprint of every price in all 9,999 years. The gate runs it natively, and as the page's JavaScript.
 - That a saved move keeps its meaning. save.tests has two fingerprints of a hundred years. The first is from before promises, and shows that a game without a licence has the fortune that it had. The second has every kind of move.
 - That the reckoning counts each promise under its maker. promise.tests also plays generated years beside a plain model of promises.
+- That the button and U store the save that Undo worked out, that the button names the right slip, and what becomes of details that are loading. undo.tests also plays generated markets beside a plain model of Undo.
 - Which games have hindsight, and that session.stet notes each game as the right kind. records.tests tries reloads, two tabs, old saves, and storage that's lost or full.
 - The notices about what can't be read, which are marked as alerts, and a sure promise's description. But no real screen reader was tried.
 - The numbers: each grade's amount and cost, each good's range, storage and supply, each customer's price and limit, the opening purse, the dates and the ranks.
 - That a save reaches the browser's storage and comes back, and that one from the first version still leads to the same game.
 - That a press changes only the game that's on show, even in a tab that has missed another's save. A browser can't lock its storage, so of two saves within a few milliseconds, one may be lost.
 - That neither the page's words nor its canvases give a detail away while it's loading, and that whatever is loading arrives before the market closes.
-- All that the page shows. Page tests compare its figures with sums done by hand, and read the bands, the dashed and solid lines and the prices back from the canvas's pixels. chart.tests hears what each chart letters, and where, through a whole year.
+- All that the page shows. Page tests compare its figures with sums done by hand, and read the bands, the dashed and solid lines and the prices back from the canvas's pixels. chart.tests hears what each chart letters, and where, through a whole year, and that wool's figures keep clear of the solid line at three sizes of window.
 - The balance. Robots play whole years, to check that choosing where to look pays, that the first speed and reach and the licence earn their cost, and that the fastest ball isn't the best buy.
 
 The ranges of days, quantities and years are checked at run time, as a save is read. A save that breaks one can't be read, so it starts a fresh game.
@@ -127,8 +133,8 @@ The pictures of the seer and the goods, and the dates on the charts, were only c
 
 It's all in site/src.
 
-- **The rules** have no vars or views. Start at game.stet, then read prophecy.stet, clerk.stet, promise.stet and books.stet.
+- **The rules** have no vars or views. Start at game.stet, then read prophecy.stet, clerk.stet, promise.stet and books.stet. Undo is in save.stet.
 - **session.stet** has the state. A save is a year and its moves, which are played again on loading, so neither the prices nor what a move does may change. If fate.tests, save.tests or the old save in session.tests fails, one of them has, so mend the code.
 - **drawing/** paints the canvases, with all text going through `Sheet.write`, and **views/** has the markup. Each band has a real button over it, so the game can be played by keyboard.
 
-It uses Stet's look, dialog, shortcuts, icons and data_table. It leaves out toasts, since a market's sales should stay on show until the next one. The notices use the look's alert, since a toast would cover the charts on a phone, and can be taken back at a move only if it has a second button. It also leaves out tooltips, since a band's question also has to show without a pointer, at the first market.
+It uses Stet's look, dialog, shortcuts, icons and data_table. It leaves out toasts, since a market's sales should stay on show until the next one. The notices use the look's alert, since a toast would cover the charts on a phone, and can be taken back at a move only if it has a second button. It also leaves out tooltips, since a band's question also has to show without a pointer, at the first market. And it leaves out extra/undo, which goes back to an earlier version of a value, since Undo here has to keep the details and orders that came later.
