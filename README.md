@@ -65,7 +65,7 @@ A *slip* is buying by hand, "Sell now", making a promise or taking one back, or 
 
 ## The rules that it keeps
 
-These are proved, for every year and every sequence of moves. Undo isn't a move. It takes one out of the save, so what it leaves is a game that some moves lead to, and it has rows of its own.
+These are proved, for every year and every sequence of moves. A *move* is spending a detail, giving the clerk orders, going to the next market, or any slip. Undo takes a move out of the save, so the rules still hold after it.
 
 | Rule | Claimed on |
 |-|-|
@@ -80,49 +80,49 @@ These are proved, for every year and every sequence of moves. Undo isn't a move.
 | He can't peek. In two games that look the same to you, he buys and promises the same, however their futures differ. | `clerk_cannot_peek` |
 | He takes the best sure return first, and as much of it as he can. He stops only when no good that he hasn't bought has a deal that his orders, the purse and the market allow. | `Game.clerk_plan`, `clerk.plan` |
 | He promises only when the top of the band on show is below the customer's price, by as much as his orders ask. Wherever that's so within reach, he promises all that's still wanted. Each of his promises makes a profit. | `Game.clerk_promises`, `Game` |
-| As a market closes, he buys and promises just what he planned. Then just the lots that are due are sold, and just the promises that are due are kept. | `Game.play` |
+| As a market closes, he buys and promises exactly what he planned. At the next one, the lots that are due are sold and the promises that are due are kept, and no others. | `Game.play` |
 | His orders stand until you change them, and the ball changes only by the grade that you buy. | `Game.play` |
 | A lot of his that's sold on its day always makes a profit after storage. If you sell it early, it counts as your trade, and can lose. | `Game`, `Sale.trader` |
 | No market sells more than it has. A lot that's handed back on the same day doesn't count. | `Game` |
 | Without a licence there are no promises, open or kept. A licence comes only by being bought, and no move takes it away. | `Game`, `Game.new`, `Game.play` |
 | Every promise is kept on its day, at that day's true price. Whatever that price, it loses no more than the deposit that's held for it. | `Game`, `Game.play`, `can_be_kept` |
 | An open promise's deposit, worst and best go by its band as it is now, so a detail returns the surplus at once. | `Game`, `Game.play`, `Promise.deposit`, `can_be_kept` |
-| No customer is promised more than he wants for a day. A promise can be taken back just at the market where it was made, which returns its deposit and leaves no trade. | `Game`, `Game.play` |
+| No customer is promised more than he wants for a day. A promise can be taken back at the market where it was made, and never later. That returns its deposit and leaves no trade. | `Game`, `Game.play` |
 | The purse is never negative, and every penny is in it, in stock, in a deposit or spent on certainty. The year's reckoning adds up. | `Books`, `Game.play`, `reckoning_adds_up` |
-| A deal's worst and best are what it makes at the ends of its band. "Sure profit" and "no profit" hold for every price in the band. | `outlook_is_true`, `verdict` |
+| A purchase's worst and best are what it makes at the ends of its band. One that's judged sure makes a profit at every price in the band, and one that's judged hopeless makes a profit at none. | `outlook_is_true`, `verdict` |
 | A band in reach is judged a sure promise exactly when there's a licence and it's wholly below the customer's price. It's labelled "no profit" only if it's judged hopeless both to buy and to promise on. | `prospect`, `band_label` |
-| Each grade of the ball costs something, and gives more than the one before. | `improvements_are_worth_having` |
+| Each grade of the ball costs something, and offers more than the ball has now. | `improvements_are_worth_having` |
 | A grade is on offer exactly when it would give more details, or show a band that's out of reach. | `Game.grade_on_offer` |
 | The stock is listed with its bands as they are now, and not as they were when it was bought. | `Game.stock` |
-| Playing a save's moves again gives the game that they first led to, with hindsight or without. | `Save.replay` |
-| Undo picks the latest slip that wasn't refused, and none from before the market was last left. It leaves the moves before that one as they were, with no slip after them. | `Save.find_slip`, `Save.latest_slip` |
-| After an undo, the purse, the stock, the promises, the ledger, the ball and the licence are as they were before the slip, but for deposits that details have freed since. | `Save.latest_slip` |
+| A save loads as the game that its year and its moves lead to. Hindsight makes no difference to that game. | `Save.replay` |
+| Undo picks the latest slip that was made at this market. Pressing it again picks the one before, and it never reaches an earlier market. | `Save.find_slip`, `Save.latest_slip` |
+| After an undo, the purse, the stock, the promises, the ledger, the ball and the licence are as they were before the slip. Any deposit that a detail has freed since then stays in the purse. | `Save.latest_slip` |
 | An undo changes no band, price, date or orders, and neither gives back a detail that was spent nor spends one. | `Save.latest_slip` |
-| The latest slip can be undone unless it's an improvement, and the player has since had more details, or looked further, than the ball allowed without it. | `Save.latest_slip` |
-| The open promises are sorted soonest first, each once, with ties in the books' order. | `Books.soonest_first` |
-| A game has seen prices exactly when it has spent a detail or left its first market. | `Game.new`, `Game.play` |
-| Noting a game in the records marks its year as seen if it has seen prices or has hindsight, and touches no other year. | `Fortunes.note` |
-| A game that's noted as having hindsight never sets or changes a record. Once it's finished, it counts towards the best with hindsight. A finished first try sets its year's record, if there's none. | `Fortunes.note` |
-| Nothing that's noted changes or removes a record, or forgets a year that was seen. | `Fortunes` |
-| A band's figures are its two ends, today's figure is the true price, and the solid line's is the customer's, in the game that the chart is given. | `Chart.draw_ends`, `Chart.draw_prices`, `Chart.draw_customer` |
+| The latest slip can always be undone, unless it's a faster ball or a longer reach that has been used. | `Save.latest_slip` |
+| The open promises are sorted soonest first, each once, with ties in the order made. | `Books.soonest_first` |
+| Recording a game marks its year as seen if it has spent a detail, has left its first market or has hindsight. No other year is touched. | `Game.new`, `Game.play`, `Fortunes.note` |
+| A game that's recorded as having hindsight never sets or changes a record. Once it's finished, it counts towards the best with hindsight. A finished first try sets its year's record, if there's none. | `Fortunes.note` |
+| No later game changes or removes a record, or makes the records forget a year that was seen. | `Fortunes` |
+| When a chart letters a band, the figures are that band's two ends. Its figure for today is the true price, and the solid line's is the customer's. | `Chart.draw_ends`, `Chart.draw_prices`, `Chart.draw_customer` |
 
 The compiler also checks, by the claims in app.stet, that no view or handler makes prices, sharpens a band or passes time except through a new game or a move, and that only the session and a save make moves. By the limits in package.stet, only the session starts a game, so a view can't run one of its own to look ahead in.
 
-The proofs stop at the rules. They're about calls that return, so they don't rule out a panic, and they take the numbers in the tables as given. Apart from a chart's figures, they don't say that the page draws what the rules worked out. Nor do they say that session.stet keeps to itself what it could see ahead.
+The proofs stop at the rules. They're about calls that return, so they don't rule out a panic, and they take the numbers in the tables as given. They don't say that the page shows what the rules worked out, or that it keeps a detail secret while it's loading.
 
 These are only tested:
 
 - That a year keeps its prices from one version to the next. fate.tests has a fingerprint of every price in all 9,999 years. The gate runs it natively, and as the page's JavaScript.
 - That a saved move keeps its meaning. save.tests has two fingerprints of a hundred years. The first is from before promises, and shows that a game without a licence has the fortune that it had. The second has every kind of move.
-- That the reckoning counts each promise under its maker. promise.tests also plays generated years beside a plain model of promises.
+- Which sales and promises the reckoning counts as yours, and which as the clerk's. Only its total is proved. promise.tests also plays generated years beside a plain model of promises.
 - That the button and U store the save that Undo worked out, that the button names the right slip, and what becomes of details that are loading. undo.tests also plays generated markets beside a plain model of Undo.
-- Which games have hindsight, and that session.stet notes each game as the right kind. records.tests tries reloads, two tabs, old saves, and storage that's lost or full.
+- Which games have hindsight, and that every game is recorded as the right kind. records.tests tries reloads, two tabs, old saves, and storage that's lost or full.
 - The notices about what can't be read, which are marked as alerts, and a sure promise's description. But no real screen reader was tried.
+- That a grade of the ball, once it's bought, gives the details or the reach that were offered.
 - The numbers: each grade's amount and cost, each good's range, storage and supply, each customer's price and limit, the opening purse, the dates and the ranks.
 - That a save reaches the browser's storage and comes back, and that one from the first version still leads to the same game.
 - That a press changes only the game that's on show, even in a tab that has missed another's save. A browser can't lock its storage, so of two saves within a few milliseconds, one may be lost.
 - That neither the page's words nor its canvases give a detail away while it's loading, and that whatever is loading arrives before the market closes.
-- All that the page shows. Page tests compare its figures with sums done by hand, and read the bands, the dashed and solid lines and the prices back from the canvas's pixels. chart.tests hears what each chart letters, and where, through a whole year, and that wool's figures keep clear of the solid line at three sizes of window.
+- All that the page shows. That includes which bands it calls "sure profit" or "sure promise", and that a chart letters every band, in the right place, from the game on show. Page tests compare its figures with sums done by hand, and read the bands, the dashed and solid lines and the prices back from the canvas's pixels. chart.tests hears what each chart letters, and where, through a whole year, and that wool's figures keep clear of the solid line at three sizes of window.
 - The balance. Robots play whole years, to check that choosing where to look pays, that the first speed and reach and the licence earn their cost, and that the fastest ball isn't the best buy.
 
 The ranges of days, quantities and years are checked at run time, as a save is read. A save that breaks one can't be read, so it starts a fresh game.
