@@ -20,12 +20,28 @@ fn start(tab: BrowserTab, year: Int) {
 
 fn has_hindsight(tab: BrowserTab) -> Bool { tab.is_visible("with hindsight") }
 
+const wont_count = "You've seen some of this year's prices, so it won't count for the record."
+
+fn only_try(year: Int) -> Text {
+  "This is your only first try at {year}. Give it up, and that year will have no record."
+}
+
+fn warnings(tab: BrowserTab) -> List<Text> { tab.texts(css("dialog [aria-live] .warning")) }
+
+// What New year warns of as it opens.
+fn opening_warnings(tab: BrowserTab) -> List<Text> {
+  tab.click("New year")
+  shown = warnings(tab)
+  tab.click("Cancel")
+  shown
+}
+
 fn warns_of(tab: BrowserTab, year: Int) -> Bool {
   tab.click("New year")
   tab.type("Year", "{year}")
-  warning = text(tab, "dialog [aria-live] .warning")
+  shown = warnings(tab)
   tab.click("Cancel")
-  warning == "You've seen some of this year's prices, so it won't count for the record."
+  shown.has(wont_count)
 }
 
 // The reckoning's sentences about the records, without the one about the next rank.
@@ -232,4 +248,34 @@ test "an undo changes neither a game's hindsight nor what its year has shown" {
   tab.press("u")
   expect text(tab, "#purse") == "200p"
   expect has_hindsight(tab) == is_second and warns_of(tab, 1750)
+}
+
+test "New year warns that the year on show will have no record, whatever is typed" {
+  tab = open_save(idle_save(24))
+  tab.click("Next market")
+  tab.click("New year")
+  expect (text(tab, "#date"), tab.value("Year")) == ("17 Dec 1750", "1751")
+  expect warnings(tab) == [only_try(1750)]
+  tab.type("Year", "1750")
+  expect warnings(tab) == [only_try(1750), wont_count]
+  tab.type("Year", "")
+  expect warnings(tab) == [only_try(1750)]
+  tab.click("Cancel")
+  finish(tab)
+  expect records(tab) == "Your record for 1750 is 200p."
+  expect opening_warnings(tab).is_empty()
+}
+
+test "only a first try that has seen some prices has a record to lose" {
+  tab = open_game()
+  tab.click("Buy onions")
+  tab.click(css("#due-1"))
+  tab.type("How many", "10")
+  tab.click("Buy")
+  expect text(tab, "#purse") == "90p" and opening_warnings(tab).is_empty()
+  sharpen(tab, "candles on 29 Jan")
+  expect opening_warnings(tab) == [only_try(1750)]
+  start(tab, 1750)
+  tab.click("Next market")
+  expect has_hindsight(tab) and opening_warnings(tab).is_empty()
 }
