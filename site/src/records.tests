@@ -279,3 +279,46 @@ test "only a first try that has seen some prices has a record to lose" {
   tab.click("Next market")
   expect has_hindsight(tab) and opening_warnings(tab).is_empty()
 }
+
+const some_moves: List<Text> = [
+  "",
+  `{"instruct":"rest"},{"buy":["onions",1,3]},{"sell":0}`,
+  `{"ask":["wool",9]}`,
+  `{"ask":["wool",1]}`,
+  `"next_market"`,
+  `"next_market",`.repeat(24) + `"next_market"`,
+  `"next_market",`.repeat(25) + `"next_market"`,
+]
+
+// This doesn't know when the warning is due. It gives each game up, and sees what that cost.
+test "New year warns exactly when starting would lose a year its record" {
+  set_time_limit(240s)
+  (hindsight, fortunes) = each(
+    (`,"has_hindsight":false`, "\{}"),
+    (`,"has_hindsight":true`, `{"seen":[1066]}`),
+    ("", "\{}"),
+    ("", `{"seen":[1066]}`),
+  )
+
+  tab = open_game()
+  for moves in some_moves {
+    // The game arrives from another tab while the dialog is open.
+    tab.click("New year")
+    tab.store(:local, "fortunes", fortunes)
+    tab.store(:local, "game", "\{\"year\":1066,\"moves\":[{moves}]{hindsight}}")
+    could_set_record = tab.is_visible("Next market") and not has_hindsight(tab)
+    was_warned = warnings(tab).has(only_try(1066))
+    tab.type("Year", "1066")
+    tab.click("Start")
+    expect was_warned == (could_set_record and has_hindsight(tab))
+  }
+}
+
+test "the warning comes as soon as a detail arrives, even with the dialog open" {
+  tab = open_game()
+  tab.click("Sharpen candles on 29 Jan")
+  tab.click("New year")
+  expect warnings(tab).is_empty()
+  wait(1s)
+  expect warnings(tab) == [only_try(1750)]
+}
