@@ -57,6 +57,7 @@ A *slip* is buying by hand, "Sell now", making a promise or taking one back, or 
 
 - A game has *hindsight* if an earlier game of that year, in this browser, spent a detail or left its first market, whether it was finished or given up. Any other game is a *first try*. Reloading, or opening another tab, changes neither kind into the other.
 - A game with hindsight plays and is ranked like any other. It says "with hindsight" by the date, and New year warns of it beforehand.
+- New year warns that the year on show will have no record, exactly when its game is an unfinished first try that has spent a detail or left its first market.
 - A year's record is the fortune of its first try, if that was finished. A game with hindsight never sets or changes it. The best fortune with hindsight is kept separately, and the reckoning gives whichever of the two exist.
 - A best that was stored before these rules counts as that year's record, though it may not have been a first try. So an unfinished save of that year from back then has hindsight, and any other old save is a first try.
 - The page knows only what this browser has kept. It can't tell that a year was seen in another browser, or given up before these rules, or played before the records were cleared or lost. A tab that's been open since before these rules goes on recording as it did.

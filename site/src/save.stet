@@ -75,6 +75,23 @@ pub fn Fortunes.note(edit self, year: Year, game: Game, has_hindsight: Bool) {
   }
 }
 
+pub fn Fortunes.with_game(take self, year: Year, game: Game, has_hindsight: Bool) -> Fortunes {
+  @note(year, game, has_hindsight)
+  self
+}
+
+// Whether giving up this game would leave its year with no first try to finish.
+pub fn is_record_at_stake(game: Game, has_hindsight: Bool) -> Bool {
+  not has_hindsight and not game.is_over() and game.has_seen_prices()
+}
+
+// A year that's still to be tried loses its record for good exactly when that was at stake.
+pub proof fn no_record_is_lost_unawares(fortunes: Fortunes, year: Year, game: Game) {
+  require not fortunes.has_seen(year)
+  spec left = fortunes.with_game(year, game, false)
+  claim is_record_at_stake(game, false) == (left.has_seen(year) and not left.best.has(year))
+}
+
 pub fn Save.replay(self) -> Game {
   // Whatever its moves, a game has its year's prices.
   claim result.prophecy.is_of(@year)

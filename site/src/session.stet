@@ -20,7 +20,7 @@ pub live slip = @saved.value.latest_slip()
 pub live has_hindsight = @fortunes.value.gives_hindsight(@saved.value, @game)
 
 // These count the game on show, which isn't in storage yet if it's old, or the records were lost.
-pub live records = with_game(@fortunes.value, @year, @game, @has_hindsight)
+pub live records = @fortunes.value.with_game(@year, @game, @has_hindsight)
 
 // A slot that meets unreadable text while it has a value keeps that value, so nothing is lost. Each
 // move and each new year gives both slots a value, even if it can't be saved.
@@ -46,11 +46,6 @@ pub live has_open_question = seer.blurriest(@once_loaded) is not none
 fn with_answers(take state: Game, questions: [Question]) -> Game {
   for question in questions { _ = state.play(:ask(question.good, question.day)) }
   state
-}
-
-fn with_game(take known: Fortunes, played: Year, state: Game, is_hindsight: Bool) -> Fortunes {
-  known.note(played, state, is_hindsight)
-  known
 }
 
 // This is the only way to change the save. The player chose `next` from the game on show, so if

@@ -2,6 +2,7 @@
 import widgets/dialog { Dialog }
 import ../books { opening_purse }
 import ../calendar { Year }
+import ../save
 import ../session
 import ../words { gain, money }
 import ./office { Profit }
@@ -73,6 +74,11 @@ pub view NewYear(on.close) {
           "A year has the same prices for everyone, so you can challenge a friend to it."
           if not session.game.is_over() { " Starting one gives up your game of {session.year}." }
         </p>
+        if save.is_record_at_stake(session.game, session.has_hindsight) {
+          <p class="alert warning">
+            "This is your only first try at {session.year}. Give it up, and that year will have no record."
+          </p>
+        }
         if @year is some(year) and session.records.has_seen(year) {
           <p class="alert warning">
             "You've seen some of this year's prices, so it won't count for the record."
