@@ -1,5 +1,5 @@
 import test_tabs { BrowserTab, css, role, wait }
-import ../helpers { open_game, open_stored, text }
+import ../helpers { finish, known, licence, open_game, open_stored, sharpen, text }
 
 with test_tabs
 
@@ -7,6 +7,7 @@ const bad_game = `{"year":1751,"moves":["next_market",{"juggle":3}]}`
 const bad_records = `{"best":[[1750,9000],[1751,12`
 const about_game = "Your saved game couldn't be read, so this is a new one."
 const about_records = "Your records couldn't be read, so they start again."
+const not_saved = "Your game isn't being saved, so a reload will lose what's new."
 
 // These are what a screen reader is told.
 fn notices(tab: BrowserTab) -> Text { tab.texts(role(:alert)).join(" | ") }
@@ -89,4 +90,49 @@ test "the notices fit a phone, and cover nothing" {
   }
 
   expect tab.bounding_box("Next market").y < 660.0
+}
+
+fn is_warning_in_view(tab: BrowserTab, window_height: Int) -> Bool {
+  box = tab.bounding_box(role(:alert))
+  notices(tab) == not_saved and box.y >= 0.0 and box.y + box.height <= F64(window_height)
+}
+
+test "on a phone, the warning about saving stays in view and out of the way until a reload" {
+  set_time_limit(120s)
+  tab = open_game()
+  tab.resize(360, 640)
+  sharpen(tab, "candles on 29 Jan")
+  tab.set_storage_full(true)
+  tab.tap("Next market")
+  expect text(tab, "#date, #purse") == "15 Jan 1750 | 10p"
+  expect is_warning_in_view(tab, 640) and not tab.is_visible("Dismiss")
+  tab.focus("Sharpen wool on 12 Feb")
+  expect tab.bounding_box(css(".masthead")).y < -100.0 and is_warning_in_view(tab, 640)
+  tab.tap("Next market")
+  tab.tap(licence)
+  tab.tap("Undo: the licence")
+  finish(tab)
+  expect text(tab, "#reckoning .total b") == "1,010p" and is_warning_in_view(tab, 640)
+
+  tab.reload()
+  expect text(tab, "#date, #hindsight, #purse, #details") == "1 Jan 1750 | 200p | 2 details left"
+  expect known(tab, "candles on 29 Jan") == "65–128p, sure profit" and notices(tab) == ""
+  tab.tap("Next market")
+  expect notices(tab) == not_saved
+}
+
+test "the warning about saving goes once a save works, and comes back if one fails again" {
+  tab = open_game()
+  sharpen(tab, "candles on 29 Jan")
+  tab.set_storage_full(true)
+  tab.click("Next market")
+  tab.set_storage_full(false)
+  expect notices(tab) == not_saved
+  tab.click("Next market")
+  expect notices(tab) == ""
+  if each(false, true) { tab.reload() }
+  expect text(tab, "#date, #purse") == "29 Jan 1750 | 1,010p"
+  tab.set_storage_full(true)
+  tab.click("Next market")
+  expect (text(tab, "#date"), notices(tab)) == ("12 Feb 1750", not_saved)
 }
