@@ -1,5 +1,5 @@
-import test_tabs { BrowserTab, css, role, wait }
-import ../helpers { finish, known, licence, open_game, open_stored, sharpen, text }
+import test_tabs { BrowserTab, css, open_tab, role, wait }
+import ../helpers { finish, known, licence, open_game, open_rich_game, open_stored, sharpen, text }
 
 with test_tabs
 
@@ -135,4 +135,82 @@ test "the warning about saving goes once a save works, and comes back if one fai
   tab.set_storage_full(true)
   tab.click("Next market")
   expect (text(tab, "#date"), notices(tab)) == ("12 Feb 1750", not_saved)
+}
+
+type Step = fill | free | ask | buy | undo | give_orders | next_market | mute | new_year
+
+fn take_step(tab: BrowserTab, step: Step) {
+  match step {
+    :fill | :free => {}
+    :ask => {
+      tab.click("Let her choose")
+      wait(3s)
+    }
+    :buy => for label in ["Buy onions", "Buy"] { tab.click(label) }
+    :undo => tab.click(css("#undo"))
+    :give_orders => tab.type("The clerk’s orders", "Do nothing")
+    :next_market => tab.click("Next market")
+    :mute => tab.click(css("nav .icon"))
+    :new_year => for label in ["New year", "Start"] { tab.click(label) }
+  }
+}
+
+// Each kind of step is the first to meet full storage, and the first once it has been freed.
+const steps: List<List<Step>> = [
+  [:fill, :mute, :buy, :free, :mute, :give_orders, :fill, :ask, :free, :undo],
+  [:fill, :give_orders, :next_market, :free, :ask, :buy, :fill, :undo, :free, :next_market],
+  [:fill, :new_year, :free, :buy, :fill, :next_market, :new_year, :free, :new_year],
+]
+
+fn stored(tab: BrowserTab) -> (Text?, Text?) {
+  (tab.stored(:local, "game"), tab.stored(:local, "fortunes"))
+}
+
+test "the page warns exactly while its storage is behind that of a browser with room" {
+  set_time_limit(240s)
+  (tab, twin) = (open_game(), open_tab("/", browser: "roomy"))
+  twin.set_frame_rate(4)
+
+  // An old save's year isn't in the records yet, so a new year can fail to save just those.
+  for either in [tab, twin] {
+    either.store(:local, "game", `{"moves":[` + `"next_market",`.repeat(9) + `"next_market"]}`)
+  }
+
+  for step in steps[each(0..steps.size)] {
+    if step is :fill | :free { tab.set_storage_full(step == :fill) }
+    for either in [tab, twin] { take_step(either, step) }
+    expect text(tab, "main") == text(twin, "main")
+    expect notices(tab) == if stored(tab) == stored(twin) { "" } else { not_saved }
+  }
+}
+
+test "a tab that can't save says so, while another tab saves its own game" {
+  (stuck, other) = (open_game(), open_game())
+  stuck.set_storage_full(true)
+  stuck.click("Next market")
+  stuck.set_storage_full(false)
+  sharpen(other, "candles on 29 Jan")
+  stuck.click("Next market")
+  expect (text(stuck, "#date"), notices(stuck)) == ("29 Jan 1750", not_saved)
+  expect (text(other, "#date"), notices(other)) == ("1 Jan 1750", "")
+  stuck.reload()
+  expect (text(stuck, "#date, #details"), notices(stuck)) == ("1 Jan 1750 | 2 details left", "")
+}
+
+test "in any window, however it's scrolled, the warning is in view and clear of the main buttons" {
+  set_time_limit(240s)
+  tab = open_rich_game()
+  tab.set_storage_full(true)
+  tab.click(licence)
+  for (across, down) in [(360, 640), (640, 300), (1087, 500), (1088, 300), (1920, 600)] {
+    tab.resize(across, down)
+    for distance in [-3000.0, 60.0, 60.0, 60.0, 3000.0] {
+      tab.scroll_by(role(:alert), 0.0, distance)
+      warning = tab.bounding_box(role(:alert))
+      expect not tab.bounding_boxes(css(".next, #undo")).any(box => box.overlaps(warning))
+      expect is_warning_in_view(tab, down)
+    }
+
+    expect tab.bounding_box(css(".masthead")).y < -100.0
+  }
 }
