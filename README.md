@@ -53,6 +53,12 @@ A *slip* is buying by hand, "Sell now", making a promise or taking one back, or 
 
 **The page says when it can't read a save.** There's one notice for a fresh game that stands in for a saved one, and another for records that start again. Each stays until it's dismissed, a move is made or a year is started. The unread text stays where it is until something new is saved over it, and is then kept under `game.unread` or `fortunes.unread`. Until then, a reload meets the same text, and says so again.
 
+**The page says when it can't save,** from a failed save until the game and the records are both stored again. The warning can't be dismissed, stays at the top of the window, and never covers Next market or Undo. Play goes on, and each move or new year tries again.
+
+- **After a reload, the page can't know what was seen but never stored.** So the last stored game comes back as it was, and a first try stays one.
+- If another tab saves in the meantime, the tab that failed doesn't overwrite that. It goes on warning until it's reloaded.
+- If only Mute can't be saved, nothing is said, and the choice lasts until a reload.
+
 **Only a first try sets a year's record.**
 
 - A game has *hindsight* if an earlier game of that year, in this browser, spent a detail or left its first market, whether it was finished or given up. Any other game is a *first try*. Reloading, or opening another tab, changes neither kind into the other.

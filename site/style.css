@@ -76,6 +76,18 @@ main {
 .office { grid-area: office; display: flex; flex-direction: column; gap: 0.6rem; max-height: max(100dvh - 5.75rem, 40rem); }
 .booth { grid-area: tent; display: grid; gap: 0.6rem; }
 
+/* The warning about saving stays at the top of the window. */
+#unsaved { position: sticky; z-index: 1; top: 0; margin: 0 0.5rem 0.5rem; padding: 0.3rem 0.7rem; border: 1px solid var(--primary); background: var(--popover); font-size: 0.87rem; line-height: 1.25; }
+:root:has(#unsaved) { scroll-padding-top: 5rem; }
+
+/* In a wide window it's one line, over the seer and the charts. The office stays where it was, so
+   its buttons neither move from under the pointer nor scroll under the warning. */
+@media (width >= 68rem) {
+  #unsaved { width: calc(min(100rem, 100%) - 20.25rem); height: 1.8rem; margin: 0 0 0.6rem max(1rem, 50% - 49rem); }
+  #unsaved + main .office { margin-top: -2.4rem; }
+  #unsaved + main .lanes { min-height: min(100dvh - 8.15rem, 60rem); }
+}
+
 .panel { display: grid; gap: 0.5rem; padding: 0.7rem 0.8rem; border: 1px solid var(--border); border-radius: var(--radius); background: var(--card); font-size: 0.87rem; }
 .panel h2 { margin: 0; font-size: 1.1rem; }
 .panel p { margin: 0; }

@@ -10,8 +10,8 @@ import ./sound
 // Whether the price was over `middle`.
 pub data Answer { question: Question, middle: Price, is_yes: Bool }
 
-live saved = storage.slot("game", Save {}, on.outside_change: clear_ball())
-live fortunes = storage.slot("fortunes", Fortunes())
+live saved = storage.slot("game", Save {}, shows_notice: false, on.outside_change: clear_ball())
+live fortunes = storage.slot("fortunes", Fortunes(), shows_notice: false)
 
 pub live year = @saved.value.year
 pub live game = @saved.value.replay()
@@ -26,6 +26,9 @@ pub live records = @fortunes.value.with_game(@year, @game, @has_hindsight)
 // move and each new year gives both slots a value, even if it can't be saved.
 pub live is_game_lost = @saved.is_unreadable and @saved.found is none
 pub live are_records_lost = @fortunes.is_unreadable and @fortunes.found is none
+
+// Each move and each new year saves both slots, with whatever they've failed to save before.
+pub live is_unsaved = @saved.has_failed or @fortunes.has_failed
 
 // The ball is loading the first of these. A detail isn't spent until it arrives.
 pub var waiting: List<Question> = []

@@ -2,7 +2,8 @@
 import browser
 import storage
 
-live setting = storage.slot("sound", true)
+// A failed save's notice would cover the main buttons on a phone, and only this choice is lost.
+live setting = storage.slot("sound", true, shows_notice: false)
 pub live is_on = @setting.value
 
 // A browser allows sound only after a click or a key press, so this is made for the first note.

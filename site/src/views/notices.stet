@@ -1,4 +1,4 @@
-// Tells the player when something that was saved can't be read.
+// Tells the player when something that was saved can't be read, or the game can't be saved.
 import ../session
 
 pub view Notices() {
@@ -7,6 +7,11 @@ pub view Notices() {
   }
   if session.are_records_lost {
     <Notice text="Your records couldn't be read, so they start again."/>
+  }
+  if session.is_unsaved {
+    <p id="unsaved" class="alert warning" role="alert">
+      "Your game isn't being saved, so a reload will lose what's new."
+    </p>
   }
 }
 

@@ -171,7 +171,7 @@ test "the page warns exactly while its storage is behind that of a browser with 
   (tab, twin) = (open_game(), open_tab("/", browser: "roomy"))
   twin.set_frame_rate(4)
 
-  // An old save's year isn't in the records yet, so a new year can fail to save just those.
+  // An old save's year isn't in the records yet, so the first save has to change them too.
   for either in [tab, twin] {
     either.store(:local, "game", `{"moves":[` + `"next_market",`.repeat(9) + `"next_market"]}`)
   }
@@ -195,6 +195,20 @@ test "a tab that can't save says so, while another tab saves its own game" {
   expect (text(other, "#date"), notices(other)) == ("1 Jan 1750", "")
   stuck.reload()
   expect (text(stuck, "#date, #details"), notices(stuck)) == ("1 Jan 1750 | 2 details left", "")
+}
+
+test "the warning stays while only the records can't be saved" {
+  tab = open_game()
+  tab.set_storage_full(true)
+  tab.click("Next market")
+  tab.set_storage_full(false)
+
+  // The page won't save its records over those that another tab has saved since.
+  tab.store(:local, "fortunes", `{"best":[[1066,900]]}`)
+  tab.click("Next market")
+  expect notices(tab) == not_saved
+  tab.reload()
+  expect (text(tab, "#date"), notices(tab)) == ("29 Jan 1750", "")
 }
 
 test "in any window, however it's scrolled, the warning is in view and clear of the main buttons" {
