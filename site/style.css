@@ -146,3 +146,17 @@ dialog.help li b { color: var(--primary); }
   .masthead dl { gap: 1rem; }
   .masthead dd { font-size: 1.1rem; }
 }
+
+/* A phone is this narrow only when its text is large. Margins give way, and rows wrap. */
+@media (width < 22rem) {
+  :root { --spacing: 4px; }
+  .masthead nav { flex-wrap: wrap; }
+  .masthead nav button:not(.icon) { padding-inline: 0.15rem; }
+  .controls { grid-template-columns: 1fr 1fr; }
+  .next { padding: 0.15rem; font-size: 0.88rem; line-height: 1.15; white-space: normal; }
+  dialog { max-width: calc(100vw - 1rem); }
+  .ledger .table-order { flex-wrap: wrap; }
+  .ledger .table-order select { flex-basis: 100%; }
+  .ledger td:not(:first-child) { padding-left: 4.5rem; }
+  .ledger td:not(:first-child)::before { width: 4rem; margin-left: -4.5rem; }
+}

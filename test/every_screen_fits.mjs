@@ -35,6 +35,7 @@ const screens = {
   "details loading": [keenYear(17, { last: ["next_market"] }), stopTime, ...Array(8).fill("Sharpen wool on 3 Dec")],
   "full storage": [keenYear(24), fillStorage, "Next market"],
   "the reckoning": [keenYear(25, { has_hindsight: true }), fillStorage, "Next market"],
+  "a last price of three figures": [keenYear(26, { year: 1886 })],
   "How to play": [{}, "How to play"],
   "the ledger": [keenYear(26), "Ledger"],
   "New year": [keenYear(18), "New year"],

@@ -88,6 +88,7 @@ pub fn is_record_at_stake(game: Game, has_hindsight: Bool) -> Bool {
 // A year that's still to be tried loses its record for good exactly when that was at stake.
 pub proof fn no_record_is_lost_unawares(fortunes: Fortunes, year: Year, game: Game) {
   require not fortunes.has_seen(year)
+
   spec left = fortunes.with_game(year, game, false)
   claim is_record_at_stake(game, false) == (left.has_seen(year) and not left.best.has(year))
 }

@@ -39,9 +39,9 @@ export async function misfits() {
       // The ledger's table is meant to scroll in its own box.
       if (overflowX === "auto" && outer.contains(parent.closest("table"))) return;
       const edge = outer.getBoundingClientRect();
-      const is_too_wide = box.left < edge.left - 0.5 || box.right > edge.right + 0.5;
-      const is_too_tall = box.top < edge.top - 0.5 || box.bottom > edge.bottom + 0.5;
-      if (is_too_wide || (is_too_tall && overflowY !== "auto")) faults.add(`"${name}" is cut off`);
+      const isTooWide = box.left < edge.left - 0.5 || box.right > edge.right + 0.5;
+      const isTooTall = box.top < edge.top - 0.5 || box.bottom > edge.bottom + 0.5;
+      if (isTooWide || (isTooTall && overflowY !== "auto")) faults.add(`"${name}" is cut off`);
       if (overflowY === "auto") return;
     }
   }

@@ -197,7 +197,9 @@ fn Chart.draw_prices(self) {
   @sheet.glow(x, y, 20.0, @color(), 0.55)
   @sheet.disc(x, y, 6.0, night.css())
   @sheet.disc(x, y, 4.5, cream.css())
-  @sheet.write("{latest}p", x, y - 14.0, cream, size: 13)
+
+  // On a phone, the year's last price is too near the edge to be lettered right over its dot.
+  @sheet.write("{latest}p", min(x, @sheet.width - 20.0), y - 14.0, cream, size: 13)
 }
 
 // The columns have their dates in markup. These are for the past, wherever there's room.

@@ -22,6 +22,21 @@ h2 { margin: 0; color: var(--good); font-size: 1.25rem; }
   .licensed .terms { order: 1; flex-basis: 100%; }
 }
 
+/* With large text on a phone, there's no room for them beside even one. */
+@container (width < 21rem) {
+  header, header.licensed { flex-wrap: wrap; gap: 0.1rem 0.25rem; padding-inline: 0.4rem; }
+  header button { padding-inline: 0.4rem; }
+  h2 { flex: 1; font-size: 1.1rem; }
+  .terms { order: 1; flex-basis: 100%; }
+  .ware { width: 32px; height: 32px; }
+  .plot { margin-bottom: 0.7rem; }
+}
+
+/* Two buttons go under the heading together. */
+@container (width < 16.5rem) {
+  .licensed h2 { flex-basis: 80%; }
+}
+
 .plot { position: relative; flex: 1; min-height: 8.5rem; }
 .plot canvas { position: absolute; inset: 0; width: 100%; height: 100%; }
 .days { position: absolute; inset: 0; display: flex; }
@@ -34,10 +49,11 @@ button.day[aria-disabled="true"] { cursor: default; opacity: 1; }
 }
 
 button.day.loading { box-shadow: inset 0 0 18px -4px var(--good); }
-.queued, .hint { position: absolute; top: 17%; left: 50%; translate: -50%; padding: 0 0.5rem; border-radius: 1rem; background: var(--foreground); color: var(--background); font-weight: 700; }
+.queued, .hint { position: absolute; top: 17%; left: 50%; translate: -50%; width: max-content; max-width: 100%; padding: 0 0.5rem; border-radius: 0.75rem; text-align: center; white-space: normal; background: var(--foreground); color: var(--background); font-weight: 700; }
+.queued { overflow-wrap: anywhere; }
 
 /* A band shows its next question when it's pointed at, and throughout the first market. */
-.hint { border: 1px solid var(--good); background: var(--background); color: var(--foreground); font-size: 0.72rem; font-weight: 400; white-space: nowrap; opacity: 0; pointer-events: none; }
+.hint { border: 1px solid var(--good); background: var(--background); color: var(--foreground); font-size: 0.72rem; font-weight: 400; opacity: 0; pointer-events: none; }
 .inviting .hint, :focus-visible > .hint { opacity: 1; }
 @media (hover: hover) {
   :hover > .hint { opacity: 1; }
@@ -46,14 +62,24 @@ button.day.loading { box-shadow: inset 0 0 18px -4px var(--good); }
 /* This sits over the customer's line, which is about a third of the way up the chart's scale. */
 .pledge { position: absolute; inset: auto 0 calc(58px + (100% - 60px) / 3); text-shadow: 0 0 3px var(--card), 0 0 3px var(--card); color: var(--sure); font-size: 0.72rem; line-height: 1; font-weight: 600; text-align: center; white-space: normal; }
 
-.when { position: absolute; inset: auto 0 3px; display: flex; justify-content: center; gap: 0.3rem; font-size: 0.72rem; line-height: 18px; font-weight: 600; white-space: nowrap; }
+.when { position: absolute; inset: auto 0 3px; display: flex; justify-content: center; gap: 0.3rem; font-size: min(0.72rem, 14cqi); line-height: 18px; font-weight: 600; white-space: nowrap; }
 .unseen { display: grid; place-items: center; color: var(--muted-foreground); text-align: center; }
 .unseen em { margin-bottom: 1.2rem; font: italic 0.85rem var(--font-heading); }
 
 /* In a narrow column, the band's green floor has to say it alone. */
 @container (width < 4.7rem) {
   .when { font-size: 0.64rem; }
-  .hint { padding: 0 0.2rem; font-size: 0.62rem; }
-  .pledge { font-size: 0.58rem; }
   .when b { display: none; }
+
+  /* A word can't wrap, so these grow with the browser's text only until they fill the column. */
+  .hint, .queued { padding: 0 min(0.2rem, 4cqi); }
+  .hint { font-size: min(0.62rem, 30cqi); }
+  .pledge { font-size: min(0.58rem, 25cqi); }
+  .unseen em { font-size: min(0.85rem, 38cqi); }
+}
+
+/* Where a date doesn't fit, its month hangs under its day. Only a lane that's under 21rem wide has
+   such columns, and it leaves room for that. */
+@container (width < 2.35rem) {
+  .when { inset: calc(100% - 20px) 0 auto; line-height: 1.05; text-align: center; word-spacing: 100cqi; white-space: normal; }
 }

@@ -1,6 +1,6 @@
 fieldset { display: grid; gap: 0.3rem; min-width: 0; }
 
-.choice { display: flex; align-items: center; gap: 0.4rem; width: auto; white-space: nowrap; padding: 0.5rem; border: 1px solid var(--border); border-radius: 8px; font-size: 0.85rem; cursor: pointer; }
+.choice { display: flex; flex-wrap: wrap; align-items: center; gap: 0 0.4rem; width: auto; white-space: nowrap; padding: 0.5rem; border: 1px solid var(--border); border-radius: 8px; font-size: 0.85rem; cursor: pointer; }
 .choice:has(:checked) { border-color: var(--primary); background: var(--muted); }
 .outcome { margin-left: auto; }
 

@@ -16,3 +16,10 @@ canvas { display: block; width: 100%; height: auto; aspect-ratio: 280 / 250; }
   #speech { min-height: 4.9rem; padding: 0.4rem 0.6rem 0.2rem; font-size: clamp(0.88rem, 2.4vw, 1.15rem); line-height: 1.2; }
   .trickle { gap: 0.25rem; padding: 0 0.6rem 0.3rem; font-size: 0.8rem; }
 }
+
+/* With large text on a phone, the picture shrinks, and the details get a row of their own. */
+@media (width < 22rem) {
+  .tent.panel { grid-template-columns: 30% 1fr; }
+  canvas { grid-row: auto; }
+  .trickle { grid-column: 1 / -1; }
+}

@@ -8,3 +8,7 @@
 @media (width < 68rem) {
   #undo { height: 3.25rem; }
 }
+
+@media (width < 22rem) {
+  #undo { height: 3.7rem; }
+}
