@@ -1,0 +1,35 @@
+// Reads the charts back from the screen, with whatever is behind and over their canvases.
+
+export const themes = {
+  "no theme": {},
+  "a white ground": { "forced-colors": "active", "prefers-color-scheme": "light" },
+  "a black ground": { "forced-colors": "active", "prefers-color-scheme": "dark" },
+};
+
+// Each pixel's relative luminance, row by row. This runs in the browser.
+async function luminances(png) {
+  const picture = await createImageBitmap(new Blob([Uint8Array.from(atob(png), letter => letter.charCodeAt(0))]));
+  const pen = new OffscreenCanvas(picture.width, picture.height).getContext("2d");
+  pen.drawImage(picture, 0, 0);
+  const linear = byte => byte <= 10 ? byte / 3294.6 : ((byte / 255 + 0.055) / 1.055) ** 2.4;
+  return Array.from({ length: picture.height }, (_, y) => {
+    const row = pen.getImageData(0, y, picture.width, 1).data;
+    return Array.from({ length: picture.width }, (_, x) =>
+      0.2126 * linear(row[4 * x]) + 0.7152 * linear(row[4 * x + 1]) + 0.0722 * linear(row[4 * x + 2]));
+  });
+}
+
+// A chart's size, and WCAG's contrast ratio between any of its pixels and the one 4 below that.
+export async function photograph(tab, good) {
+  await tab.frame();
+  await tab.frame();
+  const { x, y, width, height } = await tab.run(good => document.querySelector(`.${good} .plot`).getBoundingClientRect().toJSON(), good);
+  const { data } = await tab.send("Page.captureScreenshot", { clip: { x, y, width, height, scale: 1 } });
+  const rows = await tab.run(luminances, data);
+  function contrast(across, down) {
+    const pair = [rows[down][across], rows[down + 4][across]];
+    return (Math.max(...pair) + 0.05) / (Math.min(...pair) + 0.05);
+  }
+
+  return { left: x, width: rows[0].length, height: rows.length, contrast };
+}
