@@ -74,6 +74,8 @@ A *slip* is buying by hand, "Sell now", making a promise or taking one back, or 
 
 **The page fits from 360 pixels wide, with the browser's text at up to 24 pixels.** It doesn't scroll sideways, cut off words or buttons, or overlap dates. Where a column is narrow, a date's month goes under its day, and the words over a band stop growing once they fill it. What's lettered on the charts themselves stays one size.
 
+**In a high-contrast theme, light or dark, the charts keep their own colors** on their own dark ground. The rest of the page follows the theme.
+
 ## The rules that it keeps
 
 These are proved, for every year and every sequence of moves. A *move* is spending a detail, giving the clerk orders, going to the next market, or any slip. Undo takes a move out of the save, so the rules still hold after it.

@@ -19,9 +19,10 @@ function compare(usual, forced) {
 }
 
 await check(async tab => {
-  await tab.resize(480, 1400);
+  await tab.resize(412, 2000);
   const faults = [];
-  for (const name of ["the first market", "a reach of 4", "details loading", "a last price of three figures"]) {
+  for (const [name, size] of [["the first market", 16], ["a reach of 4", 16], ["details loading", 24], ["a last price of three figures", 16]]) {
+    await tab.setTextSize(size);
     await show(tab, name);
 
     // The focus is a mark too.

@@ -90,7 +90,9 @@ class Tab {
 export async function check(test) {
   const server = await serve(process.env.SITE);
   const profile = await mkdtemp(join(tmpdir(), "prophecy-"));
-  const flags = ["--headless", "--remote-debugging-pipe", "--hide-scrollbars", `--user-data-dir=${profile}`];
+
+  // If only part of a tile is painted again, its edges may be smoothed a little differently.
+  const flags = ["--headless", "--remote-debugging-pipe", "--hide-scrollbars", "--disable-partial-raster", `--user-data-dir=${profile}`];
 
   // Chromium's sandbox doesn't start as root, and all that it loads here is this site.
   if (process.getuid?.() === 0) flags.push("--no-sandbox");

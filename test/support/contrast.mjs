@@ -23,13 +23,19 @@ async function luminances(png) {
 export async function photograph(tab, good) {
   await tab.frame();
   await tab.frame();
-  const { x, y, width, height } = await tab.run(good => document.querySelector(`.${good} .plot`).getBoundingClientRect().toJSON(), good);
-  const { data } = await tab.send("Page.captureScreenshot", { clip: { x, y, width, height, scale: 1 } });
+  const clip = await tab.run(good => {
+    const [plot, lane] = [`.${good} .plot`, `.lane.${good}`].map(it => document.querySelector(it).getBoundingClientRect());
+
+    // Dates may hang below the canvas.
+    return { x: plot.x, y: plot.y, width: plot.width, height: lane.bottom - 1 - plot.y, scale: 1 };
+  }, good);
+
+  const { data } = await tab.send("Page.captureScreenshot", { clip });
   const rows = await tab.run(luminances, data);
   function contrast(across, down) {
     const pair = [rows[down][across], rows[down + 4][across]];
     return (Math.max(...pair) + 0.05) / (Math.min(...pair) + 0.05);
   }
 
-  return { left: x, width: rows[0].length, height: rows.length, contrast };
+  return { left: clip.x, width: rows[0].length, height: rows.length, contrast };
 }

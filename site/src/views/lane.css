@@ -83,3 +83,11 @@ button.day.loading { box-shadow: inset 0 0 18px -4px var(--good); }
 @container (width < 2.35rem) {
   .when { inset: calc(100% - 20px) 0 auto; line-height: 1.05; text-align: center; word-spacing: 100cqi; white-space: normal; }
 }
+
+/* A high-contrast theme can't recolor a canvas, so a chart keeps the dark ground that it's drawn
+   for, and the words over it keep their colors. A button's border would cut across its lines. */
+@media (forced-colors: active) {
+  .lane { forced-color-adjust: none; border-color: CanvasText; color: var(--foreground); }
+  header { forced-color-adjust: auto; background: Canvas; }
+  button.day { border: none; }
+}
