@@ -23,6 +23,10 @@ fn pixel(place: F64) -> Int {
 fn listen() -> List<Label> {
   earlier = Lettering.write.calls.size
   wait(250ms)
+  heard_since(earlier)
+}
+
+fn heard_since(earlier: Int) -> List<Label> {
   var labels = List<Label>()
   for call in Lettering.write.calls[earlier..] {
     heard = call.args
@@ -248,4 +252,49 @@ test "no canvas gives a detail away before it has loaded" {
   expect one.0.any(label => label.0 == "17p") and one.1.any(color => color.a == 255)
   expect one.0 == other.0
   expect one.1 == other.1
+}
+
+// Each thing that the charts letter, once, in every frame from these steps until a little later.
+fn listen_through(tab: BrowserTab, steps: fn()) -> List<Label> {
+  tab.set_frame_rate(30)
+  earlier = Lettering.write.calls.size
+  steps()
+  wait(100ms)
+  tab.set_frame_rate(4)
+  heard_since(earlier)
+}
+
+fn at_rest() -> List<Label> {
+  wait(1.5s)
+  listen()
+}
+
+// Every frame shows either the old game's charts or the new one's, and nothing in between.
+fn cuts_straight_over(tab: BrowserTab, steps: fn()) -> Bool {
+  before = at_rest()
+  during = listen_through(tab, steps)
+  after = at_rest()
+  after.all(label => during.has(label))
+    and during.all(label => before.has(label) or after.has(label))
+}
+
+test "a year that's started again has its own bands from the first frame, in every tab" {
+  tab = open_game()
+  sharpen(tab, "candles on 29 Jan")
+  starter = if each(false, true) { open_game() } else { tab }
+  starter.click("New year")
+  starter.type("Year", "1750")
+  if starter != tab { starter.hide() }
+  expect cuts_straight_over(tab, () => starter.click("Start"))
+  expect figures(tab, listen(), :candles) == "17p | 1 to 128 | 1 to 128"
+  expect painted(tab) == [1, 10, 45, 60, 68, 110, 128]
+}
+
+test "a year that's played again has each band over its own date from the first frame" {
+  tab = open_save(`{"moves":[{"ask":["candles",2]}` + `,"next_market"`.repeat(26) + "]}")
+  expect cuts_straight_over(tab, () => tab.click("Play 1750 again"))
+  labels = listen()
+  expect figures(tab, labels, :onions) == "10p | 1 to 64 | 1 to 64"
+  expect figures(tab, labels, :candles) == "17p | 1 to 128 | 1 to 128"
+  expect figures(tab, labels, :wool) == "23p | 1 to 256 | 1 to 256"
 }
