@@ -25,6 +25,9 @@ pub fn shapes(game: Game, good: Good) -> List<Shape> {
 }
 
 pub fn Shape.approach(edit self, goal: Shape, share: F64) {
+  // Wherever a band glides from, it's never drawn narrower than it is.
+  claim not (@low > goal.low or @high < goal.high)
+
   @center += (goal.center - @center) * share
   @width += (goal.width - @width) * share
   @low += (goal.low - @low) * share

@@ -264,16 +264,18 @@ fn listen_through(tab: BrowserTab, steps: fn()) -> List<Label> {
   heard_since(earlier)
 }
 
-fn at_rest() -> List<Label> {
-  wait(1.5s)
+fn at_rest(tab: BrowserTab) -> List<Label> {
+  tab.hide()
+  wait(3s)
+  tab.show()
   listen()
 }
 
 // Every frame shows either the old game's charts or the new one's, and nothing in between.
 fn cuts_straight_over(tab: BrowserTab, steps: fn()) -> Bool {
-  before = at_rest()
+  before = at_rest(tab)
   during = listen_through(tab, steps)
-  after = at_rest()
+  after = at_rest(tab)
   after.all(label => during.has(label))
     and during.all(label => before.has(label) or after.has(label))
 }
@@ -297,4 +299,58 @@ test "a year that's played again has each band over its own date from the first 
   expect figures(tab, labels, :onions) == "10p | 1 to 64 | 1 to 64"
   expect figures(tab, labels, :candles) == "17p | 1 to 128 | 1 to 128"
   expect figures(tab, labels, :wool) == "23p | 1 to 256 | 1 to 256"
+}
+
+fn save_of(year: Int, has_hindsight: Bool, moves: Str) -> Text {
+  "\{\"year\":{year},\"moves\":[{moves}],\"has_hindsight\":{has_hindsight}}"
+}
+
+// None of these is another played on, though some have its moves, or bands that are inside its own.
+const other_games: List<Text> = [
+  save_of(1750, false, `{"ask":["wool",1]}`),
+  save_of(1751, false, `{"ask":["wool",1]},{"ask":["wool",1]}`),
+  save_of(1750, true, `{"ask":["wool",1]},"next_market"`),
+  save_of(1750, true, `{"buy":["onions",1,1]},{"ask":["wool",1]},"next_market","next_market"`),
+  save_of(1750, true, `{"ask":["wool",2]}`),
+]
+
+test "whichever game takes another's place, no frame has anything of the old one" {
+  set_time_limit(240s)
+  first = each(0..other_games.size)
+  tab = open_game()
+  for second, save in other_games {
+    if second == first { continue }
+    tab.store(:local, "game", other_games[first])
+    expect cuts_straight_over(tab, () => tab.store(:local, "game", save))
+  }
+}
+
+test "a tab that's behind cuts straight to the game that it has missed" {
+  tab = open_save(other_games[0])
+  tab.store(:local, "game", other_games[4], is_heard: false)
+  expect cuts_straight_over(tab, () => tab.press("n"))
+  expect known(tab, "wool on 15 Jan") == "1–256p, could go either way"
+}
+
+test "a band glides in from outside as a detail narrows it, in this tab or another" {
+  set_time_limit(120s)
+  bought = `{"buy":["onions",1,1]}`
+  (moves, how) = each(("", "here"), (bought, "here"), ("", "there"), (bought, "after an undo"))
+  tab = open_save(if moves == "" { "\{}" } else { save_of(1750, false, moves) })
+  if how == "here" {
+    tab.click("Sharpen candles on 29 Jan")
+    wait(750ms)
+  }
+
+  during = listen_through(tab, () => {
+    if how != "here" {
+      tab.store(:local, "game", save_of(1750, false, `{"ask":["candles",2]}`))
+    }
+
+    wait(100ms)
+  })
+
+  floor = at_rest(tab).first_where(label => label.text == "65") else panic("no floor")
+  heights = during.filter(label => label.text == "65").map(label => label.y)
+  expect heights.size >= 3 and heights.all(y => y > floor.y)
 }
