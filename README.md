@@ -68,7 +68,9 @@ A *slip* is buying by hand, "Sell now", making a promise or taking one back, or 
 - A best that was stored before these rules counts as that year's record, though it may not have been a first try. So an unfinished save of that year from back then has hindsight, and any other old save is a first try.
 - The page knows only what this browser has kept. It can't tell that a year was seen in another browser, or given up before these rules, or played before the records were cleared or lost. A tab that's been open since before these rules goes on recording as it did.
 
-**A chart shows just what the details spent so far have told,** in its shapes and in its figures. A detail that's still loading hasn't been spent. The solid line never runs into a band's figure.
+**A chart shows just what the details spent so far have told,** in its shapes and in its figures. A detail that's still loading hasn't been spent. The solid line never runs into a band's figure, though it may touch today's price, and the dashed line may touch a figure.
+
+**A new game's charts are its own from their first frame,** however it arrives. Within a game, a band glides in as a detail narrows it, and is never drawn narrower than its figures say.
 
 ## How it looks
 

@@ -130,6 +130,20 @@ table is_slip(move: Move) -> Bool {
   :ask(_, _) or :instruct(_) or :next_market => false
 }
 
+// Where this market's moves begin.
+fn Save.market_start(self) -> Int { (@moves.find_last_where(move => move == :next_market) else -1) + 1 }
+
+// Whether this could be the game of `earlier`, played on. Only that market's slips may have gone.
+pub fn Save.continues(self, earlier: Save) -> Bool {
+  opened = earlier.market_start()
+  @year == earlier.year
+    and (earlier.has_hindsight is none or @has_hindsight == earlier.has_hindsight)
+    and @moves.starts_with(earlier.moves[..opened])
+    and lasting(@moves[opened..]).starts_with(lasting(earlier.moves[opened..]))
+}
+
+fn lasting(moves: [Move]) -> List<Move> { moves.filter(move => not is_slip(move)) }
+
 // The latest slip at this market. Undo isn't a move, but takes one out of the save.
 pub fn Save.latest_slip(self) -> Slip? {
   spec now = played(@year, @moves)
@@ -192,7 +206,7 @@ fn Save.find_slip(self) -> Int? {
     if @is_todays_slip(at) { result is some(latest) and at <= latest }
   }
 
-  opened = (@moves.find_last_where(move => move == :next_market) else -1) + 1
+  opened = @market_start()
   if not @moves[opened..].any(is_slip) { return none }
   var game = Save { ..self, moves: @moves[..opened] }.replay(), found: Int? = none
   for at in opened..@moves.size {

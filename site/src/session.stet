@@ -13,6 +13,7 @@ pub data Answer { question: Question, middle: Price, is_yes: Bool }
 live saved = storage.slot("game", Save {}, shows_notice: false, on.outside_change: clear_ball())
 live fortunes = storage.slot("fortunes", Fortunes(), shows_notice: false)
 
+pub live current_save = @saved.value
 pub live year = @saved.value.year
 pub live game = @saved.value.replay()
 pub live slip = @saved.value.latest_slip()

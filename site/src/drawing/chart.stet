@@ -30,8 +30,8 @@ pub fn Shape.approach(edit self, goal: Shape, share: F64) {
 
   @center += (goal.center - @center) * share
   @width += (goal.width - @width) * share
-  @low += (goal.low - @low) * share
-  @high += (goal.high - @high) * share
+  @low = min(@low + (goal.low - @low) * share, goal.low)
+  @high = max(@high + (goal.high - @high) * share, goal.high)
 }
 
 fn level(good: Good, price: Int) -> F64 { F64(price) / F64(good.dearest) }

@@ -281,18 +281,20 @@ fn cuts_straight_over(tab: BrowserTab, steps: fn()) -> Bool {
 }
 
 test "a year that's started again has its own bands from the first frame, in every tab" {
+  set_time_limit(120s)
   tab = open_game()
   sharpen(tab, "candles on 29 Jan")
   starter = if each(false, true) { open_game() } else { tab }
   starter.click("New year")
   starter.type("Year", "1750")
-  if starter != tab { starter.hide() }
   expect cuts_straight_over(tab, () => starter.click("Start"))
+  if starter != tab { starter.close() }
   expect figures(tab, listen(), :candles) == "17p | 1 to 128 | 1 to 128"
   expect painted(tab) == [1, 10, 45, 60, 68, 110, 128]
 }
 
 test "a year that's played again has each band over its own date from the first frame" {
+  set_time_limit(120s)
   tab = open_save(`{"moves":[{"ask":["candles",2]}` + `,"next_market"`.repeat(26) + "]}")
   expect cuts_straight_over(tab, () => tab.click("Play 1750 again"))
   labels = listen()

@@ -86,20 +86,20 @@ fn draw_ware(canvas: HTMLCanvasElement, good: Good) {
 
 fn animate(canvas: HTMLCanvasElement, good: Good) {
   var shapes = chart.shapes(session.game, good)
-  var last_frame = 0.0, year = session.year
+  var last_frame = 0.0, shown = copy session.current_save
   loop {
     now = await Window.next_frame()
     sheet = paint.fresh_sheet(canvas, now) else continue
 
-    // Bands don't glide over from another year, where they held other prices.
-    share = if sheet.is_still or year != session.year {
+    // Bands don't glide over from another game, even one of the same year.
+    share = if sheet.is_still or not session.current_save.continues(shown) {
       1.0
     } else {
       1.0 - ((last_frame - now) / 90.0).exp()
     }
 
     last_frame = now
-    year = session.year
+    shown = copy session.current_save
     for day, goal in chart.shapes(session.game, good) { shapes[day].approach(goal, share) }
     Chart { sheet, game: session.game, good, shapes }.draw()
   }
