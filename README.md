@@ -43,7 +43,7 @@ A *slip* is buying by hand, "Sell now", making a promise or taking one back, or 
 
 - **It's as if the slip had never been made.** Undo costs nothing, and leaves no trace in the takings, the ledger or the reckoning. A lot that comes back is its first buyer's again, in its old place. A promise that comes back has the deposit that its band now calls for.
 - **It reverses nothing else.** The clerk's orders stay as they are, and a detail stays spent.
-- **An improvement that has been used can't be undone,** and nor can the slips before it. A faster ball is used once more details have been spent at this market than the slower one gave. A longer reach is used once a detail has been spent on a day that only it could see. The ticket for Undo doesn't make this exception, but older rules do: undoing one would have to widen a band, or else leave a detail that the ball couldn't have given.
+- **An improvement that has been used can't be undone,** and nor can the slips before it. A faster ball is used once more details have been spent at this market than the slower one gave. A longer reach is used once a detail has been spent on a day that only it could see.
 - **A detail that's still loading hasn't been spent,** so it doesn't stop an undo. It goes on loading if the ball can still give it, and is dropped if not.
 - **The button** says what it will undo, or is dimmed and says why. It isn't shown once the year is over. A double click or a held key counts once. Like the other keys, U does nothing in a dialog, or while the clerk's orders have the focus.
 
@@ -55,7 +55,7 @@ A *slip* is buying by hand, "Sell now", making a promise or taking one back, or 
 
 **The page says when it can't save,** from a failed save until the game and the records are both stored again. The warning can't be dismissed, stays at the top of the window, and never covers Next market or Undo. Play goes on, and each move or new year tries again.
 
-- **After a reload, the page can't know what was seen but never stored.** So the last stored game comes back as it was, and a first try stays one.
+- **After a reload, the page can't know what was seen but never stored.** So the last stored game comes back as it was, and a first try stays one. The exception is a save from before there was hindsight: if the records were stored though it wasn't, they know that its year was seen.
 - If another tab saves in the meantime, the tab that failed doesn't overwrite that. It goes on warning until it's reloaded.
 - If only Mute can't be saved, nothing is said, and the choice lasts until a reload.
 
@@ -118,6 +118,8 @@ These are proved, for every year and every sequence of moves. A *move* is spendi
 | Recording a game marks its year as seen if it has spent a detail, has left its first market or has hindsight. No other year is touched. | `Game.new`, `Game.play`, `Fortunes.note` |
 | A game that's recorded as having hindsight never sets or changes a record. Once it's finished, it counts towards the best with hindsight. A finished first try sets its year's record, if there's none. | `Fortunes.note` |
 | No later game changes or removes a record, or makes the records forget a year that was seen. | `Fortunes` |
+| Of the first tries at a year that the records haven't seen, New year's rule picks out exactly those that would leave it seen and without a record. | `no_record_is_lost_unawares` |
+| No step of a band's glide leaves either end inside the place that it's going to. | `Shape.approach` |
 | When a chart letters a band, the figures are that band's two ends. Its figure for today is the true price, and the solid line's is the customer's. | `Chart.draw_ends`, `Chart.draw_prices`, `Chart.draw_customer` |
 
 The compiler also checks, by the claims in app.stet, that no view or handler makes prices, sharpens a band or passes time except through a new game or a move, and that only the session and a save make moves. By the limits in package.stet, only the session starts a game, so a view can't run one of its own to look ahead in.
@@ -131,6 +133,8 @@ These are only tested:
 - Which sales and promises the reckoning counts as yours, and which as the clerk's. Only its total is proved. promise.tests also plays generated years beside a plain model of promises.
 - That the button and U store the save that Undo worked out, that the button names the right slip, and what becomes of details that are loading. undo.tests also plays generated markets beside a plain model of Undo.
 - Which games have hindsight, and that every game is recorded as the right kind. records.tests tries reloads, two tabs, old saves, and storage that's lost or full.
+- That New year shows its warning by that rule. records.tests gives games up, and sees whether each lost its year a record.
+- The warning about saving. notices.tests compares what's stored with what a browser with room has, and scrolls five sizes of window.
 - The notices about what can't be read, which are marked as alerts, and a sure promise's description. But no real screen reader was tried.
 - That a grade of the ball, once it's bought, gives the details or the reach that were offered.
 - The numbers: each grade's amount and cost, each good's range, storage and supply, each customer's price and limit, the opening purse, the dates and the ranks.
@@ -138,11 +142,13 @@ These are only tested:
 - That a press changes only the game that's on show, even in a tab that has missed another's save. A browser can't lock its storage, so of two saves within a few milliseconds, one may be lost.
 - That neither the page's words nor its canvases give a detail away while it's loading, and that whatever is loading arrives before the market closes.
 - All that the page shows. That includes which bands it calls "sure profit" or "sure promise", and that a chart letters every band, in the right place, from the game on show. Page tests compare its figures with sums done by hand, and read the bands, the dashed and solid lines and the prices back from the canvas's pixels. chart.tests hears what each chart letters, and where, through a whole year, and that wool's figures keep clear of the solid line at three sizes of window.
+- That a band glides to where its figures say, and that a new game's charts don't glide at all. chart.tests hears every frame as five games take each other's place.
+- That the page fits, and that the charts can be read in a high-contrast theme. A page test can't enlarge text or force colors, so scripts in test/ drive Chromium. They measure the words of 17 screens in ten windows, in the fonts at hand, and compare the charts' pixels with and without a theme. No real phone or theme was tried.
 - The balance. Robots play whole years, to check that choosing where to look pays, that the first speed and reach and the licence earn their cost, and that the fastest ball isn't the best buy.
 
 The ranges of days, quantities and years are checked at run time, as a save is read. A save that breaks one can't be read, so it starts a fresh game.
 
-The pictures of the seer and the goods, and the dates on the charts, were only checked by eye. The figures are checked as far as `Ink` in paint.stet, which hands them to the browser. Past that, a test sees that they leave ink, but can't read it. No test listens to the chimes.
+The pictures of the seer and the goods, and which past dates the charts give, were only checked by eye. The figures are checked as far as `Ink` in paint.stet, which hands them to the browser. Past that, a test sees that they leave ink, but can't read it. No test listens to the chimes.
 
 ## The code
 
@@ -152,4 +158,4 @@ It's all in site/src.
 - **session.stet** has the state. A save is a year and its moves, which are played again on loading, so neither the prices nor what a move does may change. If fate.tests, save.tests or the old save in session.tests fails, one of them has, so mend the code.
 - **drawing/** paints the canvases, with all text going through `Sheet.write`, and **views/** has the markup. Each band has a real button over it, so the game can be played by keyboard.
 
-It uses Stet's look, dialog, shortcuts, icons and data_table. It leaves out toasts, since a market's sales should stay on show until the next one. The notices use the look's alert, since a toast would cover the charts on a phone, and can be taken back at a move only if it has a second button. It also leaves out tooltips, since a band's question also has to show without a pointer, at the first market. And it leaves out extra/undo, which goes back to an earlier version of a value, since Undo here has to keep the details and orders that came later.
+It uses Stet's look, dialog, shortcuts, icons and data_table. It leaves out toasts, since a market's sales should stay on show until the next one. The notices use the look's alert, since a toast would cover the charts on a phone, and can be taken back at a move only if it has a second button. The storage library's own notice is off, since it covers the main buttons on a phone, and is gone once it's dismissed. It also leaves out tooltips, since a band's question also has to show without a pointer, at the first market. And it leaves out extra/undo, which goes back to an earlier version of a value, since Undo here has to keep the details and orders that came later.
