@@ -131,7 +131,9 @@ table is_slip(move: Move) -> Bool {
 }
 
 // Where this market's moves begin.
-fn Save.market_start(self) -> Int { (@moves.find_last_where(move => move == :next_market) else -1) + 1 }
+fn Save.market_start(self) -> Int {
+  (@moves.find_last_where(move => move == :next_market) else -1) + 1
+}
 
 // Whether this could be the game of `earlier`, played on. Only that market's slips may have gone.
 pub fn Save.continues(self, earlier: Save) -> Bool {
