@@ -1,10 +1,6 @@
 import ./fate
 import ./seer
-
-// In 1750, the first six prices are these.
-//   Onions   10 28  22 19  23 59
-//   Candles  17 33 100 36  49 27
-//   Wool     23 64  60 62 250 28
+import ./starts { idle_until, licensed, rich }
 
 fn played(moves: [Move]) -> Game {
   var game = Game(1750)
@@ -16,9 +12,6 @@ fn is_refused(move: Move, earlier: [Move] = []) -> Bool {
   var game = played(earlier)
   not game.play(move)
 }
-
-// These leave 1,010p in the purse on the third market day.
-const rich: List<Move> = [:buy(:candles, 2, 10), :next_market, :next_market]
 
 test "the ball gives three details a fortnight, and unused ones are lost" {
   three = List.filled(3, Move.ask(:wool, 1))
@@ -60,12 +53,12 @@ test "the year ends after 26 fortnights" {
   year = List.filled(26, Move.next_market)
   expect played(year).is_over() and not played(year[1..]).is_over()
   expect is_refused(:next_market, earlier: year)
-  expect is_refused(:improve(:reach), earlier: rich + year[2..])
+  expect is_refused(:improve(:reach), earlier: idle_until("31 Dec", earlier: rich))
 }
 
 test "the clerk does nothing until a band guarantees a profit" {
   expect played([]).clerk_plan().is_empty()
-  expect played(List.filled(26, Move.next_market)).books.purse == 200
+  expect played(idle_until("31 Dec")).books.purse == 200
 
   // Wool is known to fetch 1p to 128p, so it might lose.
   expect played([:ask(:wool, 1)]).clerk_plan().is_empty()
@@ -92,7 +85,9 @@ test "the clerk has only the money and the stock that the player leaves" {
 
 test "the clerk's orders stand from one market to the next" {
   orders = each(Orders.all)
-  expect played([:instruct(orders)] + rich + [:improve(:speed), :ask(:wool, 4)]).orders == orders
+  later =
+    idle_until("29 Jan", earlier: [:buy(:candles, 2, 10)]) + [:improve(:speed), :ask(:wool, 4)]
+  expect played([:instruct(orders)] + later).orders == orders
 }
 
 test "a resting clerk passes up a sure profit at a later market" {
@@ -113,7 +108,7 @@ test "an improvement is paid for, and works at once" {
   expect (further.books.purse, further.details_left, further.horizon()) == (810, 3, 5)
 }
 
-// These leave 3,224p in the purse on the fifth market day.
+// These leave 3,224p on 26 February.
 const richer: List<Move> = rich + [:buy(:wool, 4, 6), :next_market, :buy(:wool, 4, 6), :next_market]
 
 fn details_given(take game: Game) -> Int {
@@ -151,9 +146,6 @@ test "only profits that are in the purse can buy an improvement" {
   expect played(rich + [:buy(:wool, 3, 6)]).books.spare() == 632
 }
 
-// These leave 710p in the purse on the third market day.
-const licensed: List<Move> = rich + [:buy_licence]
-
 test "a licence is paid for from profits, once, and not after the year's end" {
   expect is_refused(:buy_licence) and is_refused(:buy_licence, earlier: licensed)
   books = played(licensed).books
@@ -162,8 +154,8 @@ test "a licence is paid for from profits, once, and not after the year's end" {
   // These leave 460p in the purse, but only 260p to spare.
   expect is_refused(:buy_licence, earlier: rich + [:improve(:reach), :improve(:reach)])
 
-  expect not is_refused(:buy_licence, earlier: rich + List.filled(23, Move.next_market))
-  expect is_refused(:buy_licence, earlier: rich + List.filled(24, Move.next_market))
+  expect not is_refused(:buy_licence, earlier: idle_until("17 Dec", earlier: rich))
+  expect is_refused(:buy_licence, earlier: idle_until("31 Dec", earlier: rich))
 }
 
 test "a promise needs a licence, a later day within reach, and its deposit" {
@@ -188,7 +180,7 @@ test "each detail returns the deposit that it frees, and the day returns the res
   expect played(promised + [ask]).books.purse == 550
   expect played(promised + [ask, ask]).books.purse == 710
   books = played(promised + List.filled(each(0, 1, 2), ask) + [:next_market]).books
-  expect (books.purse, books.profit_by(:player) - 810) == (814, 104)
+  expect (books.purse, books.profit_by(:player)) == (814, 104)
   expect books.promises.is_empty() and books.lots.is_empty() and books.for_sale(:wool, 3) == 6
 }
 
@@ -240,7 +232,7 @@ test "a promise of the clerk's is binding, and isn't made twice" {
   moves = licensed + [:improve(:reach), :ask(:wool, 5), :ask(:wool, 5), :next_market]
   expect played(moves).books.promises.size == 1 and promising(moves).is_empty()
   expect is_refused(:take_back(0), earlier: moves)
-  expect played(moves + [:next_market, :next_market]).books.profit_by(:clerk) == 6 * (88 - 28)
+  expect played(moves + [:next_market, :next_market]).books.profit_by(:clerk) == 810 + 6 * (88 - 28)
 }
 
 // The days are counted from today, so that most generated moves are allowed.

@@ -1,7 +1,4 @@
-// Steps that the page tests share. In 1750, where they start, the first six prices are these.
-//   Onions   10 28  22 19  23 59
-//   Candles  17 33 100 36  49 27
-//   Wool     23 64  60 62 250 28
+// Steps that the page tests share.
 import test_tabs { BrowserTab, css, open_tab, wait }
 
 pub fn open_game() -> BrowserTab {
@@ -37,7 +34,7 @@ pub fn known(tab: BrowserTab, band: Str) -> Text? {
   tab.attribute("Sharpen {band}", "aria-description")
 }
 
-// Reaches 29 January with 1,010p.
+// Plays the moves of `starts.rich`, which leave 1,010p on 29 January.
 pub fn open_rich_game() -> BrowserTab {
   tab = open_game()
   sharpen(tab, "candles on 29 Jan")

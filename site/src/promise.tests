@@ -3,6 +3,7 @@ import ./calendar { last_day }
 import ./clerk { Orders }
 import ./fate
 import ./game { Game, Move }
+import ./starts { licensed }
 
 data Note { good: Good, made: Int, due: Int, quantity: Int, is_clerks: Bool }
 
@@ -87,9 +88,7 @@ type Step =
 
 test "promises pay as a plain model says they do" (steps: List<Step>) {
   var game = Game(1750), notes = List<Note>()
-  for move in [Move.buy(:candles, 2, 10), :next_market, :next_market, :buy_licence] {
-    expect game.play(move)
-  }
+  for move in licensed { expect game.play(move) }
 
   while not game.is_over() {
     for step in steps {

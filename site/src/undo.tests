@@ -1,16 +1,11 @@
-// The rules of Undo, without the page. In 1750, the first six prices are these.
-//   Onions   10 28  22 19  23 59
-//   Candles  17 33 100 36  49 27
-//   Wool     23 64  60 62 250 28
+// The rules of Undo, without the page.
 import ./ball { Ball }
 import ./calendar { last_day }
 import ./clerk { Orders }
 import ./game { Game, Move }
 import ./goods { Good }
 import ./save { Save }
-
-// These leave 1,010p in the purse on the third market day.
-const rich: List<Move> = [:ask(:candles, 2), :next_market, :next_market]
+import ./starts { licensed, rich }
 
 fn game_of(moves: [Move]) -> Game { Save { moves }.replay() }
 
@@ -18,7 +13,7 @@ fn game_of(moves: [Move]) -> Game { Save { moves }.replay() }
 fn undone(moves: [Move]) -> List<Move>? { (try Save { moves }.latest_slip()?.undone).moves }
 
 test "each kind of slip is undone, and later details and orders stay" {
-  earlier = rich + [:buy_licence, :buy(:onions, 3, 2), :promise(:onions, 3, 1)]
+  earlier = licensed + [:buy(:onions, 3, 2), :promise(:onions, 3, 1)]
   slip = each(
     Move.buy(:wool, 4, 1),
     Move.sell(0),
@@ -30,7 +25,7 @@ test "each kind of slip is undone, and later details and orders stay" {
 
   later: List<Move> = [:ask(:wool, 3), :instruct(:quarter)]
   expect undone(earlier + [slip] + later) == earlier + later
-  expect undone(rich + [:buy_licence] + later) == rich + later
+  expect undone(licensed + later) == rich + later
 }
 
 test "details, orders and earlier markets can't be undone" {
@@ -55,7 +50,7 @@ test "a faster ball can be undone until more details are spent than the slower o
 
 test "a longer reach can be undone until a detail is spent on a day that only it sees" {
   expect undone(rich + [:improve(:reach), :ask(:wool, 4)]) == rich + [:ask(:wool, 4)]
-  expect undone(rich + [:buy_licence, :improve(:reach), :ask(:wool, 5)]) is none
+  expect undone(licensed + [:improve(:reach), :ask(:wool, 5)]) is none
 
   // What came after it can still be undone.
   used = rich + [:improve(:reach), :ask(:wool, 5)]
@@ -63,7 +58,7 @@ test "a longer reach can be undone until a detail is spent on a day that only it
 }
 
 test "a promise that comes back has the deposit that its band now calls for" {
-  moves = rich + [:buy_licence, :promise(:wool, 3, 4), :take_back(0), :ask(:wool, 3)]
+  moves = licensed + [:promise(:wool, 3, 4), :take_back(0), :ask(:wool, 3)]
   books = game_of(undone(moves) else panic("no undo")).books
   expect books.purse == 550 and books.promises.map(promise => promise.deposit()) == [160]
 }
