@@ -1,5 +1,7 @@
 // Steps that the page tests share.
+import json
 import test_tabs { BrowserTab, css, open_tab, wait }
+import ./save { Save }
 
 pub fn open_game() -> BrowserTab {
   tab = open_tab("/")
@@ -7,19 +9,23 @@ pub fn open_game() -> BrowserTab {
   tab
 }
 
-pub fn open_save(save: Str) -> BrowserTab {
+pub fn open_save(save: Save) -> BrowserTab { open_stored(json.encode(save)) }
+
+// Opens the page with this very text in storage, as an old version or a mishap may have left it.
+pub fn open_stored(game: Str, records: Str? = none) -> BrowserTab {
   tab = open_game()
-  tab.store(:local, "game", save)
+  if records is some(stored) { tab.store(:local, "fortunes", stored) }
+  tab.store(:local, "game", game)
   tab.reload()
   tab
 }
 
-pub fn open_stored(save: Str, fortunes: Str) -> BrowserTab {
-  tab = open_game()
-  tab.store(:local, "fortunes", fortunes)
-  tab.store(:local, "game", save)
-  tab.reload()
-  tab
+// Another tab saves, and this one hears of it.
+pub fn hear_save(tab: BrowserTab, save: Save) { tab.store(:local, "game", json.encode(save)) }
+
+// Another tab saves, and this one doesn't hear of it, as happens while a tab is frozen.
+pub fn miss_save(tab: BrowserTab, save: Save) {
+  tab.store(:local, "game", json.encode(save), is_heard: false)
 }
 
 pub fn text(tab: BrowserTab, selector: Str) -> Text { tab.texts(css(selector)).join(" | ") }

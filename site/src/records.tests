@@ -1,6 +1,10 @@
 // Which games have hindsight, and what they leave in the records.
+import json
 import test_tabs { BrowserTab, css, wait }
-import ./helpers { finish, open_game, open_save, open_stored, sharpen, text }
+import ./game { Move }
+import ./helpers { finish, hear_save, open_game, open_save, open_stored, sharpen, text }
+import ./save { Save }
+import ./starts { idle_until }
 
 with test_tabs
 
@@ -49,9 +53,9 @@ fn records(tab: BrowserTab) -> Text {
   text(tab, "#record").cut_text("p. ").1 else panic("no records")
 }
 
-// A save as the page wrote it before there was hindsight.
-fn idle_save(markets: Int) -> Text {
-  `{"year":1750,"moves":[` + List.filled(markets, `"next_market"`).join(",") + "]}"
+// A game that has only gone from market to market, as it was saved before there was hindsight.
+fn open_old_game(date: Str, records: Str? = none) -> BrowserTab {
+  open_stored(json.encode(Save { moves: idle_until(date), has_hindsight: none }), records: records)
 }
 
 const both = "Your record for 1750 is 200p. Your best for 1750 with hindsight is 1,010p."
@@ -106,7 +110,7 @@ test "an old best is the record, and an unfinished old save of its year can't be
   set_time_limit(120s)
   tab = open_stored(
     `{"year":1750,"moves":[{"buy":["candles",2,10]},"next_market"]}`,
-    `{"best":[[1750,200]]}`,
+    records: `{"best":[[1750,200]]}`,
   )
   expect text(tab, "#date, #hindsight, #purse") == "15 Jan 1750 | with hindsight | 10p"
   expect tab.count(css(".notice")) == 0
@@ -117,7 +121,7 @@ test "an old best is the record, and an unfinished old save of its year can't be
 }
 
 test "any other old save is a first try, and other years keep their bests" {
-  tab = open_stored(idle_save(24), `{"best":[[1751,9000],[1066,0]]}`)
+  tab = open_old_game("3 Dec", records: `{"best":[[1751,9000],[1066,0]]}`)
   tab.click("Next market")
   tab.reload()
   finish(tab)
@@ -128,7 +132,7 @@ test "any other old save is a first try, and other years keep their bests" {
 
 test "a finished old save that's missing from the records still sets its year's" {
   set_time_limit(120s)
-  tab = open_save(idle_save(26))
+  tab = open_old_game("31 Dec")
   expect not has_hindsight(tab)
   expect records(tab) == "Your record for 1750 is 200p."
   tab.click("Play 1750 again")
@@ -137,7 +141,7 @@ test "a finished old save that's missing from the records still sets its year's"
 }
 
 test "a game with hindsight sets no record, even once the records are lost" {
-  tab = open_stored(idle_save(24), `{"best":[[1750,9000]]}`)
+  tab = open_old_game("3 Dec", records: `{"best":[[1750,9000]]}`)
   tab.click("Next market")
   tab.store(:local, "fortunes", none)
   tab.reload()
@@ -146,7 +150,9 @@ test "a game with hindsight sets no record, even once the records are lost" {
 }
 
 test "an old save's year is seen, though no move has been made in it since" {
-  tab = open_save(each(idle_save(1), `{"year":1750,"moves":[{"ask":["wool",1]}]}`))
+  tab = open_stored(
+    each(`{"year":1750,"moves":["next_market"]}`, `{"year":1750,"moves":[{"ask":["wool",1]}]}`)
+  )
   expect not has_hindsight(tab) and warns_of(tab, 1750)
   start(tab, 1751)
   tab.reload()
@@ -189,7 +195,7 @@ test "hindsight is known for as long as the page is open, even if nothing can be
 }
 
 test "the word by the date and the warning fit a phone" {
-  tab = open_stored(idle_save(17), `{"best":[[1750,200]]}`)
+  tab = open_old_game("27 Aug", records: `{"best":[[1750,200]]}`)
   tab.resize(360, 700)
   expect has_hindsight(tab) and not tab.overflows_horizontally(css("html"))
   tab.click("New year")
@@ -238,7 +244,7 @@ test "two tabs that take turns agree with a plain list of the games that were pl
 
 test "an undo changes neither a game's hindsight nor what its year has shown" {
   is_second = each(false, true)
-  tab = open_save(`{"moves":[{"buy":["onions",1,1]}],"has_hindsight":` + "{is_second}}")
+  tab = open_save(Save { moves: [:buy(:onions, 1, 1)], has_hindsight: is_second })
   tab.click("Undo: buying 1 sack of onions")
   tab.reload()
   expect has_hindsight(tab) == is_second and warns_of(tab, 1750) == is_second
@@ -251,7 +257,7 @@ test "an undo changes neither a game's hindsight nor what its year has shown" {
 }
 
 test "New year warns that the year on show will have no record, whatever is typed" {
-  tab = open_save(idle_save(24))
+  tab = open_old_game("3 Dec")
   tab.click("Next market")
   tab.click("New year")
   expect (text(tab, "#date"), tab.value("Year")) == ("17 Dec 1750", "1751")
@@ -280,32 +286,32 @@ test "only a first try that has seen some prices has a record to lose" {
   expect has_hindsight(tab) and opening_warnings(tab).is_empty()
 }
 
-const some_moves: List<Text> = [
-  "",
-  `{"instruct":"rest"},{"buy":["onions",1,3]},{"sell":0}`,
-  `{"ask":["wool",9]}`,
-  `{"ask":["wool",1]}`,
-  `"next_market"`,
-  `"next_market",`.repeat(24) + `"next_market"`,
-  `"next_market",`.repeat(25) + `"next_market"`,
+const some_moves: List<List<Move>> = [
+  [],
+  [:instruct(:rest), :buy(:onions, 1, 3), :sell(0)],
+  [:ask(:wool, 9)],
+  [:ask(:wool, 1)],
+  idle_until("15 Jan"),
+  idle_until("17 Dec"),
+  idle_until("31 Dec"),
 ]
 
 // This doesn't know when the warning is due. It gives each game up, and sees what that cost.
 test "New year warns exactly when starting would lose a year its record" {
   set_time_limit(240s)
-  (hindsight, fortunes) = each(
-    (`,"has_hindsight":false`, "\{}"),
-    (`,"has_hindsight":true`, `{"seen":[1066]}`),
-    ("", "\{}"),
-    ("", `{"seen":[1066]}`),
+  (hindsight, stored_records) = each(
+    (some(false), `{}`),
+    (some(true), `{"seen":[1066]}`),
+    (none, `{}`),
+    (none, `{"seen":[1066]}`),
   )
 
   tab = open_game()
   for moves in some_moves {
     // The game arrives from another tab while the dialog is open.
     tab.click("New year")
-    tab.store(:local, "fortunes", fortunes)
-    tab.store(:local, "game", "\{\"year\":1066,\"moves\":[{moves}]{hindsight}}")
+    tab.store(:local, "fortunes", stored_records)
+    hear_save(tab, Save { year: 1066, moves, has_hindsight: hindsight })
     could_set_record = tab.is_visible("Next market") and not has_hindsight(tab)
     was_warned = warnings(tab).has(only_try(1066))
     tab.type("Year", "1066")

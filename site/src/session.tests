@@ -1,5 +1,9 @@
+import json
 import test_tabs { BrowserTab, css, wait }
-import ./helpers { known, licence, open_game, open_save, sharpen, text }
+import ./helpers {
+  hear_save, known, licence, miss_save, open_game, open_save, open_stored, sharpen, text,
+}
+import ./starts { idle_until, rich }
 
 with test_tabs
 
@@ -20,10 +24,7 @@ test "a detail takes time to load, and the seer then gives its answer" {
 
 // It's 29 January, and the ball gives seven details a fortnight.
 fn open_fast_game() -> BrowserTab {
-  open_save(
-    `{"year":1750,"moves":[{"buy":["candles",2,10]},"next_market","next_market",`
-      + `{"improve":"speed"},{"improve":"speed"}]}`
-  )
+  open_save(Save { moves: rich + [:improve(:speed), :improve(:speed)] })
 }
 
 test "a faster ball loads each detail sooner" {
@@ -52,8 +53,8 @@ test "the last detail picks one of two prices, and no more can be spent there" {
 }
 
 // All that the page says while three details are loading, apart from the year's number.
-fn while_loading(year: Int) -> List<Text> {
-  tab = open_save("\{\"year\":{year}}")
+fn while_loading(year: Year) -> List<Text> {
+  tab = open_save(Save { year })
   tab.click("Sharpen candles on 29 Jan")
   tab.click("Let her choose")
   expect text(tab, ".queued") == "? | ? | ?"
@@ -124,20 +125,17 @@ test "two tabs play one game, and a question doesn't outlive its market" {
   expect known(first, "candles on 29 Jan") == "1–128p, could go either way"
 }
 
-// Another tab saves, and this one doesn't hear of it, as happens while a tab is frozen.
-fn miss_save(tab: BrowserTab, save: Str) { tab.store(:local, "game", save, is_heard: false) }
-
 test "a tab that's behind doesn't sell the lot after the one that's pressed" {
-  bought = `{"year":1750,"moves":[{"buy":["wool",2,2]},{"buy":["candles",2,3]},"next_market"`
-  tab = open_save(bought + "]}")
-  miss_save(tab, bought + `,{"sell":0}]}`)
+  bought: List<Move> = [:buy(:wool, 2, 2), :buy(:candles, 2, 3), :next_market]
+  tab = open_save(Save { moves: bought })
+  miss_save(tab, Save { moves: bought + [:sell(0)] })
   tab.click("Sell now: 2 bales of wool, +76p")
   expect text(tab, "#store .stock span") == "3 crates of candles"
 }
 
 test "the seer doesn't answer a question that another tab has left no detail for" {
   tab = open_game()
-  miss_save(tab, `{"year":1750,"moves":[{"ask":["wool",1]},{"ask":["wool",1]},{"ask":["wool",1]}]}`)
+  miss_save(tab, Save { moves: List.filled(3, Move.ask(:wool, 1)) })
   sharpen(tab, "candles on 29 Jan")
   expect text(tab, "#speech, #details")
     == "I see all of next year, dear, one yes or no at a time. Pick a band, and I’ll halve it."
@@ -145,8 +143,8 @@ test "the seer doesn't answer a question that another tab has left no detail for
 }
 
 test "an old reckoning doesn't erase the game that has begun since" {
-  tab = open_save(old_save(21))
-  miss_save(tab, `{"year":1751,"moves":["next_market","next_market"]}`)
+  tab = open_save(old_game_on("31 Dec"))
+  miss_save(tab, Save { year: 1751, moves: idle_until("29 Jan") })
   tab.click("On to 1751")
   expect text(tab, "#date") == "29 Jan 1751"
 }
@@ -154,7 +152,7 @@ test "an old reckoning doesn't erase the game that has begun since" {
 test "a tab that's behind asks again before it gives up a game" {
   tab = open_game()
   tab.click("New year")
-  miss_save(tab, `{"year":1066,"moves":["next_market"]}`)
+  miss_save(tab, Save { year: 1066, moves: [:next_market] })
   tab.click("Start")
   expect tab.has_text(css("dialog"), "Starting one gives up your game of 1066.")
   tab.click("Start")
@@ -167,7 +165,7 @@ test "a tab that's behind plays on, even if the save is gone, damaged or can't b
   for is_full in [false, true] {
     for newer in [none, some("damaged"), some(`{"year":1750}`)] {
       tab.set_storage_full(false)
-      tab.store(:local, "game", old_save(0))
+      tab.store(:local, "game", old_save)
       tab.reload()
       tab.store(:local, "game", newer, is_heard: false)
       tab.set_storage_full(is_full)
@@ -194,28 +192,26 @@ const presses: List<List<Text>> = [
   ["New year", "Start"],
 ]
 
-fn with_wool(year: Int, more_moves: Str) -> Text {
-  `{"year":`
-    + "{year}"
-    + `,"moves":[{"buy":["candles",2,10]},"next_market","next_market",`
-    + `{"buy":["wool",4,2]}`
-    + more_moves
-    + "]}"
+// It's 29 January, and two bales of wool are in store.
+const with_wool: List<Move> = rich + [:buy(:wool, 4, 2)]
+
+fn is_stored(tab: BrowserTab, save: Save) -> Bool {
+  tab.stored(:local, "game") == json.encode(save)
 }
 
 test "a press changes only the game that's on show, and a tab that's behind catches up" {
   set_time_limit(240s)
-  seen = with_wool(1750, "")
+  seen = Save { moves: with_wool }
   (newer, shown) = each(
-    (with_wool(1750, ""), ""),
-    (with_wool(1750, `,"next_market"`), "12 Feb 1750 | 878p"),
-    (with_wool(1750, `,{"buy":["wool",3,1]}`), "29 Jan 1750 | 815p"),
-    (`{"year":1066,"moves":[]}`, "1 Jan 1066 | 200p"),
+    (Save { moves: with_wool }, ""),
+    (Save { moves: with_wool + [:next_market] }, "12 Feb 1750 | 878p"),
+    (Save { moves: with_wool + [:buy(:wool, 3, 1)] }, "29 Jan 1750 | 815p"),
+    (Save { year: 1066 }, "1 Jan 1066 | 200p"),
   )
 
   tab = open_game()
   for labels in presses {
-    tab.store(:local, "game", seen)
+    hear_save(tab, seen)
     tab.reload()
     miss_save(tab, newer)
     for label in labels {
@@ -224,9 +220,9 @@ test "a press changes only the game that's on show, and a tab that's behind catc
 
     wait(3s)
     if newer == seen {
-      expect tab.stored(:local, "game") != seen
+      expect not is_stored(tab, seen)
     } else {
-      expect tab.stored(:local, "game") == newer
+      expect is_stored(tab, newer)
       expect text(tab, "#date, #purse, .queued, #speech b") == shown
       expect tab.value("The clerk’s orders") == "any_profit"
     }
@@ -235,35 +231,36 @@ test "a press changes only the game that's on show, and a tab that's behind catc
 
 test "a tab that's behind buys no licence, and makes or takes back no promise" {
   set_time_limit(120s)
-  promised = `,"buy_licence",{"promise":["onions",3,5]}`
+  promised = with_wool + [:buy_licence, :promise(:onions, 3, 5)]
   (moves, buttons) = each(
-    ("", licence),
+    (with_wool, licence),
     (promised, "Promise candles|Promise"),
     (promised, "Take back: 5 sacks of onions for 12 Feb"),
   )
 
-  seen = with_wool(1750, moves)
-  newer = each(copy seen, with_wool(1750, moves + `,{"sell":0}`))
+  seen = Save { moves }
+  newer = each(copy seen, Save { moves: moves + [:sell(0)] })
   tab = open_save(seen)
   miss_save(tab, newer)
   for label in buttons.split('|') { tab.click(label) }
-  expect (tab.stored(:local, "game") == newer) == (newer != seen)
+  expect is_stored(tab, newer) == (newer != seen)
   expect tab.is_visible("Nothing but a cat.") == (newer != seen)
 }
 
 // A save as the published game wrote it, with every kind of move. Players have saves like this one,
 // so it has to go on leading to the same game.
-const old_moves = `{"buy":["wool",2,2]},{"ask":["candles",2]},"next_market",`
+const old_save = `{"year":1750,"moves":[{"buy":["wool",2,2]},{"ask":["candles",2]},"next_market",`
   + `{"sell":0},"next_market",`
   + `{"improve":"speed"},{"improve":"reach"},{"instruct":"quarter"},`
-  + `{"ask":["wool",4]},{"ask":["onions",5]},"next_market","next_market","next_market"`
+  + `{"ask":["wool",4]},{"ask":["onions",5]},"next_market","next_market","next_market"]}`
 
-fn old_save(more_markets: Int) -> Text {
-  `{"year":1750,"moves":[` + old_moves + `,"next_market"`.repeat(more_markets) + "]}"
+// That game, left alone from 12 March until a later date.
+fn old_game_on(date: Str) -> Save {
+  Save { moves: idle_until(date, earlier: json.decode<Save>(old_save).moves) }
 }
 
 test "an old save leads to the game that it always did" {
-  tab = open_save(old_save(0))
+  tab = open_stored(old_save)
   expect text(tab, "#date, #purse, #details") == "12 Mar 1750 | 2,683p | 5 details left"
   expect text(tab, "#shop small") == "5 → 7 details a fortnight | 3 → 4 markets ahead"
   expect tab.value("The clerk’s orders") == "quarter"
@@ -279,19 +276,31 @@ test "an old save leads to the game that it always did" {
     ].join(" | ")
 }
 
-test "a year's record outlasts a reload, and the year can't be played past its end" {
-  tab = open_save(old_save(20))
-  for _ in 0..2 { tab.press("n") }
+test "an old save is written back as it was, with its next move and its hindsight" {
+  tab = open_stored(old_save)
+  tab.press("n")
   expect tab.stored(:local, "game")
-    == old_save(21).replace(`"next_market"]}`, `"next_market"],"has_hindsight":false}`)
+    == old_save.replace(`"next_market"]}`, `"next_market","next_market"],"has_hindsight":false}`)
+}
+
+test "a save needs neither a year nor moves" {
+  (save, shown) = each(
+    (`{}`, "1 Jan 1750"),
+    (`{"year":1782}`, "1 Jan 1782"),
+    (`{"moves":["next_market"]}`, "15 Jan 1750"),
+  )
+
+  expect text(open_stored(save), "#date, .notice") == shown
+}
+
+test "a year's record outlasts a reload, and the year can't be played past its end" {
+  tab = open_save(old_game_on("17 Dec"))
+  for _ in 0..2 { tab.press("n") }
+  expect is_stored(tab, Save { ..old_game_on("31 Dec"), has_hindsight: false })
   expect tab.stored(:local, "fortunes")
     == `{"best":[[1750,2683]],"best_with_hindsight":[],"seen":[1750]}`
 
-  tab.store(
-    :local,
-    "game",
-    `{"year":1750,"moves":["next_market"` + `,"next_market"`.repeat(25) + "]}",
-  )
+  hear_save(tab, Save { moves: idle_until("31 Dec") })
   tab.reload()
   expect text(tab, "#record") == "Hopeful Peddler takes 1,000p. Your record for 1750 is 2,683p."
 }

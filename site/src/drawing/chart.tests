@@ -1,9 +1,14 @@
 // These read back what the page letters on its canvases, and what it shows of a loading detail.
 import browser
 import test_tabs { BrowserTab, TestColor, css, open_blank_tab, wait }
-import ../calendar { date, last_day }
+import ../calendar { Year, date, last_day }
 import ../fate
-import ../helpers { known, licence, open_game, open_rich_game, open_save, sharpen, text }
+import ../game { Move }
+import ../helpers {
+  hear_save, known, licence, miss_save, open_game, open_rich_game, open_save, sharpen, text,
+}
+import ../save { Save }
+import ../starts { idle_until, licensed, rich }
 
 data Listener {}
 
@@ -95,13 +100,8 @@ test "a chart letters today's price, and both ends of each band" {
 }
 
 test "a band that's down to one price letters it once" {
-  asks = `,{"ask":["onions",4]}`.repeat(6)
-  tab = open_save(
-    `{"year":1750,"moves":[{"buy":["candles",2,10]},"next_market","next_market",`
-      + `{"improve":"speed"},{"improve":"speed"}`
-      + asks
-      + "]}"
-  )
+  asks = List.filled(6, Move.ask(:onions, 4))
+  tab = open_save(Save { moves: rich + [:improve(:speed), :improve(:speed)] + asks })
   expect figures(tab, listen(), :onions) == "22p | 1 to 64 | 23"
 }
 
@@ -149,12 +149,8 @@ test "the solid line never runs into a band's figure, which stays by its own end
     ("26 Feb", 4, 1, "256 129"),
   )
 
-  tab = open_save(
-    `{"moves":[{"buy":["candles",2,10]},"next_market","next_market","buy_licence",`
-      + `{"improve":"speed"}`
-      + ",\{\"ask\":[\"wool\",{due}]}".repeat(details)
-      + "]}"
-  )
+  asks = List.filled(details, Move.ask(:wool, due))
+  tab = open_save(Save { moves: licensed + [:improve(:speed)] + asks })
   for (across, down) in [(360, 700), (1280, 720), (1400, 1100)] {
     tab.resize(across, down)
     height = tab.bounding_box(canvas(:wool)).height
@@ -171,10 +167,7 @@ test "the solid line never runs into a band's figure, which stays by its own end
 
 test "all year, the figures are the day's true price and the bands that the buttons describe" {
   set_time_limit(480s)
-  tab = open_save(
-    `{"year":1750,"moves":[{"buy":["candles",2,10]},"next_market","next_market",`
-      + `{"improve":"speed"},{"improve":"reach"}]}`
-  )
+  tab = open_save(Save { moves: rich + [:improve(:speed), :improve(:reach)] })
   for today in 2..=last_day {
     tab.press("s")
 
@@ -220,11 +213,11 @@ test "a band is drawn and lettered as it was until its detail has arrived" {
 }
 
 // What every canvas letters, and a grid of its pixels, while three details are loading.
-fn canvases_while_loading(year: Int) -> (List<(Text, Int, Int)>, List<TestColor>) {
+fn canvases_while_loading(year: Year) -> (List<(Text, Int, Int)>, List<TestColor>) {
   tab = open_blank_tab(browser: "{year}")
   tab.set_frame_rate(4)
   tab.set_reduced_motion(true)
-  tab.store(:local, "game", "\{\"year\":{year}}")
+  hear_save(tab, Save { year })
   tab.visit("/")
   tab.click("Sharpen candles on 29 Jan")
   tab.click("Let her choose")
@@ -295,7 +288,7 @@ test "a year that's started again has its own bands from the first frame, in eve
 
 test "a year that's played again has each band over its own date from the first frame" {
   set_time_limit(120s)
-  tab = open_save(`{"moves":[{"ask":["candles",2]}` + `,"next_market"`.repeat(26) + "]}")
+  tab = open_save(Save { moves: idle_until("31 Dec", earlier: rich) })
   expect cuts_straight_over(tab, () => tab.click("Play 1750 again"))
   labels = listen()
   expect figures(tab, labels, :onions) == "10p | 1 to 64 | 1 to 64"
@@ -303,17 +296,16 @@ test "a year that's played again has each band over its own date from the first 
   expect figures(tab, labels, :wool) == "23p | 1 to 256 | 1 to 256"
 }
 
-fn save_of(year: Int, has_hindsight: Bool, moves: Str) -> Text {
-  "\{\"year\":{year},\"moves\":[{moves}],\"has_hindsight\":{has_hindsight}}"
-}
-
 // None of these is another played on, though some have its moves, or bands that are inside its own.
-const other_games: List<Text> = [
-  save_of(1750, false, `{"ask":["wool",1]}`),
-  save_of(1751, false, `{"ask":["wool",1]},{"ask":["wool",1]}`),
-  save_of(1750, true, `{"ask":["wool",1]},"next_market"`),
-  save_of(1750, true, `{"buy":["onions",1,1]},{"ask":["wool",1]},"next_market","next_market"`),
-  save_of(1750, true, `{"ask":["wool",2]}`),
+const other_games: List<Save> = [
+  Save { moves: [:ask(:wool, 1)], has_hindsight: false },
+  Save { year: 1751, moves: [:ask(:wool, 1), :ask(:wool, 1)], has_hindsight: false },
+  Save { moves: [:ask(:wool, 1), :next_market], has_hindsight: true },
+  Save {
+    moves: [:buy(:onions, 1, 1), :ask(:wool, 1), :next_market, :next_market],
+    has_hindsight: true,
+  },
+  Save { moves: [:ask(:wool, 2)], has_hindsight: true },
 ]
 
 test "whichever game takes another's place, no frame has anything of the old one" {
@@ -322,23 +314,23 @@ test "whichever game takes another's place, no frame has anything of the old one
   tab = open_game()
   for second, save in other_games {
     if second == first { continue }
-    tab.store(:local, "game", other_games[first])
-    expect cuts_straight_over(tab, () => tab.store(:local, "game", save))
+    hear_save(tab, other_games[first])
+    expect cuts_straight_over(tab, () => hear_save(tab, save))
   }
 }
 
 test "a tab that's behind cuts straight to the game that it has missed" {
   tab = open_save(other_games[0])
-  tab.store(:local, "game", other_games[4], is_heard: false)
+  miss_save(tab, other_games[4])
   expect cuts_straight_over(tab, () => tab.press("n"))
   expect known(tab, "wool on 15 Jan") == "1–256p, could go either way"
 }
 
 test "a band glides in from outside as a detail narrows it, in this tab or another" {
   set_time_limit(120s)
-  bought = `{"buy":["onions",1,1]}`
-  (moves, how) = each(("", "here"), (bought, "here"), ("", "there"), (bought, "after an undo"))
-  tab = open_save(if moves == "" { "\{}" } else { save_of(1750, false, moves) })
+  (fresh, bought) = (Save {}, Save { moves: [:buy(:onions, 1, 1)], has_hindsight: false })
+  (save, how) = each((fresh, "here"), (bought, "here"), (fresh, "there"), (bought, "after an undo"))
+  tab = open_save(save)
   if how == "here" {
     tab.click("Sharpen candles on 29 Jan")
     wait(750ms)
@@ -346,7 +338,7 @@ test "a band glides in from outside as a detail narrows it, in this tab or anoth
 
   during = listen_through(tab, () => {
     if how != "here" {
-      tab.store(:local, "game", save_of(1750, false, `{"ask":["candles",2]}`))
+      hear_save(tab, Save { moves: [:ask(:candles, 2)], has_hindsight: false })
     }
 
     wait(100ms)

@@ -4,6 +4,8 @@ import ../helpers {
   finish, known, licence, open_game, open_licensed_game, open_rich_game, open_save, promise_by_hand,
   sharpen, text,
 }
+import ../save { Save }
+import ../starts { idle_until, licensed }
 
 with test_tabs
 
@@ -53,12 +55,8 @@ test "the reckoning counts a promise and the licence, which doesn't outlast the 
 }
 
 test "the reckoning counts the clerk's promises among his sure things" {
-  tab = open_save(
-    `{"moves":[{"ask":["candles",2]},"next_market","next_market","buy_licence",`
-      + `{"promise":["wool",3,4]},{"ask":["wool",3]},{"ask":["wool",3]}`
-      + `,"next_market"`.repeat(24)
-      + "]}"
-  )
+  moves = licensed + [:promise(:wool, 3, 4), :ask(:wool, 3), :ask(:wool, 3)]
+  tab = open_save(Save { moves: idle_until("31 Dec", earlier: moves) })
   expect text(tab, "#reckoning b") == "200p | +862p | +104p | −300p | 866p"
 }
 
@@ -84,7 +82,7 @@ fn has_spinner(tab: BrowserTab) -> Bool {
 }
 
 test "the ball's spinner stops once the year has loaded" {
-  tab = open_save(`{"moves":["next_market"` + `,"next_market"`.repeat(24) + "]}")
+  tab = open_save(Save { moves: idle_until("17 Dec") })
   expect has_spinner(tab)
   tab.click("Next market")
   expect not has_spinner(tab)
@@ -93,7 +91,7 @@ test "the ball's spinner stops once the year has loaded" {
 }
 
 test "the year after 9999 is year 1" {
-  tab = open_save(`{"year":9999}`)
+  tab = open_save(Save { year: 9999 })
   tab.click("New year")
   expect tab.value("Year") == "1"
 }

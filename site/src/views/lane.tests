@@ -1,8 +1,11 @@
 // These read the charts back from their pixels.
 import test_tabs { BrowserTab, TestColor, css, wait }
+import ../game { Move }
 import ../helpers {
   known, licence, open_game, open_licensed_game, open_rich_game, open_save, sharpen, text,
 }
+import ../save { Save }
+import ../starts { idle_until, licensed }
 
 with test_tabs
 
@@ -48,7 +51,7 @@ test "only a band that guarantees a profit has a green floor" {
 
 test "a band whose floor only breaks even isn't shown as sure" {
   // In 1782, a bale costs 30p on the first day, and 3p to store.
-  tab = open_save(`{"year":1782}`)
+  tab = open_save(Save { year: 1782 })
   for _ in 0..3 { sharpen(tab, "wool on 15 Jan") }
   expect known(tab, "wool on 15 Jan") == "33–64p, could go either way"
   expect text(tab, "#clerk p") == "He won’t buy until a whole band is above its dashed line."
@@ -118,12 +121,8 @@ test "with a licence, a band is called no profit only if a promise can't make on
 
 test "a band can be sure both ways" {
   // On 12 March wool costs 28p.
-  tab = open_save(
-    `{"moves":[{"buy":["candles",2,10]},"next_market","next_market","buy_licence"`
-      + `,"next_market"`.repeat(3)
-      + `,{"ask":["wool",6]}`.repeat(3)
-      + "]}"
-  )
+  asks = List.filled(3, Move.ask(:wool, 6))
+  tab = open_save(Save { moves: idle_until("12 Mar", earlier: licensed) + asks })
   expect known(tab, "wool on 26 Mar") == "33–64p, sure profit, sure promise"
 }
 

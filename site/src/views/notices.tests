@@ -1,5 +1,9 @@
 import test_tabs { BrowserTab, css, open_tab, role, wait }
-import ../helpers { finish, known, licence, open_game, open_rich_game, open_stored, sharpen, text }
+import ../helpers {
+  finish, hear_save, known, licence, open_game, open_rich_game, open_stored, sharpen, text,
+}
+import ../save { Save }
+import ../starts { idle_until }
 
 with test_tabs
 
@@ -29,7 +33,7 @@ test "a game that can't be read is owned up to until a move is made, and its tex
 
 test "records that can't be read have their own notice, and dismissing it changes nothing" {
   save = `{"year":1750,"moves":["next_market"]}`
-  tab = open_stored(save, bad_records)
+  tab = open_stored(save, records: bad_records)
   expect (text(tab, "#date"), notices(tab)) == ("15 Jan 1750", about_records)
   tab.click("Dismiss")
   expect (text(tab, "#date, #hindsight, #purse"), notices(tab)) == ("15 Jan 1750 | 200p", "")
@@ -41,7 +45,7 @@ test "records that can't be read have their own notice, and dismissing it change
 }
 
 test "each notice is dismissed by itself" {
-  tab = open_stored(bad_game, bad_records)
+  tab = open_stored(bad_game, records: bad_records)
   expect notices(tab) == "{about_game} | {about_records}"
   tab.click(css(".notice:first-of-type button"))
   expect notices(tab) == about_records
@@ -52,7 +56,7 @@ test "each notice is dismissed by itself" {
 }
 
 test "any move or a new year ends both notices, even if it can't be saved" {
-  tab = open_stored(bad_game, bad_records)
+  tab = open_stored(bad_game, records: bad_records)
   tab.set_storage_full(each(false, true))
   tab.click("New year")
   tab.click("Cancel")
@@ -70,7 +74,7 @@ test "any move or a new year ends both notices, even if it can't be saved" {
 }
 
 test "nothing is said to be lost while the page still has it" {
-  tab = open_stored(`{"year":1751,"moves":["next_market"]}`, `{"best":[[1750,9000]]}`)
+  tab = open_stored(`{"year":1751,"moves":["next_market"]}`, records: `{"best":[[1750,9000]]}`)
   tab.store(:local, "game", bad_game)
   tab.store(:local, "fortunes", bad_records)
   expect (text(tab, "#date"), notices(tab)) == ("15 Jan 1751", "")
@@ -82,7 +86,7 @@ test "nothing is said to be lost while the page still has it" {
 }
 
 test "the notices fit a phone, and cover nothing" {
-  tab = open_stored(bad_game, bad_records)
+  tab = open_stored(bad_game, records: bad_records)
   tab.resize(360, 700)
   expect not tab.overflows_horizontally(css("html, .notice"))
   for notice in tab.bounding_boxes(css(".notice")) {
@@ -172,9 +176,7 @@ test "the page warns exactly while its storage is behind that of a browser with 
   twin.set_frame_rate(4)
 
   // An old save's year isn't in the records yet, so the first save has to change them too.
-  for either in [tab, twin] {
-    either.store(:local, "game", `{"moves":[` + `"next_market",`.repeat(9) + `"next_market"]}`)
-  }
+  for either in [tab, twin] { hear_save(either, Save { moves: idle_until("21 May") }) }
 
   for step in steps[each(0..steps.size)] {
     if step is :fill | :free { tab.set_storage_full(step == :fill) }

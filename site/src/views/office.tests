@@ -2,6 +2,8 @@ import test_tabs { css }
 import ../helpers {
   open_game, open_licensed_game, open_rich_game, open_save, promise_by_hand, sharpen, text,
 }
+import ../save { Save }
+import ../starts { idle_until, rich }
 
 with test_tabs
 
@@ -114,8 +116,8 @@ test "the glassblower sells each grade in turn, until he's sold out" {
 }
 
 test "no longer reach is sold once the ball sees the year's last market" {
-  // It's 19 November, so a reach of 3 is the last that shows anything new.
-  tab = open_save(`{"moves":[{"buy":["candles",2,10]}` + `,"next_market"`.repeat(23) + "]}")
+  // On 19 November, a reach of 3 is the last that shows anything new.
+  tab = open_save(Save { moves: idle_until("19 Nov", earlier: rich) })
   tab.click("A longer reach for 200p")
   expect tab.is_visible("Sharpen wool on 31 Dec")
   expect text(tab, "#shop small") == "3 → 5 details a fortnight | 3 markets ahead"

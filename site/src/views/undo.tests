@@ -3,6 +3,8 @@ import ../helpers {
   finish, known, licence, open_game, open_licensed_game, open_rich_game, open_save, promise_by_hand,
   sharpen, text,
 }
+import ../save { Save }
+import ../starts { licensed }
 
 with test_tabs
 
@@ -69,9 +71,10 @@ test "a lot that comes back is the clerk's again, and its sale leaves no trace" 
 }
 
 test "a lot comes back to its old place in the store" {
-  tab = open_save(
-    `{"moves":[{"buy":["onions",2,1]},{"buy":["wool",2,2]},{"buy":["candles",2,3]},"next_market"]}`
-  )
+  tab = open_save(Save {
+    moves: [:buy(:onions, 2, 1), :buy(:wool, 2, 2), :buy(:candles, 2, 3), :next_market],
+  })
+
   tab.click("Sell now: 2 bales of wool, +76p")
   tab.click("Undo: selling 2 bales of wool")
   expect text(tab, "#store .stock span")
@@ -170,11 +173,8 @@ test "a key that's held down undoes one slip" {
 }
 
 test "on a phone, Undo stays in one place beside Next market, and its words fit" {
-  tab = open_save(
-    `{"moves":[{"buy":["candles",2,10]},"next_market","next_market","buy_licence",`
-      + `{"improve":"reach"},{"ask":["candles",5]},{"ask":["candles",5]},`
-      + `{"promise":["candles",5,10]},{"take_back":0}]}`
-  )
+  looked = licensed + [:improve(:reach), :ask(:candles, 5), :ask(:candles, 5)]
+  tab = open_save(Save { moves: looked + [:promise(:candles, 5, 10), :take_back(0)] })
   tab.resize(each(320, 360), 700)
   (place, next) = (tab.bounding_box(css("#undo")), tab.bounding_box("Next market"))
   expect next.x + next.width + 8.0 <= place.x and place.y + place.height <= 700.0
