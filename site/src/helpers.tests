@@ -58,15 +58,20 @@ pub fn open_licensed_game() -> BrowserTab {
   tab
 }
 
-// Opens a customer's dialog, and chooses a day.
-pub fn offer(tab: BrowserTab, good: Str, day: Int) {
-  tab.click("Promise {good}")
-  tab.click(css("#due-{day}"))
+// Opens the stall or the customer's dialog. Whatever isn't given stays as the dialog opens.
+pub fn fill_in(tab: BrowserTab, button: Str, day: Int? = none, quantity: Int? = none) {
+  tab.click(button)
+  if day is some(due) { tab.click(css("#due-{due}")) }
+  if quantity is some(units) { tab.type("How many", "{units}") }
 }
 
-pub fn promise_by_hand(tab: BrowserTab, good: Str, day: Int, quantity: Int) {
-  offer(tab, good, day)
-  tab.type("How many", "{quantity}")
+pub fn buy_by_hand(tab: BrowserTab, good: Str, day: Int? = none, quantity: Int? = none) {
+  fill_in(tab, "Buy {good}", day: day, quantity: quantity)
+  tab.click("Buy")
+}
+
+pub fn promise_by_hand(tab: BrowserTab, good: Str, day: Int? = none, quantity: Int? = none) {
+  fill_in(tab, "Promise {good}", day: day, quantity: quantity)
   tab.click("Promise")
 }
 

@@ -2,7 +2,9 @@
 import json
 import test_tabs { BrowserTab, css, wait }
 import ./game { Move }
-import ./helpers { finish, hear_save, open_game, open_save, open_stored, sharpen, text }
+import ./helpers {
+  buy_by_hand, finish, hear_save, open_game, open_save, open_stored, sharpen, text,
+}
 import ./save { Save }
 import ./starts { idle_until }
 
@@ -10,9 +12,7 @@ with test_tabs
 
 // From 1 January 1750, this ends with 1,010p.
 fn play_candle_year(tab: BrowserTab) {
-  tab.click("Buy candles")
-  tab.click(css("#due-2"))
-  tab.click("Buy")
+  buy_by_hand(tab, "candles", day: 2)
   finish(tab)
 }
 
@@ -95,9 +95,7 @@ test "one detail in a game that's given up leaves its year with no record" {
 test "trading and giving orders at the first market don't use up the first try" {
   set_time_limit(120s)
   tab = open_game()
-  tab.click("Buy onions")
-  tab.type("How many", "1")
-  tab.click("Buy")
+  buy_by_hand(tab, "onions", quantity: 1)
   tab.type("The clerk’s orders", "Do nothing")
   expect text(tab, "#purse") == "189p"
   expect not warns_of(tab, 1750)
@@ -248,8 +246,7 @@ test "an undo changes neither a game's hindsight nor what its year has shown" {
   tab.click("Undo: buying 1 sack of onions")
   tab.reload()
   expect has_hindsight(tab) == is_second and warns_of(tab, 1750) == is_second
-  tab.click("Buy onions")
-  tab.click("Buy")
+  buy_by_hand(tab, "onions")
   sharpen(tab, "wool on 15 Jan")
   tab.press("u")
   expect text(tab, "#purse") == "200p"
@@ -274,10 +271,7 @@ test "New year warns that the year on show will have no record, whatever is type
 
 test "only a first try that has seen some prices has a record to lose" {
   tab = open_game()
-  tab.click("Buy onions")
-  tab.click(css("#due-1"))
-  tab.type("How many", "10")
-  tab.click("Buy")
+  buy_by_hand(tab, "onions", day: 1, quantity: 10)
   expect text(tab, "#purse") == "90p" and opening_warnings(tab).is_empty()
   sharpen(tab, "candles on 29 Jan")
   expect opening_warnings(tab) == [only_try(1750)]

@@ -1,8 +1,8 @@
 import math
 import test_tabs { BrowserTab, css, wait }
 import ../helpers {
-  finish, known, licence, open_game, open_licensed_game, open_rich_game, open_save, promise_by_hand,
-  sharpen, text,
+  buy_by_hand, finish, known, licence, open_game, open_licensed_game, open_rich_game, open_save,
+  promise_by_hand, sharpen, text,
 }
 import ../save { Save }
 import ../starts { idle_until, licensed }
@@ -14,8 +14,7 @@ test "the reckoning and the ledger account for a whole year" {
   tab = open_rich_game()
   tab.click("A longer reach for 200p")
   tab.click("Next market")
-  tab.click("Buy wool")
-  tab.click("Buy")
+  buy_by_hand(tab, "wool")
   finish(tab)
   expect text(tab, "#date, #reckoning h2") == "31 Dec 1750 | Hopeful Peddler"
   expect text(tab, "#reckoning b") == "200p | +810p | +1,110p | −200p | 1,920p"
@@ -43,7 +42,7 @@ test "the reckoning and the ledger account for a whole year" {
 test "the reckoning counts a promise and the licence, which doesn't outlast the year" {
   set_time_limit(120s)
   tab = open_licensed_game()
-  promise_by_hand(tab, "wool", 4, 4)
+  promise_by_hand(tab, "wool", day: 4, quantity: 4)
   sharpen(tab, "wool on 26 Feb")
   for _ in 0..2 { tab.click("Next market") }
   expect text(tab, "#takings small, #takings b") == "Your promise, bought at 250p | −648p"

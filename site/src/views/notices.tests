@@ -1,6 +1,7 @@
 import test_tabs { BrowserTab, css, open_tab, role, wait }
 import ../helpers {
-  finish, hear_save, known, licence, open_game, open_rich_game, open_stored, sharpen, text,
+  buy_by_hand, finish, hear_save, known, licence, open_game, open_rich_game, open_stored, sharpen,
+  text,
 }
 import ../save { Save }
 import ../starts { idle_until }
@@ -150,7 +151,7 @@ fn take_step(tab: BrowserTab, step: Step) {
       tab.click("Let her choose")
       wait(3s)
     }
-    :buy => for label in ["Buy onions", "Buy"] { tab.click(label) }
+    :buy => buy_by_hand(tab, "onions")
     :undo => tab.click(css("#undo"))
     :give_orders => tab.type("The clerk’s orders", "Do nothing")
     :next_market => tab.click("Next market")

@@ -1,6 +1,7 @@
 import test_tabs { css }
 import ../helpers {
-  open_game, open_licensed_game, open_rich_game, open_save, promise_by_hand, sharpen, text,
+  buy_by_hand, open_game, open_licensed_game, open_rich_game, open_save, promise_by_hand, sharpen,
+  text,
 }
 import ../save { Save }
 import ../starts { idle_until, rich }
@@ -26,9 +27,7 @@ test "the clerk says what he'll buy, and then does just that" {
 test "what a lot in store can make narrows with its band" {
   // Ten crates cost 190p with their storage.
   tab = open_game()
-  tab.click("Buy candles")
-  tab.click(css("#due-2"))
-  tab.click("Buy")
+  buy_by_hand(tab, "candles", day: 2)
   expect text(tab, "#store .stock small") == "29 Jan: −180p to +1,090p"
   sharpen(tab, "candles on 29 Jan")
   expect text(tab, "#store .stock small") == "29 Jan: +460p to +1,090p"
@@ -155,7 +154,7 @@ test "the clerk says what he'll promise, and it shows as a promise once it's kep
 
 test "the clerk promises what the player leaves, and each is counted under its maker" {
   tab = open_licensed_game()
-  for quantity in [3, 1] { promise_by_hand(tab, "wool", 3, quantity) }
+  for quantity in [3, 1] { promise_by_hand(tab, "wool", day: 3, quantity: quantity) }
   for _ in 0..2 { sharpen(tab, "wool on 12 Feb") }
   tab.reload()
   expect text(tab, planned)

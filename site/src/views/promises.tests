@@ -1,6 +1,6 @@
 import test_tabs { css, wait }
 import ../helpers {
-  known, licence, offer, open_game, open_licensed_game, open_rich_game, promise_by_hand, sharpen,
+  fill_in, known, licence, open_game, open_licensed_game, open_rich_game, promise_by_hand, sharpen,
   text,
 }
 
@@ -28,7 +28,7 @@ test "a licence works at once, and is sold only once" {
 
 test "a deposit comes back as details arrive, and not while they load" {
   tab = open_licensed_game()
-  offer(tab, "wool", 3)
+  fill_in(tab, "Promise wool", day: 3)
   expect text(tab, "dialog h2, #amount")
     == "The navy pays 88p a bale | 4 bales of wool, of 6 wanted"
   tab.type("How many", "5")
@@ -53,11 +53,11 @@ test "a deposit comes back as details arrive, and not while they load" {
 
 test "a promise is binding once its market has closed, and can lose" {
   tab = open_licensed_game()
-  promise_by_hand(tab, "wool", 4, 4)
+  promise_by_hand(tab, "wool", day: 4, quantity: 4)
   sharpen(tab, "wool on 26 Feb")
   expect text(tab, "#promises small") == "26 Feb: −672p to −164p | Deposit 672p"
   expect tab.is_visible("Take back: 4 bales of wool for 26 Feb")
-  offer(tab, "wool", 3)
+  fill_in(tab, "Promise wool", day: 3)
   expect text(tab, ".outcome") == "−168p to +87p each | −168p to −41p each"
   expect tab.is_visible("Your purse can’t pay the deposit for a bale.")
     and tab.is_disabled("Promise")
@@ -81,7 +81,7 @@ test "a band that ends at the customer's price takes no deposit, and can make no
   expect tab.is_checked(css("#due-7")) and text(tab, "#bill dd") == "0p | +0p | +20p"
   expect text(tab, "#amount") == "20 sacks of onions, of 20 wanted"
   tab.click("Promise")
-  offer(tab, "onions", 7)
+  fill_in(tab, "Promise onions", day: 7)
   expect tab.is_visible("The innkeeper wants no more for that day.") and tab.is_disabled("Promise")
   tab.click("Cancel")
   tab.click("Next market")
@@ -90,10 +90,10 @@ test "a band that ends at the customer's price takes no deposit, and can make no
 
 test "a promise that's taken back returns its deposit, and leaves no trace" {
   tab = open_licensed_game()
-  promise_by_hand(tab, "onions", 3, 5)
+  promise_by_hand(tab, "onions", day: 3, quantity: 5)
   expect text(tab, "#promises small") == "12 Feb: −210p to +105p | Deposit 210p"
   expect text(tab, "#purse, #shop p") == "500p | Paid from profits. You can spare 500p."
-  offer(tab, "onions", 3)
+  fill_in(tab, "Promise onions", day: 3)
   expect text(tab, "#amount") == "11 sacks of onions, of 15 wanted"
   tab.click("Cancel")
   tab.click("Take back: 5 sacks of onions for 12 Feb")
@@ -106,9 +106,9 @@ test "a promise that's taken back returns its deposit, and leaves no trace" {
 
 test "open promises are listed soonest first, and the one that's pressed is taken back" {
   tab = open_licensed_game()
-  promise_by_hand(tab, "wool", 4, 1)
+  promise_by_hand(tab, "wool", day: 4, quantity: 1)
   expect text(tab, "#purse") == "542p"
-  promise_by_hand(tab, "onions", 3, 2)
+  promise_by_hand(tab, "onions", day: 3, quantity: 2)
   listed = "#purse, #promises .stock span"
   expect text(tab, listed) == "458p | 2 sacks of onions | 1 bale of wool"
   tab.click("Take back: 1 bale of wool for 26 Feb")
@@ -120,7 +120,7 @@ test "open promises are listed soonest first, and the one that's pressed is take
 test "promises for the same day are listed in the order made, even after an undo" {
   tab = open_licensed_game()
   for (good, day) in [("wool", 4), ("candles", 3), ("onions", 4), ("onions", 3)] {
-    promise_by_hand(tab, good, day, 1)
+    promise_by_hand(tab, good, day: day, quantity: 1)
   }
 
   order = "1 crate of candles | 1 sack of onions | 1 bale of wool | 1 sack of onions"
@@ -132,16 +132,16 @@ test "promises for the same day are listed in the order made, even after an undo
 
 test "a double click takes back one promise" {
   tab = open_licensed_game()
-  promise_by_hand(tab, "onions", 3, 5)
-  promise_by_hand(tab, "candles", 4, 2)
+  promise_by_hand(tab, "onions", day: 3, quantity: 5)
+  promise_by_hand(tab, "candles", day: 4, quantity: 2)
   tab.double_click("Take back: 5 sacks of onions for 12 Feb")
   expect text(tab, "#purse, #promises .stock span") == "542p | 2 crates of candles"
 }
 
 test "two tabs share their promises, and the dialog closes when one leaves the market" {
   (first, second) = (open_licensed_game(), open_game())
-  offer(first, "wool", 4)
-  promise_by_hand(second, "wool", 4, 3)
+  fill_in(first, "Promise wool", day: 4)
+  promise_by_hand(second, "wool", day: 4, quantity: 3)
   wait(1s)
   expect text(first, "#amount") == "1 bale of wool, of 3 wanted"
   second.click("Next market")
@@ -162,7 +162,7 @@ test "a promise can be made and taken back by keyboard" {
 test "promising fits a phone" {
   tab = open_licensed_game()
   tab.resize(360, 700)
-  promise_by_hand(tab, "onions", 3, 5)
+  promise_by_hand(tab, "onions", day: 3, quantity: 5)
   expect not tab.overflows_horizontally(css("html"))
   for good in Good.all {
     (buy, promise) = (tab.bounding_box("Buy {good.name}"), tab.bounding_box("Promise {good.name}"))
@@ -176,7 +176,7 @@ test "promising fits a phone" {
 
 test "the keyboard reaches a list of promises that has no buttons" {
   tab = open_licensed_game()
-  promise_by_hand(tab, "wool", 4, 4)
+  promise_by_hand(tab, "wool", day: 4, quantity: 4)
   tab.click("Next market")
   tab.press_in("The clerk’s orders", "tab")
   expect tab.is_focused(css("#promises"))

@@ -1,13 +1,11 @@
 import test_tabs { css, wait }
-import ../helpers { open_game, open_rich_game, sharpen, text }
+import ../helpers { buy_by_hand, fill_in, open_game, open_rich_game, sharpen, text }
 
 with test_tabs
 
 test "a gamble shows its costs and risks, and can lose" {
   tab = open_rich_game()
-  tab.click("Buy candles")
-  tab.click(css("#due-4"))
-  tab.type("How many", "4")
+  fill_in(tab, "Buy candles", day: 4, quantity: 4)
   expect text(tab, ".outcome") == "−100p to +27p each | −101p to +26p each"
   expect text(tab, "#bill dd") == "400p | 8p | −404p | +104p"
   tab.click("Buy")
@@ -46,11 +44,7 @@ test "a market that's bought out leaves nothing for the clerk" {
 
 test "a double click hands back one lot, at no cost" {
   tab = open_rich_game()
-  for good in ["onions", "wool"] {
-    tab.click("Buy {good}")
-    tab.click("Buy")
-  }
-
+  for good in ["onions", "wool"] { buy_by_hand(tab, good) }
   tab.double_click("Sell now: 20 sacks of onions, +0p")
   expect text(tab, "#purse, #store .stock span") == "632p | 6 bales of wool"
   expect text(tab, "#takings .stock") == "10 crates of candles at 100p"

@@ -1,7 +1,7 @@
 import test_tabs { BrowserTab, css, wait }
 import ../helpers {
-  finish, known, licence, open_game, open_licensed_game, open_rich_game, open_save, promise_by_hand,
-  sharpen, text,
+  buy_by_hand, fill_in, finish, known, licence, open_game, open_licensed_game, open_rich_game,
+  open_save, promise_by_hand, sharpen, text,
 }
 import ../save { Save }
 import ../starts { licensed }
@@ -25,10 +25,7 @@ test "U undoes a purchase, and does nothing when there's no slip" {
   tab.press("u")
   expect dimmed(tab) == nothing and text(tab, "#purse") == "200p"
   expect tab.stored(:local, "game") is none
-  tab.click("Buy onions")
-  tab.click(css("#due-1"))
-  tab.type("How many", "10")
-  tab.click("Buy")
+  buy_by_hand(tab, "onions", day: 1, quantity: 10)
   expect text(tab, "#purse, #undo") == "90p | Undo: buying 10 sacks of onions"
   expect dimmed(tab) is none
   tab.press("u")
@@ -84,7 +81,7 @@ test "a lot comes back to its old place in the store" {
 test "after a reload, slips are undone one by one, the latest first" {
   tab = open_licensed_game()
   tab.click(longer)
-  promise_by_hand(tab, "onions", 5, 5)
+  promise_by_hand(tab, "onions", day: 5, quantity: 5)
   tab.click("Take back: 5 sacks of onions for 12 Mar")
   expect text(tab, "#purse") == "510p"
   tab.reload()
@@ -241,8 +238,7 @@ test "a dialog closes when another tab undoes the reach to its chosen day" {
   first.click(longer)
   second = open_game()
   day = each(4, 5)
-  second.click(each("Buy onions", "Promise onions"))
-  second.click(css("#due-{day}"))
+  fill_in(second, each("Buy onions", "Promise onions"), day: day)
   undo(first)
   wait(1s)
   expect second.is_visible("Cancel") == (day == 4)
