@@ -85,14 +85,6 @@ test "a key that's held down doesn't skip a market" {
   expect text(tab, "#date") == "15 Jan 1750"
 }
 
-test "a damaged save starts a fresh game" {
-  tab = open_game()
-  tab.click("Next market")
-  tab.store(:local, "game", `{"year":0,"moves":["next_market"]}`)
-  tab.reload()
-  expect text(tab, "#date, #purse") == "1 Jan 1750 | 200p"
-}
-
 test "clicking at random breaks nothing" {
   set_time_limit(120s)
   open_game().run_random_steps(60)

@@ -304,11 +304,3 @@ test "a year's record outlasts a reload, and the year can't be played past its e
   tab.reload()
   expect text(tab, "#record") == "Hopeful Peddler takes 1,000p. Your record for 1750 is 2,683p."
 }
-
-test "the game goes on when it can't be saved" {
-  tab = open_game()
-  tab.set_storage_full(true)
-  sharpen(tab, "candles on 29 Jan")
-  tab.click("Next market")
-  expect text(tab, "#date, #purse") == "15 Jan 1750 | 10p"
-}

@@ -18,9 +18,12 @@ const not_saved = "Your game isn't being saved, so a reload will lose what's new
 fn notices(tab: BrowserTab) -> Text { tab.texts(role(:alert)).join(" | ") }
 
 test "a game that can't be read is owned up to until a move is made, and its text is kept" {
+  // One has a move that doesn't exist, and the other a year that's out of range.
+  damaged = each(bad_game, `{"year":0,"moves":["next_market"]}`)
   tab = open_game()
   expect notices(tab) == ""
-  tab.store(:local, "game", bad_game)
+  if each(false, true) { tab.click("Next market") }
+  tab.store(:local, "game", damaged)
   tab.reload()
   wait(20s)
   expect text(tab, "#date, #purse") == "1 Jan 1750 | 200p"
@@ -29,7 +32,7 @@ test "a game that can't be read is owned up to until a move is made, and its tex
   expect (text(tab, "#date"), notices(tab)) == ("15 Jan 1750", "")
   tab.reload()
   expect (text(tab, "#date"), notices(tab)) == ("15 Jan 1750", "")
-  expect tab.stored(:local, "game.unread") == bad_game
+  expect tab.stored(:local, "game.unread") == damaged
 }
 
 test "records that can't be read have their own notice, and dismissing it changes nothing" {
@@ -128,11 +131,14 @@ test "on a phone, the warning about saving stays in view and out of the way unti
 
 test "the warning about saving goes once a save works, and comes back if one fails again" {
   tab = open_game()
+
+  // The clerk trades on a detail whether or not it was saved.
+  tab.set_storage_full(each(false, true))
   sharpen(tab, "candles on 29 Jan")
   tab.set_storage_full(true)
   tab.click("Next market")
   tab.set_storage_full(false)
-  expect notices(tab) == not_saved
+  expect (text(tab, "#date, #purse"), notices(tab)) == ("15 Jan 1750 | 10p", not_saved)
   tab.click("Next market")
   expect notices(tab) == ""
   if each(false, true) { tab.reload() }

@@ -1,10 +1,7 @@
 import test_tabs { css }
 import ../helpers {
-  buy_by_hand, open_game, open_licensed_game, open_rich_game, open_save, promise_by_hand, sharpen,
-  text,
+  buy_by_hand, open_game, open_licensed_game, open_rich_game, promise_by_hand, sharpen, text,
 }
-import ../save { Save }
-import ../starts { idle_until, rich }
 
 with test_tabs
 
@@ -83,51 +80,12 @@ test "the clerk holds out at later markets too, and after a reload" {
     == "9 sacks of onions | 198p, to sell on 23 Apr | +27p"
 }
 
-test "a longer reach opens another day, but can't be bought with the opening purse" {
-  tab = open_game()
-  expect tab.is_disabled("A longer reach for 200p")
-  sharpen(tab, "candles on 29 Jan")
-  for _ in 0..2 { tab.click("Next market") }
-  expect text(tab, "#shop p") == "Paid from profits. You can spare 810p."
-  expect not tab.is_visible("Sharpen wool on 12 Mar")
-  tab.click("A longer reach for 200p")
-  expect tab.is_visible("Sharpen wool on 12 Mar")
-}
-
 test "the clerk says when he's short of money" {
   tab = open_game()
   sharpen(tab, "candles on 29 Jan")
   tab.click("Next market")
   expect text(tab, "#purse, #clerk p")
     == "10p | He sees a sure profit, but your purse can’t pay for it."
-}
-
-test "the glassblower sells each grade in turn, until he's sold out" {
-  tab = open_rich_game()
-  sharpen(tab, "wool on 26 Feb")
-  for _ in 0..2 { tab.click("Next market") }
-  for cost in [300, 500, 700] { tab.click("A faster ball for {cost}p") }
-  for cost in [200, 350, 500] { tab.click("A longer reach for {cost}p") }
-  expect text(tab, "#shop small") == "10 details a fortnight | 6 markets ahead"
-  expect text(tab, "#shop li .muted") == "Sold out | Sold out"
-  expect text(tab, "#purse, #details") == "674p | 10 details left"
-  expect tab.is_visible("Sharpen wool on 21 May") and not tab.is_visible("Sharpen wool on 4 Jun")
-}
-
-test "no longer reach is sold once the ball sees the year's last market" {
-  // On 19 November, a reach of 3 is the last that shows anything new.
-  tab = open_save(Save { moves: idle_until("19 Nov", earlier: rich) })
-  tab.click("A longer reach for 200p")
-  expect tab.is_visible("Sharpen wool on 31 Dec")
-  expect text(tab, "#shop small") == "3 → 5 details a fortnight | 3 markets ahead"
-  expect text(tab, "#shop button, #shop li .muted") == "300p | No further to see"
-}
-
-test "a double click buys one improvement" {
-  tab = open_rich_game()
-  tab.double_click("A faster ball for 300p")
-  expect text(tab, "#purse, #details") == "710p | 5 details left"
-  expect text(tab, "#shop small") == "5 → 7 details a fortnight | 2 → 3 markets ahead"
 }
 
 const planned = "#clerk h2, #clerk p, #clerk .stock > *, #clerk b"

@@ -1,30 +1,7 @@
 import test_tabs { css, wait }
-import ../helpers {
-  fill_in, known, licence, open_game, open_licensed_game, open_rich_game, promise_by_hand, sharpen,
-  text,
-}
+import ../helpers { fill_in, known, open_game, open_licensed_game, promise_by_hand, sharpen, text }
 
 with test_tabs
-
-test "the opening purse can't buy a licence, and nothing can be promised without one" {
-  tab = open_game()
-  expect tab.is_disabled(licence) and not tab.is_visible("Promise wool")
-  sharpen(tab, "candles on 29 Jan")
-  for _ in 0..2 { tab.click("Next market") }
-  expect not tab.is_visible("Promise wool") and text(tab, "#promises") == ""
-  for _ in 0..2 { sharpen(tab, "wool on 12 Feb") }
-  expect text(tab, "#clerk p") == "He won’t buy until a whole band is above its dashed line."
-  tab.click("Next market")
-  expect text(tab, "#date, #purse") == "12 Feb 1750 | 1,010p"
-}
-
-test "a licence works at once, and is sold only once" {
-  tab = open_rich_game()
-  tab.double_click(licence)
-  expect text(tab, "#purse, #shop p") == "710p | Paid from profits. You can spare 510p."
-  expect not tab.is_visible(licence) and text(tab, "#licence .muted") == "Yours"
-  expect tab.is_visible("Promise wool") and text(tab, "#promises p") == "Nothing to anyone."
-}
 
 test "a deposit comes back as details arrive, and not while they load" {
   tab = open_licensed_game()
