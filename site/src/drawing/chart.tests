@@ -9,6 +9,7 @@ import ../helpers {
 }
 import ../save { Save }
 import ../starts { idle_until, licensed, rich }
+import ./pixels { canvas, column_of, height_of_price, painted }
 
 data Listener {}
 
@@ -40,13 +41,6 @@ fn heard_since(earlier: Int) -> List<Label> {
   }
 
   labels
-}
-
-fn canvas(good: Good) -> Text { css(".lane.{good.name} .plot canvas") }
-
-// A chart's scale runs from its dearest price, 20 pixels below the top, to 0p, 40 above the bottom.
-fn height_of_price(height: F64, good: Good, price: Int) -> F64 {
-  20.0 + (height - 60.0) * F64(good.dearest - price) / F64(good.dearest)
 }
 
 // Every figure on a chart but its scale's, from left to right, as in "10p | 1 to 64 | 28". Each has
@@ -132,8 +126,7 @@ test "with a licence, each chart letters its customer's price" {
 // The wool chart's figures that are in a day's column, from the top down.
 fn wool_figures(tab: BrowserTab, labels: [Label], day: Str) -> List<Label> {
   pen = labels.filter(label => label.text == "Now")[Int(Good.wool)].pen
-  button = tab.bounding_box("Sharpen wool on {day}")
-  x = pixel(button.x + button.width / 2.0 - tab.bounding_box(canvas(:wool)).x)
+  x = pixel(column_of(tab, :wool, day))
   labels.filter(label => label.pen == pen and (label.x - x).abs() <= 1).sorted_by(label => label.y)
 }
 
@@ -190,26 +183,20 @@ test "all year, the figures are the day's true price and the bands that the butt
   }
 }
 
-// Which of these prices the candles' band for 29 January is painted over.
-fn painted(tab: BrowserTab) -> List<Int> {
-  (chart, button) =
-    (tab.bounding_box(canvas(:candles)), tab.bounding_box("Sharpen candles on 29 Jan"))
-  x = button.x + button.width / 2.0 - chart.x
-  [1, 10, 45, 60, 68, 110, 128].filter(price => {
-    tab.color_at(canvas(:candles), x, height_of_price(chart.height, :candles, price)).a > 10
-  })
-}
+// Where to look for paint in a band of candles.
+const candle_prices: List<Int> = [1, 10, 45, 60, 68, 110, 128]
 
 test "a band is drawn and lettered as it was until its detail has arrived" {
   tab = open_game()
+  x = column_of(tab, :candles, "29 Jan")
   tab.click("Sharpen candles on 29 Jan")
   wait(250ms)
   expect figures(tab, listen(), :candles) == "17p | 1 to 128 | 1 to 128"
-  expect painted(tab) == [1, 10, 45, 60, 68, 110, 128]
+  expect painted(tab, :candles, x, candle_prices) == candle_prices
   expect text(tab, ".queued") == "?"
   wait(2s)
   expect figures(tab, listen(), :candles) == "17p | 1 to 128 | 65 to 128"
-  expect painted(tab) == [68, 110, 128]
+  expect painted(tab, :candles, x, candle_prices) == [68, 110, 128]
 }
 
 // What every canvas letters, and a grid of its pixels, while three details are loading.
@@ -282,8 +269,9 @@ test "a year that's started again has its own bands from the first frame, in eve
   starter.type("Year", "1750")
   expect cuts_straight_over(tab, () => starter.click("Start"))
   if starter != tab { starter.close() }
+  x = column_of(tab, :candles, "29 Jan")
   expect figures(tab, listen(), :candles) == "17p | 1 to 128 | 1 to 128"
-  expect painted(tab) == [1, 10, 45, 60, 68, 110, 128]
+  expect painted(tab, :candles, x, candle_prices) == candle_prices
 }
 
 test "a year that's played again has each band over its own date from the first frame" {

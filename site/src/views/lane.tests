@@ -1,5 +1,6 @@
 // These read the charts back from their pixels.
 import test_tabs { BrowserTab, TestColor, css, wait }
+import ../drawing/pixels { canvas, color_at, column_of, painted }
 import ../game { Move }
 import ../helpers {
   known, licence, open_game, open_licensed_game, open_rich_game, open_save, sharpen, text,
@@ -9,42 +10,30 @@ import ../starts { idle_until, licensed }
 
 with test_tabs
 
-const wool_chart = ".lane.wool .plot canvas"
+// A spot in one of wool's bands, off to one side of its figures.
+fn spot_in(tab: BrowserTab, date: Str) -> F64 { column_of(tab, :wool, date) + 25.0 }
 
-// Wool's scale runs from 256p, 20 pixels below the top, to 0p, 40 pixels above the bottom.
-fn color(tab: BrowserTab, x: F64, price: Int) -> TestColor {
-  height = tab.bounding_box(css(wool_chart)).height
-  tab.color_at(css(wool_chart), x, 20.0 + (height - 60.0) * F64(256 - price) / 256.0)
-}
-
-// A spot under a day's button, off to one side of the band's figures.
-fn column(tab: BrowserTab, day: Str) -> F64 {
-  button = tab.bounding_box("Sharpen wool on {day}")
-  button.x + button.width / 2.0 + 25.0 - tab.bounding_box(css(wool_chart)).x
-}
-
-fn painted(tab: BrowserTab, x: F64) -> List<Int> {
-  [20, 110, 145, 180, 205, 245].filter(price => color(tab, x, price).a > 10)
-}
+// Where to look for paint in a band of wool.
+const wool_prices: List<Int> = [20, 110, 145, 180, 205, 245]
 
 test "a band is drawn over just the prices that are possible, under its own button" {
   tab = open_rich_game()
   wait(2s)
-  x = column(tab, "26 Feb")
-  expect painted(tab, x) == [20, 110, 145, 180, 205, 245]
+  x = spot_in(tab, "26 Feb")
+  expect painted(tab, :wool, x, wool_prices) == wool_prices
   sharpen(tab, "wool on 26 Feb")
-  expect painted(tab, x) == [145, 180, 205, 245]
+  expect painted(tab, :wool, x, wool_prices) == [145, 180, 205, 245]
   sharpen(tab, "wool on 26 Feb")
-  expect painted(tab, x) == [205, 245]
+  expect painted(tab, :wool, x, wool_prices) == [205, 245]
   sharpen(tab, "wool on 12 Feb")
-  expect painted(tab, column(tab, "12 Feb")) == [20, 110]
+  expect painted(tab, :wool, spot_in(tab, "12 Feb"), wool_prices) == [20, 110]
 }
 
 test "only a band that guarantees a profit has a green floor" {
   tab = open_rich_game()
   sharpen(tab, "wool on 26 Feb")
-  sure = color(tab, column(tab, "26 Feb"), 129)
-  unsure = color(tab, column(tab, "12 Feb"), 1)
+  sure = color_at(tab, :wool, spot_in(tab, "26 Feb"), 129)
+  unsure = color_at(tab, :wool, spot_in(tab, "12 Feb"), 1)
   expect (sure.r, sure.g, sure.b) == (120, 235, 170)
   expect (unsure.r, unsure.g, unsure.b) == (130, 200, 255)
 }
@@ -55,32 +44,34 @@ test "a band whose floor only breaks even isn't shown as sure" {
   for _ in 0..3 { sharpen(tab, "wool on 15 Jan") }
   expect known(tab, "wool on 15 Jan") == "33–64p, could go either way"
   expect text(tab, "#clerk p") == "He won’t buy until a whole band is above its dashed line."
-  floor = color(tab, column(tab, "15 Jan"), 33)
+  floor = color_at(tab, :wool, spot_in(tab, "15 Jan"), 33)
   expect (floor.r, floor.g, floor.b) == (130, 200, 255)
 }
 
 // Wool's static is blue, so anything that's reddish in a band is the dashed line.
 fn has_dash(tab: BrowserTab, x: F64, price: Int) -> Bool {
-  [0.0, 2.0, 4.0, 6.0].any(offset => color(tab, x + offset, price).r > 190)
+  [0.0, 2.0, 4.0, 6.0].any(offset => color_at(tab, :wool, x + offset, price).r > 190)
 }
 
 test "the dashed line rises with storage" {
   tab = open_game()
   tab.resize(1400, 1100)
   wait(1s)
-  x = column(tab, "29 Jan")
+  x = spot_in(tab, "29 Jan")
   expect has_dash(tab, x, 29) and not has_dash(tab, x, 23)
 }
 
 test "the customer's line has no gaps, and is drawn only with a licence" {
   tab = open_rich_game()
   sharpen(tab, "wool on 26 Feb")
-  x = column(tab, "26 Feb")
-  expect color(tab, x, 88).a <= 10
+  x = spot_in(tab, "26 Feb")
+  expect color_at(tab, :wool, x, 88).a <= 10
   tab.click(licence)
   wait(1s)
-  expect List.filled_by(10, offset => color(tab, x + F64(offset), 88)).all(ink => ink.a > 200)
-  expect color(tab, x, 80).a <= 10 and color(tab, x, 96).a <= 10
+  expect List
+    .filled_by(10, offset => color_at(tab, :wool, x + F64(offset), 88))
+    .all(ink => ink.a > 200)
+  expect color_at(tab, :wool, x, 80).a <= 10 and color_at(tab, :wool, x, 96).a <= 10
   expect text(tab, ".customer")
     == "The innkeeper pays 22p | The bishop pays 44p | The navy pays 88p"
 }
@@ -88,16 +79,16 @@ test "the customer's line has no gaps, and is drawn only with a licence" {
 test "with a licence, a band that's all under the customer's price is a sure promise" {
   tab = open_rich_game()
   for _ in 0..2 { sharpen(tab, "wool on 12 Feb") }
-  x = column(tab, "12 Feb")
+  x = spot_in(tab, "12 Feb")
   expect known(tab, "wool on 12 Feb") == "1–64p, could go either way" and text(tab, ".pledge") == ""
-  expect color(tab, x, 65).b > 240
+  expect color_at(tab, :wool, x, 65).b > 240
   tab.click(licence)
   wait(1s)
   expect known(tab, "wool on 12 Feb") == "1–64p, sure promise"
   expect text(tab, ".pledge") == "sure promise" and text(tab, ".wool .pledge") == "sure promise"
-  top = color(tab, x, 65)
+  top = color_at(tab, :wool, x, 65)
   expect (top.r, top.g, top.b) == (120, 235, 170)
-  expect color(tab, column(tab, "26 Feb"), 256).b > 240
+  expect color_at(tab, :wool, spot_in(tab, "26 Feb"), 256).b > 240
 }
 
 test "a band isn't marked as a sure promise while its detail is loading" {
@@ -131,24 +122,24 @@ test "today's price is drawn inside the band that foretold it" {
   sharpen(tab, "wool on 15 Jan")
   tab.click("Next market")
   wait(2s)
-  expect tab.attribute(css(wool_chart), "aria-label") == "Prices of wool so far: 23p, 64p"
+  expect tab.attribute(canvas(:wool), "aria-label") == "Prices of wool so far: 23p, 64p"
 
   // The first two days are 7.5% and 15.5% of the way across.
-  width = tab.bounding_box(css(wool_chart)).width
-  expect color(tab, width * 0.075, 23) == TestColor { r: 130, g: 200, b: 255, a: 255 }
-  expect color(tab, width * 0.155, 64) == TestColor { r: 250, g: 240, b: 220, a: 255 }
-  expect painted(tab, width * 0.155) == [20, 110]
+  width = tab.bounding_box(canvas(:wool)).width
+  expect color_at(tab, :wool, width * 0.075, 23) == TestColor { r: 130, g: 200, b: 255, a: 255 }
+  expect color_at(tab, :wool, width * 0.155, 64) == TestColor { r: 250, g: 240, b: 220, a: 255 }
+  expect painted(tab, :wool, width * 0.155, wool_prices) == [20, 110]
 }
 
 // chart.tests reads the figures on their way to the canvas, and this sees that they get there.
 test "a band's figures are inked in its color, over and under it" {
   tab = open_game()
   wait(1s)
-  x = column(tab, "15 Jan") - 25.0
-  height = tab.bounding_box(css(wool_chart)).height
+  x = column_of(tab, :wool, "15 Jan")
+  height = tab.bounding_box(canvas(:wool)).height
   for y in [11.0, height - 30.0] {
     inked = List.filled_by(60, spot => {
-      tab.color_at(css(wool_chart), x - 5.0 + F64(spot % 10), y - 3.0 + F64(spot / 10))
+      tab.color_at(canvas(:wool), x - 5.0 + F64(spot % 10), y - 3.0 + F64(spot / 10))
     })
 
     expect inked.any(ink => ink.a > 200 and ink.b > 200 and ink.r < 140)
