@@ -1,6 +1,7 @@
 import ./fate
 import ./seer
 import ./starts { idle_until, licensed, rich }
+import ./steps { Step }
 
 fn played(moves: [Move]) -> Game {
   var game = Game(1750)
@@ -235,19 +236,11 @@ test "a promise of the clerk's is binding, and isn't made twice" {
   expect played(moves + [:next_market, :next_market]).books.profit_by(:clerk) == 810 + 6 * (88 - 28)
 }
 
-// The days are counted from today, so that most generated moves are allowed.
-type Ahead = Int where 1 <= it <= 3
-type Step = ask(Good, Ahead) | buy(Good, Ahead, Quantity) | other(Move)
-
 test "every sale is at the fated price, and no market is oversold" (year: Year, steps: List<Step>) {
   var game = Game(year)
   while not game.is_over() {
     for step in steps {
-      _ = game.play(match step {
-        :ask(good, ahead) => :ask(good, min(game.today() + ahead, last_day))
-        :buy(good, ahead, quantity) => :buy(good, min(game.today() + ahead, last_day), quantity)
-        :other(move) => move
-      })
+      for move in step.moves(game.today()) { _ = game.play(move) }
     }
 
     _ = game.play(:next_market)

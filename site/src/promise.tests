@@ -4,6 +4,7 @@ import ./clerk { Orders }
 import ./fate
 import ./game { Game, Move }
 import ./starts { licensed }
+import ./steps { Step }
 
 data Note { good: Good, made: Int, due: Int, quantity: Int, is_clerks: Bool }
 
@@ -76,31 +77,14 @@ fn play_both(edit game: Game, edit notes: List<Note>, move: Move) {
   expect books.purse >= 0
 }
 
-// The days are counted from today, so that most generated moves are allowed.
-type Ahead = Int where 1 <= it <= 3
-type Few = Int where 1 <= it <= 7
-
-type Step =
-  | ask(Good, Ahead, times: Ahead)
-  | promise(Good, Ahead, Few)
-  | take_back(Few)
-  | other(Move)
-
-test "promises pay as a plain model says they do" (steps: List<Step>) {
+// Many steps have nothing to do with promises, so each market gets two lists of them.
+test "promises pay as a plain model says they do" (steps: List<Step>, more: List<Step>) {
   var game = Game(1750), notes = List<Note>()
   for move in licensed { expect game.play(move) }
 
   while not game.is_over() {
-    for step in steps {
-      today = game.today()
-      moves: List<Move> = match step {
-        :ask(good, ahead, times) => List.filled(times, Move.ask(good, min(today + ahead, last_day)))
-        :promise(good, ahead, few) => [:promise(good, min(today + ahead, last_day), few)]
-        :take_back(few) => [:take_back(few - 1)]
-        :other(move) => [move]
-      }
-
-      for move in moves { play_both(edit game, edit notes, move) }
+    for step in steps + more {
+      for move in step.moves(game.today()) { play_both(edit game, edit notes, move) }
     }
 
     play_both(edit game, edit notes, :next_market)

@@ -6,6 +6,7 @@ import ./game { Game, Move }
 import ./goods { Good }
 import ./save { Save }
 import ./starts { licensed, rich }
+import ./steps { Step }
 
 fn game_of(moves: [Move]) -> Game { Save { moves }.replay() }
 
@@ -74,19 +75,6 @@ test "an undo keeps the save's year and its hindsight" {
   expect save.latest_slip()?.undone == Save { year: 1066, has_hindsight: true }
 }
 
-// The days are counted from today, so that most generated moves are allowed.
-type Ahead = Int where 1 <= it <= 4
-type Few = Int where 1 <= it <= 3
-
-type Step =
-  | ask(Good, Ahead, times: Few)
-  | buy(Good, Ahead, Few)
-  | sell(Few)
-  | promise(Good, Ahead, Few)
-  | take_back(Few)
-  | other(Move)
-  | undo(times: Few)
-
 // A plain model, from the owner's words. It remembers how things stood before each slip.
 fn undo_both(edit save: Save, edit remembered: List<Game>) {
   (slip, now) = (save.latest_slip(), save.replay())
@@ -132,18 +120,7 @@ test "Undo does as a plain model says" (steps: List<Step>) {
   for opener in [Move.buy_licence, :improve(:speed), :improve(:reach)] {
     play_both(edit save, edit remembered, opener)
     for step in steps {
-      today = save.replay().today()
-      moves: List<Move> = match step {
-        :ask(good, ahead, times) => List.filled(times, Move.ask(good, min(today + ahead, last_day)))
-        :buy(good, ahead, few) => [:buy(good, min(today + ahead, last_day), few)]
-        :sell(few) => [:sell(few - 1)]
-        :promise(good, ahead, few) => [:promise(good, min(today + ahead, last_day), few)]
-        :take_back(few) => [:take_back(few - 1)]
-        :other(move) => [move]
-        :undo(_) => []
-      }
-
-      for move in moves { play_both(edit save, edit remembered, move) }
+      for move in step.moves(save.replay().today()) { play_both(edit save, edit remembered, move) }
       if step is :undo(times) {
         for _ in 0..times { undo_both(edit save, edit remembered) }
       }
