@@ -336,3 +336,16 @@ test "a band glides in from outside as a detail narrows it, in this tab or anoth
   heights = during.filter(label => label.text == "65").map(label => label.y)
   expect heights.size >= 3 and heights.all(y => y > floor.y)
 }
+
+test "with reduced motion, a band is in its new place in the first frame after its detail" {
+  tab = open_game()
+  tab.set_reduced_motion(true)
+  tab.set_frame_rate(30)
+  x = column_of(tab, :candles, "29 Jan")
+  tab.click("Sharpen candles on 29 Jan")
+  wait(750ms)
+  expect painted(tab, :candles, x, [45, 52, 68, 110]) == [45, 52, 68, 110]
+  earlier = Lettering.write.calls.size
+  while not heard_since(earlier).any(label => label.text == "65") { wait(10ms) }
+  expect painted(tab, :candles, x, [45, 52, 68, 110]) == [68, 110]
+}

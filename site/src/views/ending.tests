@@ -1,5 +1,5 @@
 import math
-import test_tabs { BrowserTab, css, wait }
+import test_tabs { BrowserTab, css, role, wait }
 import ../helpers {
   buy_by_hand, finish, known, licence, open_game, open_licensed_game, open_rich_game, open_save,
   promise_by_hand, sharpen, text,
@@ -93,6 +93,22 @@ test "the year after 9999 is year 1" {
   tab = open_save(Save { year: 9999 })
   tab.click("New year")
   expect tab.value("Year") == "1"
+}
+
+test "9999 has its record and leads on to year 1, even after a Mute that couldn't be saved" {
+  set_time_limit(120s)
+  tab = open_save(Save { year: 9999 })
+  finish(tab)
+  expect text(tab, "#record") == "Hopeful Peddler takes 1,000p. Your record for 9999 is 200p."
+  expect tab.is_visible("On to 1")
+  tab.set_storage_full(true)
+  tab.click("Mute")
+  expect tab.is_visible("Unmute") and tab.count(role(:alert)) == 0
+  tab.reload()
+  expect tab.is_visible("Mute")
+  tab.set_storage_full(false)
+  tab.click("On to 1")
+  expect text(tab, "#date, #hindsight, #purse") == "1 Jan 1 | 200p"
 }
 
 test "an empty ledger says so" {

@@ -1,6 +1,6 @@
 // These read the charts back from their pixels.
 import test_tabs { BrowserTab, TestColor, css, wait }
-import ../drawing/pixels { canvas, color_at, column_of, painted }
+import ../drawing/pixels { canvas, color_at, column_of, height_of_price, painted }
 import ../game { Move }
 import ../helpers {
   known, licence, open_game, open_licensed_game, open_rich_game, open_save, sharpen, text,
@@ -89,6 +89,17 @@ test "with a licence, a band that's all under the customer's price is a sure pro
   top = color_at(tab, :wool, x, 65)
   expect (top.r, top.g, top.b) == (120, 235, 170)
   expect color_at(tab, :wool, spot_in(tab, "26 Feb"), 256).b > 240
+}
+
+test "the words for a sure promise sit just over the solid line, in any window" {
+  tab = open_licensed_game()
+  for _ in 0..2 { sharpen(tab, "wool on 12 Feb") }
+  for (across, down) in [(360, 700), (1280, 800), (1400, 1100)] {
+    tab.resize(across, down)
+    (chart, label) = (tab.bounding_box(canvas(:wool)), tab.bounding_box(css(".pledge")))
+    solid_line = chart.y + height_of_price(chart.height, :wool, 88)
+    expect 15.0 <= solid_line - (label.y + label.height) <= 18.0
+  }
 }
 
 test "a band isn't marked as a sure promise while its detail is loading" {

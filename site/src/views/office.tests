@@ -1,4 +1,4 @@
-import test_tabs { css }
+import test_tabs { css, role }
 import ../helpers {
   buy_by_hand, open_game, open_licensed_game, open_rich_game, promise_by_hand, sharpen, text,
 }
@@ -169,4 +169,20 @@ test "the clerk buys and promises at the same market" {
   // The ledger has sales and promises together, with the latest first.
   tab.click("Ledger")
   expect text(tab, "tbody b") == "+360p | +1,110p | +1,104p | +156p | +810p"
+}
+
+test "the takings list a sale before a promise, and the ledger sorts them by profit" {
+  tab = open_licensed_game()
+  buy_by_hand(tab, "candles", day: 3, quantity: 1)
+  promise_by_hand(tab, "wool", day: 3, quantity: 2)
+  tab.click("Next market")
+  expect text(tab, "#date, #purse") == "12 Feb 1750 | 697p"
+  expect text(tab, "#takings span, #takings b")
+    == "1 crate of candles at 36p | −65p | 2 bales of wool | +52p"
+  tab.click("Ledger")
+  expect text(tab, "tbody b") == "+52p | −65p | +810p"
+  tab.click(role(:button, "Profit"))
+  expect text(tab, "tbody b") == "−65p | +52p | +810p"
+  tab.click(role(:button, "Profit"))
+  expect text(tab, "tbody b") == "+810p | +52p | −65p"
 }

@@ -1,5 +1,7 @@
 import test_tabs { css, wait }
-import ../helpers { buy_by_hand, fill_in, open_game, open_rich_game, sharpen, text }
+import ../helpers {
+  buy_by_hand, fill_in, licence, open_game, open_licensed_game, open_rich_game, sharpen, text,
+}
 
 with test_tabs
 
@@ -59,4 +61,57 @@ test "the stall closes when another tab leaves the market" {
   second.click("Next market")
   wait(1s)
   expect not first.is_visible("Cancel")
+}
+
+const bill = "#amount, #bill dd"
+
+test "the stall opens on the safest day, and keeps an amount only until it closes" {
+  tab = open_rich_game()
+  sharpen(tab, "wool on 26 Feb")
+  opening = "6 bales of wool, of 6 for sale | 360p | 36p | +378p | +1,140p"
+  tab.click("Buy wool")
+  expect tab.is_checked(css("#due-4")) and text(tab, bill) == opening
+  expect text(tab, "dialog h2, legend, #bill dt")
+    == "Wool at 60p a bale | When will you sell? | Goods | Storage | At worst | At best"
+  tab.type("How many", "2")
+  tab.click(css("#due-3"))
+  expect text(tab, bill) == "2 bales of wool, of 6 for sale | 120p | 6p | −124p | +386p"
+  tab.click("Cancel")
+  tab.click("Buy wool")
+  expect tab.is_checked(css("#due-4")) and text(tab, bill) == opening
+}
+
+test "the customer opens on the soonest of the safest days, with all that each day allows" {
+  tab = open_licensed_game()
+  sooner = "8 crates of candles, of 10 wanted | 672p | −672p | +344p"
+  later = "10 crates of candles, of 10 wanted | 200p | −200p | +430p"
+  tab.click("Promise candles")
+  expect tab.is_checked(css("#due-3")) and text(tab, bill) == sooner
+  expect text(tab, "legend, #bill dt")
+    == "When will you buy and deliver? | Deposit | At worst | At best"
+  tab.click("Cancel")
+  sharpen(tab, "candles on 26 Feb")
+  tab.click("Promise candles")
+  expect tab.is_checked(css("#due-4")) and text(tab, bill) == later
+  tab.click(css("#due-3"))
+  expect text(tab, bill) == sooner
+  tab.click(css("#due-4"))
+  expect text(tab, bill) == later
+}
+
+test "undoing the licence in another tab closes the customer's dialog, but not the stall" {
+  (first, second) = (open_licensed_game(), open_game())
+  second.click("Promise wool")
+  expect text(second, "dialog h2") == "The navy pays 88p a bale"
+  first.click("Undo: the licence")
+  wait(1s)
+  expect text(second, "#purse, dialog") == "1,010p" and not second.is_visible("Promise wool")
+  first.click(licence)
+  wait(1s)
+  expect text(second, "#purse, dialog") == "710p" and second.is_visible("Promise wool")
+
+  second.click("Buy wool")
+  first.click("Undo: the licence")
+  wait(1s)
+  expect text(second, "#purse, dialog h2") == "1,010p | Wool at 60p a bale"
 }
