@@ -1,11 +1,9 @@
 // Which games have hindsight, and what they leave in the records.
-import json
 import test_tabs { BrowserTab, css, wait }
 import ./game { Move }
 import ./helpers {
   buy_by_hand, finish, hear_save, open_game, open_save, open_stored, sharpen, text,
 }
-import ./save { Save }
 import ./starts { idle_until }
 
 with test_tabs
@@ -49,7 +47,7 @@ fn warns_of(tab: BrowserTab, year: Int) -> Bool {
 }
 
 // The reckoning's sentences about the records, without the one about the next rank.
-fn records(tab: BrowserTab) -> Text {
+fn record_lines(tab: BrowserTab) -> Text {
   text(tab, "#record").cut_text("p. ").1 else panic("no records")
 }
 
@@ -64,7 +62,7 @@ test "a year's record is its first try, and later ones are kept apart" {
   set_time_limit(120s)
   tab = open_game()
   finish(tab)
-  expect records(tab) == "Your record for 1750 is 200p."
+  expect record_lines(tab) == "Your record for 1750 is 200p."
   expect not has_hindsight(tab)
   tab.click("Play 1750 again")
   expect has_hindsight(tab)
@@ -72,14 +70,14 @@ test "a year's record is its first try, and later ones are kept apart" {
   expect has_hindsight(tab)
   play_candle_year(tab)
   expect text(tab, "#reckoning h2") == "Hopeful Peddler"
-  expect records(tab) == both
+  expect record_lines(tab) == both
   tab.click("Play 1750 again")
   finish(tab)
-  expect records(tab) == both
+  expect record_lines(tab) == both
   tab.click("On to 1751")
   expect not has_hindsight(tab)
   finish(tab)
-  expect records(tab) == "Your record for 1751 is 200p."
+  expect record_lines(tab) == "Your record for 1751 is 200p."
 }
 
 test "one detail in a game that's given up leaves its year with no record" {
@@ -89,7 +87,7 @@ test "one detail in a game that's given up leaves its year with no record" {
   expect not warns_of(tab, 1751) and warns_of(tab, 1750)
   start(tab, 1750)
   play_candle_year(tab)
-  expect records(tab) == "Your best for 1750 with hindsight is 1,010p."
+  expect record_lines(tab) == "Your best for 1750 with hindsight is 1,010p."
 }
 
 test "trading and giving orders at the first market don't use up the first try" {
@@ -101,7 +99,7 @@ test "trading and giving orders at the first market don't use up the first try" 
   expect not warns_of(tab, 1750)
   start(tab, 1750)
   play_candle_year(tab)
-  expect records(tab) == "Your record for 1750 is 1,010p."
+  expect record_lines(tab) == "Your record for 1750 is 1,010p."
 }
 
 test "an old best is the record, and an unfinished old save of its year can't beat it" {
@@ -113,9 +111,9 @@ test "an old best is the record, and an unfinished old save of its year can't be
   expect text(tab, "#date, #hindsight, #purse") == "15 Jan 1750 | with hindsight | 10p"
   expect tab.count(css(".notice")) == 0
   finish(tab)
-  expect records(tab) == both
+  expect record_lines(tab) == both
   tab.reload()
-  expect records(tab) == both
+  expect record_lines(tab) == both
 }
 
 test "any other old save is a first try, and other years keep their bests" {
@@ -123,7 +121,7 @@ test "any other old save is a first try, and other years keep their bests" {
   tab.click("Next market")
   tab.reload()
   finish(tab)
-  expect records(tab) == "Your record for 1750 is 200p."
+  expect record_lines(tab) == "Your record for 1750 is 200p."
   expect tab.stored(:local, "fortunes")
     == `{"best":[[1751,9000],[1066,0],[1750,200]],"best_with_hindsight":[],"seen":[1750]}`
 }
@@ -132,10 +130,10 @@ test "a finished old save that's missing from the records still sets its year's"
   set_time_limit(120s)
   tab = open_old_game("31 Dec")
   expect not has_hindsight(tab)
-  expect records(tab) == "Your record for 1750 is 200p."
+  expect record_lines(tab) == "Your record for 1750 is 200p."
   tab.click("Play 1750 again")
   play_candle_year(tab)
-  expect records(tab) == both
+  expect record_lines(tab) == both
 }
 
 test "a game with hindsight sets no record, even once the records are lost" {
@@ -144,7 +142,7 @@ test "a game with hindsight sets no record, even once the records are lost" {
   tab.store(:local, "fortunes", none)
   tab.reload()
   finish(tab)
-  expect records(tab) == "Your best for 1750 with hindsight is 200p."
+  expect record_lines(tab) == "Your best for 1750 with hindsight is 200p."
 }
 
 test "an old save's year is seen, though no move has been made in it since" {
@@ -265,7 +263,7 @@ test "New year warns that the year on show will have no record, whatever is type
   expect warnings(tab) == [only_try(1750)]
   tab.click("Cancel")
   finish(tab)
-  expect records(tab) == "Your record for 1750 is 200p."
+  expect record_lines(tab) == "Your record for 1750 is 200p."
   expect opening_warnings(tab).is_empty()
 }
 

@@ -11,88 +11,6 @@ import ./goods { Good }
 pub data Save { year: Year = 1750, moves: List<Move> = [], has_hindsight: Bool? = none }
 pub Save is Json
 
-// What this browser's games have left behind, by year.
-pub type Fortunes {
-  // The records. Each is a first try's fortune, or a best from before there was hindsight.
-  pub readonly best: Map<Int, Int> = Map(),
-  pub readonly best_with_hindsight: Map<Int, Int> = Map(),
-  seen: Set<Int> = Set(),
-}
-  // Whatever methods are added later, no record is changed or lost, and no year is forgotten.
-  claim every method {
-    every year, record in old @best { @best.get(year) == record }
-  }
-  claim every method {
-    every year in old @seen { @seen.has(year) }
-  }
-
-pub Fortunes is Json
-
-pub fn Fortunes.new() -> Fortunes { Fortunes {} }
-
-// Whether a new game of this year would have hindsight.
-pub fn Fortunes.has_seen(self, year: Int) -> Bool { @seen.has(year) or @best.has(year) }
-
-// `game` is the one that `save` leads to. If it's finished, its year's best may be its own.
-pub fn Fortunes.gives_hindsight(self, save: Save, game: Game) -> Bool {
-  save.has_hindsight else (@has_seen(save.year) and not game.is_over())
-}
-
-// Takes in what a game has seen so far, and its fortune if it's finished.
-pub fn Fortunes.note(edit self, year: Year, game: Game, has_hindsight: Bool) {
-  // A game with hindsight never sets or changes a record.
-  claim if has_hindsight { identical(@best, old @best) }
-
-  claim @has_seen(year) == (old @has_seen(year) or has_hindsight or game.has_seen_prices())
-  claim @best.get(year)
-    == if game.is_over() and not has_hindsight and not (old @best).has(year) {
-      some(game.books.purse)
-    } else {
-      (old @best).get(year)
-    }
-
-  claim @best_with_hindsight.get(year)
-    == if game.is_over() and has_hindsight {
-      some(max(game.books.purse, (old @best_with_hindsight).get(year) else 0))
-    } else {
-      (old @best_with_hindsight).get(year)
-    }
-
-  claim every other: Int {
-    other == year
-      or (@has_seen(other) == (old self).has_seen(other)
-        and @best.get(other) == (old @best).get(other)
-        and @best_with_hindsight.get(other) == (old @best_with_hindsight).get(other))
-  }
-
-  if has_hindsight or game.has_seen_prices() { @seen.add(year) }
-  if not game.is_over() { return }
-  fortune = game.books.purse
-  if has_hindsight {
-    @best_with_hindsight[year] = max(fortune, @best_with_hindsight.get(year) else 0)
-  } else if not @best.has(year) {
-    @best[year] = fortune
-  }
-}
-
-pub fn Fortunes.with_game(take self, year: Year, game: Game, has_hindsight: Bool) -> Fortunes {
-  @note(year, game, has_hindsight)
-  self
-}
-
-// Whether giving up this game would leave its year with no first try to finish.
-pub fn is_record_at_stake(game: Game, has_hindsight: Bool) -> Bool {
-  not has_hindsight and not game.is_over() and game.has_seen_prices()
-}
-
-// A year that's still to be tried loses its record for good exactly when that was at stake.
-pub proof fn no_record_is_lost_unawares(fortunes: Fortunes, year: Year, game: Game) {
-  require not fortunes.has_seen(year)
-
-  spec left = fortunes.with_game(year, game, false)
-  claim is_record_at_stake(game, false) == (left.has_seen(year) and not left.best.has(year))
-}
-
 pub fn Save.replay(self) -> Game {
   // Whatever its moves, a game has its year's prices.
   claim result.prophecy.is_of(@year)

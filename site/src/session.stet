@@ -3,33 +3,36 @@ import storage
 import ./calendar { Year }
 import ./game { Game, Move }
 import ./goods { Price }
-import ./save { Fortunes, Save }
+import ./records { Records }
+import ./save { Save }
 import ./seer { Question }
 import ./sound
 
 // Whether the price was over `middle`.
 pub data Answer { question: Question, middle: Price, is_yes: Bool }
 
-live saved = storage.slot("game", Save {}, shows_notice: false, on.outside_change: clear_ball())
-live fortunes = storage.slot("fortunes", Fortunes(), shows_notice: false)
+live stored_save =
+  storage.slot("game", Save {}, shows_notice: false, on.outside_change: clear_ball())
 
-pub live current_save = @saved.value
-pub live year = @saved.value.year
-pub live game = @saved.value.replay()
-pub live slip = @saved.value.latest_slip()
+live stored_records = storage.slot("fortunes", Records(), shows_notice: false)
 
-pub live has_hindsight = @fortunes.value.gives_hindsight(@saved.value, @game)
+pub live current_save = @stored_save.value
+pub live year = @stored_save.value.year
+pub live game = @stored_save.value.replay()
+pub live slip = @stored_save.value.latest_slip()
 
-// These count the game on show, which isn't in storage yet if it's old, or the records were lost.
-pub live records = @fortunes.value.with_game(@year, @game, @has_hindsight)
+pub live has_hindsight = @stored_records.value.gives_hindsight(@stored_save.value, @game)
+
+// The stored records leave out the game on show if its save is old, or if they were lost.
+pub live records_with_this_game = @stored_records.value.with_game(@year, @game, @has_hindsight)
 
 // A slot that meets unreadable text while it has a value keeps that value, so nothing is lost. Each
 // move and each new year gives both slots a value, even if it can't be saved.
-pub live is_game_lost = @saved.is_unreadable and @saved.found is none
-pub live are_records_lost = @fortunes.is_unreadable and @fortunes.found is none
+pub live is_game_lost = @stored_save.is_unreadable and @stored_save.found is none
+pub live are_records_lost = @stored_records.is_unreadable and @stored_records.found is none
 
 // Each move and each new year saves both slots, with whatever they've failed to save before.
-pub live is_unsaved = @saved.has_failed or @fortunes.has_failed
+pub live is_unsaved = @stored_save.has_failed or @stored_records.has_failed
 
 // The ball is loading the first of these. A detail isn't spent until it arrives.
 pub var waiting: List<Question> = []
@@ -55,8 +58,8 @@ fn with_answers(take state: Game, questions: [Question]) -> Game {
 // This is the only way to change the save. The player chose `next` from the game on show, so if
 // another tab has saved a different one since, this shows that instead and returns false.
 fn store(next: Save) -> Bool {
-  seen = copy @saved.value
-  @saved.change(it => {
+  seen = copy @stored_save.value
+  @stored_save.change(it => {
     if it != seen { return false }
     it = copy next
     true
@@ -66,7 +69,7 @@ fn store(next: Save) -> Bool {
 // Returns false if the move wasn't made.
 pub fn play(move: Move) -> ignorable Bool {
   var trial = copy @game
-  trial.play(move) and store_moves(@saved.value.moves + [move])
+  trial.play(move) and store_moves(@stored_save.value.moves + [move])
 }
 
 pub fn undo() {
@@ -83,7 +86,7 @@ pub fn undo() {
 }
 
 fn store_moves(take moves: List<Move>) -> Bool {
-  @fortunes.read_again()
+  @stored_records.read_again()
   if not store(Save { year: @year, moves, has_hindsight: @has_hindsight }) { return false }
   remember(@year, @game, @has_hindsight)
   true
@@ -92,7 +95,7 @@ fn store_moves(take moves: List<Move>) -> Bool {
 // This is the only way to change the records. It comes after `store`, since a save that hasn't
 // settled its hindsight would take what it has seen itself for an earlier game's.
 fn remember(played: Year, state: Game, is_hindsight: Bool) {
-  @fortunes.change(it => it.note(played, state, is_hindsight))
+  @stored_records.change(it => it.note(played, state, is_hindsight))
 }
 
 pub fn can_ask(question: Question) -> Bool { @once_loaded.can_ask(question.good, question.day) }
@@ -147,9 +150,10 @@ pub fn next_market() {
 // Returns false if another tab has moved on, so that a game is never given up unseen.
 pub fn start(chosen: Year) -> ignorable Bool {
   clear_ball()
-  @fortunes.read_again()
+  @stored_records.read_again()
   (last_year, last_game, had_hindsight) = (@year, copy @game, @has_hindsight)
-  if not store(Save { year: chosen, has_hindsight: @records.has_seen(chosen) }) { return false }
+  fresh = Save { year: chosen, has_hindsight: @records_with_this_game.has_seen(chosen) }
+  if not store(fresh) { return false }
   remember(last_year, last_game, had_hindsight)
   true
 }

@@ -2,7 +2,7 @@
 import widgets/dialog { Dialog }
 import ../books { opening_purse }
 import ../calendar { Year }
-import ../save
+import ../records { is_record_at_stake }
 import ../session
 import ../words { gain, money }
 import ./office { Profit }
@@ -38,10 +38,10 @@ pub view Reckoning() {
       if Rank.all.first_where(rank => rank.purse > @accounts.purse) is some(next) {
         "{next.title} takes {money(next.purse)}. "
       }
-      if session.records.best.get(session.year) is some(record) {
+      if session.records_with_this_game.by_year.get(session.year) is some(record) {
         "Your record for {session.year} is {money(record)}. "
       }
-      if session.records.best_with_hindsight.get(session.year) is some(best) {
+      if session.records_with_this_game.best_with_hindsight.get(session.year) is some(best) {
         "Your best for {session.year} with hindsight is {money(best)}."
       }
     </p>
@@ -74,12 +74,12 @@ pub view NewYear(on.close) {
           "A year has the same prices for everyone, so you can challenge a friend to it."
           if not session.game.is_over() { " Starting one gives up your game of {session.year}." }
         </p>
-        if save.is_record_at_stake(session.game, session.has_hindsight) {
+        if is_record_at_stake(session.game, session.has_hindsight) {
           <p class="alert warning">
             "This is your only first try at {session.year}. Give it up, and that year will have no record."
           </p>
         }
-        if @year is some(year) and session.records.has_seen(year) {
+        if @year is some(year) and session.records_with_this_game.has_seen(year) {
           <p class="alert warning">
             "You've seen some of this year's prices, so it won't count for the record."
           </p>
