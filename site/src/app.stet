@@ -10,6 +10,7 @@ import ./prophecy { Prophecy }
 import ./save { Save }
 import ./session
 import ./sound
+import ./undo { latest_slip }
 import ./views/ending { NewYear, Reckoning }
 import ./views/help { Help }
 import ./views/lane { Lane }
@@ -19,7 +20,7 @@ import ./views/office { Clerk, Storehouse, Takings }
 import ./views/promises { OpenPromises }
 import ./views/shop { Licence, Shop }
 import ./views/tent { Tent }
-import ./views/undo { Undo }
+import ./views/undo_button { UndoButton }
 import ./words { money }
 
 // The future leaks out only through a move. No handler or view works out a year's prices for
@@ -28,12 +29,7 @@ claim never uses fate.prices except [Prophecy.new]
 claim never uses Prophecy.sharpen except [Game.play]
 claim never uses Prophecy.pass_fortnight except [Game.play]
 
-claim never uses Game.play except [
-  session.play,
-  session.with_answers,
-  Save.replay,
-  Save.latest_slip,
-]
+claim never uses Game.play except [session.play, session.with_answers, Save.replay, latest_slip]
 
 with Lettering = Ink {}
 
@@ -77,7 +73,7 @@ view Page() {
         } else {
           <div class="controls">
             <NextMarket/>
-            <Undo/>
+            <UndoButton/>
           </div>
           <Clerk/>
           <Takings/>

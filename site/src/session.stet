@@ -7,6 +7,7 @@ import ./records { Records }
 import ./save { Save }
 import ./seer { Question }
 import ./sound
+import ./undo { latest_slip }
 
 // Whether the price was over `middle`.
 pub data Answer { question: Question, middle: Price, is_yes: Bool }
@@ -19,7 +20,7 @@ live stored_records = storage.slot("fortunes", Records(), shows_notice: false)
 pub live current_save = @stored_save.value
 pub live year = @stored_save.value.year
 pub live game = @stored_save.value.replay()
-pub live slip = @stored_save.value.latest_slip()
+pub live slip = latest_slip(@stored_save.value)
 
 pub live has_hindsight = @stored_records.value.gives_hindsight(@stored_save.value, @game)
 

@@ -1,17 +1,12 @@
 // The rules of Undo, without the page.
-import ./ball { Ball }
 import ./calendar { last_day }
-import ./clerk { Orders }
-import ./game { Game, Move }
-import ./goods { Good }
-import ./save { Save }
 import ./starts { licensed, rich }
 import ./steps { Step }
 
 fn game_of(moves: [Move]) -> Game { Save { moves }.replay() }
 
 // The moves that are left after one undo, if there can be one.
-fn undone(moves: [Move]) -> List<Move>? { (try Save { moves }.latest_slip()?.undone).moves }
+fn undone(moves: [Move]) -> List<Move>? { (try latest_slip(Save { moves })?.undone).moves }
 
 test "each kind of slip is undone, and later details and orders stay" {
   earlier = licensed + [:buy(:onions, 3, 2), :promise(:onions, 3, 1)]
@@ -37,14 +32,14 @@ test "details, orders and earlier markets can't be undone" {
     [Move.buy(:wool, 2, 1)] + List.filled(27, Move.next_market),
   )
 
-  expect Save { moves }.latest_slip() is none
+  expect latest_slip(Save { moves }) is none
 }
 
 test "a faster ball can be undone until more details are spent than the slower one gave" {
   (early, late) = (each(0..=3), each(0..=2))
   ask = Move.ask(:wool, 3)
   moves = rich + List.filled(early, ask) + [:improve(:speed)] + List.filled(late, ask)
-  expect Save { moves }.latest_slip()?.move == Move.improve(:speed)
+  expect latest_slip(Save { moves })?.move == Move.improve(:speed)
   expect undone(moves).map(left => game_of(left).details_left)
     == if early + late <= 3 { some(3 - early - late) } else { none }
 }
@@ -65,19 +60,19 @@ test "a promise that comes back has the deposit that its band now calls for" {
 }
 
 test "a saved move that was refused is no slip, and doesn't come true" {
-  expect Save { moves: [:sell(0), :improve(:speed)] }.latest_slip() is none
+  expect latest_slip(Save { moves: [:sell(0), :improve(:speed)] }) is none
   expect undone([:buy(:onions, 1, 18), :buy(:wool, 1, 1)]) == []
   expect undone(rich + [:improve(:reach), :ask(:wool, 9)]) == rich
 }
 
 test "an undo keeps the save's year and its hindsight" {
   save = Save { year: 1066, moves: [:buy(:onions, 1, 1)], has_hindsight: true }
-  expect save.latest_slip()?.undone == Save { year: 1066, has_hindsight: true }
+  expect latest_slip(save)?.undone == Save { year: 1066, has_hindsight: true }
 }
 
 // A plain model, from the owner's words. It remembers how things stood before each slip.
 fn undo_both(edit save: Save, edit remembered: List<Game>) {
-  (slip, now) = (save.latest_slip(), save.replay())
+  (slip, now) = (latest_slip(save), save.replay())
   expect (slip is none) == remembered.is_empty()
   before = copy (remembered.last() else return)
   spent = now.ball.amount(:speed) - now.details_left

@@ -2,6 +2,7 @@
 import browser
 import ../calendar { date }
 import ../drawing/chart { Chart }
+import ../drawing/glide { is_same_game }
 import ../drawing/paint
 import ../drawing/timeline { Timeline }
 import ../drawing/wares
@@ -92,7 +93,7 @@ fn animate(canvas: HTMLCanvasElement, good: Good) {
     sheet = paint.fresh_sheet(canvas, now) else continue
 
     // Bands don't glide over from another game, even one of the same year.
-    share = if sheet.is_still or not session.current_save.continues(shown) {
+    share = if sheet.is_still or not is_same_game(session.current_save, shown) {
       1.0
     } else {
       1.0 - ((last_frame - now) / 90.0).exp()

@@ -1,9 +1,9 @@
 // The button that reverses the latest slip.
-import ../save { Slip }
 import ../session
+import ../undo { Slip }
 
 // There's no redo, so a double click or a held key counts once.
-pub view Undo() {
+pub view UndoButton() {
   <button
     id="undo"
     aria-disabled={session.slip?.undone is none}
