@@ -33,6 +33,10 @@ pub data Lot { deal: Deal, quantity: Quantity, buyer: Trader = :player }
 
 pub fn Lot.cost(self) -> Int { @quantity * @deal.unit_cost(@deal.due) }
 
+// The least and the most that the lot can make if it's kept until its day.
+pub fn Lot.worst(self) -> Int { @quantity * @deal.worst() }
+pub fn Lot.best(self) -> Int { @quantity * @deal.best() }
+
 // What the lot makes if it's sold on `day` at `price`, after storage.
 pub fn Lot.profit(self, day: Day, price: Price) -> Int {
   @quantity * price - @quantity * @deal.unit_cost(day)
@@ -46,9 +50,9 @@ pub proof fn outlook_is_true(lot: Lot, price: Price) {
   spec deal = lot.deal
   spec made = lot.quantity * (price - deal.price - deal.good.storage * (deal.due - deal.bought))
   claim lot.profit(deal.due, price) == made
-  claim lot.quantity * deal.worst() <= made <= lot.quantity * deal.best()
-  claim if price == deal.band.low { made == lot.quantity * deal.worst() }
-  claim if price == deal.band.high { made == lot.quantity * deal.best() }
+  claim lot.worst() <= made <= lot.best()
+  claim if price == deal.band.low { made == lot.worst() }
+  claim if price == deal.band.high { made == lot.best() }
 }
 
 pub data Sale { lot: Lot, day: Day, price: Price }
@@ -79,6 +83,7 @@ test "a lot's sums include its storage" {
   deal = Deal { good: :wool, bought: 2, due: 5, price: 50, band: Band { low: 49, high: 64 } }
   lot = Lot { deal, quantity: 4 }
   expect (deal.worst(), deal.best(), lot.cost()) == (-10, 5, 236)
+  expect (lot.worst(), lot.best()) == (-40, 20)
   expect deal.most(236, 6) == 4 and deal.most(235, 6) == 3 and deal.most(236, 2) == 2
   expect deal.most(58, 6) is none and deal.most(236, 0) is none
 

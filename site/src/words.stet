@@ -1,9 +1,7 @@
-// How the page words its figures.
-import ./calendar { Day }
+// How the page words its figures, its verdicts and the clerk's excuses.
 import ./game { Game }
 import ./goods { Good }
-import ./lot { Deal, Lot }
-import ./promise { Contract, Promise }
+import ./verdict { Verdict }
 
 pub fn money(pennies: Int) -> Text { "{pennies.with_commas()}p" }
 
@@ -11,14 +9,8 @@ pub fn gain(pennies: Int) -> Text {
   if pennies < 0 { "−{money(-pennies)}" } else { "+{money(pennies)}" }
 }
 
-// The least and the most that a lot can make if it's kept until its day.
-pub fn outlook(lot: Lot) -> Text {
-  spread(lot.quantity * lot.deal.worst(), lot.quantity * lot.deal.best())
-}
-
-pub fn promise_outlook(promise: Promise) -> Text { spread(promise.worst(), promise.best()) }
-
-fn spread(worst: Int, best: Int) -> Text {
+// The least and the most that a trade can make.
+pub fn outlook(worst: Int, best: Int) -> Text {
   if worst == best { gain(worst) } else { "{gain(worst)} to {gain(best)}" }
 }
 
@@ -43,33 +35,6 @@ pub fn clerk_excuse(game: Game) -> Text {
   } else {
     "He sees a sure profit, but you’ve bought all there is."
   }
-}
-
-pub type Verdict = sure | open | hopeless
-
-pub fn verdict(deal: Deal) -> Verdict {
-  spec cost = deal.price + deal.good.storage * (deal.due - deal.bought)
-  claim (result == :sure) == (deal.band.low > cost)
-  claim (result == :hopeless) == (deal.band.high <= cost)
-
-  if deal.worst() > 0 { :sure } else if deal.best() > 0 { :open } else { :hopeless }
-}
-
-pub fn promise_verdict(contract: Contract) -> Verdict {
-  claim (result == :sure) == (contract.band.high < contract.good.pays)
-  claim (result == :hopeless) == (contract.band.low >= contract.good.pays)
-
-  if contract.worst() > 0 { :sure } else if contract.best() > 0 { :open } else { :hopeless }
-}
-
-// Whether promising on a band would pay. It can't without a licence, or out of reach.
-pub fn prospect(game: Game, good: Good, day: Day) -> Verdict {
-  spec band = game.prophecy.band(good, day)
-  spec is_offered = game.is_licensed and game.today() < day <= game.horizon()
-  claim (result == :sure) == (is_offered and band.high < good.pays)
-  claim (result == :hopeless) == (not is_offered or band.low >= good.pays)
-
-  promise_verdict(game.contract(good, day) else return :hopeless)
 }
 
 // What a band is called, by both of the ways in which it could pay.

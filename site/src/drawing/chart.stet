@@ -4,7 +4,7 @@ import ../calendar { Day, day_count }
 import ../game { Game }
 import ../goods { Good }
 import ../lot { Deal }
-import ../words
+import ../verdict { Verdict }
 import ./paint { Color, Lettering, Sheet, cream, lilac, mint, mist, night, scatter }
 import ./timeline { Timeline }
 
@@ -126,7 +126,7 @@ fn Chart.draw_ends(self, deal: Deal) {
   Area { left, top, width, height } = @area(day)
   band = @game.prophecy.band(@good, day)
   floor_color = if deal.worst() > 0 { mint } else { @color() }
-  top_color = if words.prospect(@game, @good, day) == :sure { mint } else { @color() }
+  top_color = if Verdict.of_contract_on_offer(@game, @good, day) == :sure { mint } else { @color() }
   @sheet.box(left, top - 1.0, width, 2.0, top_color.css())
   @sheet.box(left, top + height - 1.0, width, 3.0, floor_color.css())
   if not band.is_exact() {

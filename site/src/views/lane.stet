@@ -10,7 +10,8 @@ import ../goods { Good }
 import ../lot { Deal }
 import ../seer { Question }
 import ../session
-import ../words { band_label, gain, money, verdict }
+import ../verdict { Verdict }
+import ../words { band_label, gain, money }
 import ./promises { PromiseButton }
 import ./stall { BuyButton }
 
@@ -52,12 +53,13 @@ pub view Lane(good: Good) {
 view BandButton(deal: Deal) {
   live question = Question { good: deal.good, day: deal.due }
   live loading = session.waiting.count(other => other == @question)
-  live promising = words.prospect(session.game, deal.good, deal.due)
+  live buying = Verdict.of_deal(deal)
+  live promising = Verdict.of_contract_on_offer(session.game, deal.good, deal.due)
 
   <button
     class="plain day"
     aria-label="Sharpen {deal.good.name} on {date(deal.due)}"
-    aria-description="{deal.band.text()}, {band_label(verdict(deal), @promising)}"
+    aria-description="{deal.band.text()}, {band_label(@buying, @promising)}"
     aria-disabled={not session.can_ask(@question)}
     class.inviting={deal.bought == 0}
     class.loading={@loading > 0}
@@ -71,7 +73,7 @@ view BandButton(deal: Deal) {
     }
     <span class="when">
       <span>{date(deal.due)}</span>
-      if verdict(deal) == :sure { <b class="sure">{gain(deal.worst())}</b> }
+      if @buying == :sure { <b class="sure">{gain(deal.worst())}</b> }
     </span>
   </button>
 }

@@ -21,7 +21,7 @@ pub view Clerk() {
             <Stock good={lot.deal.good} quantity={lot.quantity}>
               <small>"{money(lot.cost())}, to sell on {date(lot.deal.due)}"</small>
             </Stock>
-            <Guarantee pennies={lot.quantity * lot.deal.worst()}/>
+            <Guarantee pennies={lot.worst()}/>
           </li>
         }
         for promise in @promises key (promise.contract.good, promise.contract.due) {
@@ -118,7 +118,7 @@ view StoredLot(index: Int, lot: Lot) {
 
   <li>
     <Stock good={lot.deal.good} quantity={lot.quantity}>
-      <small>"{date(lot.deal.due)}: {words.outlook(lot)}"</small>
+      <small>"{date(lot.deal.due)}: {words.outlook(lot.worst(), lot.best())}"</small>
     </Stock>
     // The next lot slides under the pointer, so a double click mustn't sell that too.
     <button

@@ -4,6 +4,7 @@ import ../calendar { Day, date }
 import ../goods { Good }
 import ../promise { Contract, Promise }
 import ../session
+import ../verdict { Verdict }
 import ../words { money }
 import ./office { Profit, Stock }
 import ./stall { Choice }
@@ -53,11 +54,11 @@ view Customer(good: Good, on.close) {
           <Choice
             due={contract.due}
             band={contract.band}
-            verdict={words.promise_verdict(contract)}
+            verdict={Verdict.of_contract(contract)}
             is_chosen={contract.due == @due}
             on.choose={@due = contract.due}
           >
-            "{words.promise_outlook(Promise { contract, quantity: 1 })} each"
+            "{words.outlook(contract.worst(), contract.best())} each"
           </Choice>
         }
       </fieldset>
@@ -129,7 +130,7 @@ view OpenPromise(index: Int, promise: Promise) {
 
   <li>
     <Stock good={@good} quantity={promise.quantity}>
-      <small>"{@day}: {words.promise_outlook(promise)}"</small>
+      <small>"{@day}: {words.outlook(promise.worst(), promise.best())}"</small>
       <small>"Deposit {money(promise.deposit())}"</small>
     </Stock>
     if session.game.can_take_back(promise) {

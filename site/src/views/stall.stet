@@ -5,7 +5,8 @@ import ../calendar { Day, date }
 import ../goods { Good }
 import ../lot { Deal, Lot }
 import ../session
-import ../words { Verdict, money }
+import ../verdict { Verdict }
+import ../words { money }
 import ./office { Profit }
 
 pub view BuyButton(good: Good) {
@@ -52,11 +53,11 @@ view Stall(good: Good, on.close) {
           <Choice
             due={deal.due}
             band={deal.band}
-            verdict={words.verdict(deal)}
+            verdict={Verdict.of_deal(deal)}
             is_chosen={deal.due == @due}
             on.choose={@due = deal.due}
           >
-            "{words.outlook(Lot { deal, quantity: 1 })} each"
+            "{words.outlook(deal.worst(), deal.best())} each"
           </Choice>
         }
       </fieldset>
@@ -123,7 +124,7 @@ view Bill(lot: Lot) {
   <dl id="bill" class="figures">
     <div><dt>"Goods"</dt><dd>{money(@goods_cost)}</dd></div>
     <div><dt>"Storage"</dt><dd>{money(lot.cost() - @goods_cost)}</dd></div>
-    <div><dt>"At worst"</dt><dd><Profit pennies={lot.quantity * lot.deal.worst()}/></dd></div>
-    <div><dt>"At best"</dt><dd><Profit pennies={lot.quantity * lot.deal.best()}/></dd></div>
+    <div><dt>"At worst"</dt><dd><Profit pennies={lot.worst()}/></dd></div>
+    <div><dt>"At best"</dt><dd><Profit pennies={lot.best()}/></dd></div>
   </dl>
 }
