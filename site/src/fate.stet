@@ -6,6 +6,16 @@ import ./goods { Good, Price }
 
 const shortages_a_year = 3
 
+// A shortage lifts a price at least this far up its good's range.
+const least_shortage = 0.55
+
+// This is just under that, in percent of the dearest price, so that every shortage is over it. Now
+// and then an ordinary price is too.
+const scarce_percent = 54
+
+// Whether a price is high enough to be taken for a shortage.
+pub fn is_scarce(good: Good, price: Price) -> Bool { price * 100 > good.dearest * scarce_percent }
+
 // The market day around which a good tends to be dearest.
 table high_season(good: Good) -> Int {
   :onions  => 8
@@ -29,7 +39,7 @@ pub fn prices(year: Year, good: Good) -> List<Price> {
 
   // The shortages are spread out, with one in each third of the year.
   for third in 0..shortages_a_year {
-    levels[2 + third * 8 + rng.below(8)] = 0.55 + 0.45 * rng.float()
+    levels[2 + third * 8 + rng.below(8)] = least_shortage + 0.45 * rng.float()
   }
 
   // The year opens cheaply, so that the first few questions are likely to find a trade.
@@ -50,6 +60,12 @@ test "every market has a price within the good's range" (year: Year, good: Good)
 
 test "every year has shortages to find" (year: Year, good: Good) {
   expect prices(year, good).count(price => price >= price_at(good, 0.55)) >= 3
+}
+
+test "every shortage is taken for one, as is a price of a penny or two less" {
+  (good, least) = each((Good.onions, 35), (Good.candles, 70), (Good.wool, 139))
+  expect is_scarce(good, price_at(good, least_shortage))
+  expect is_scarce(good, least) and not is_scarce(good, least - 1)
 }
 
 expect prices(1750, :wool) != prices(1751, :wool)

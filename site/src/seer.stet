@@ -1,5 +1,6 @@
 // Where the seer looks when the player leaves the choice to her. She has no head for business.
 import ./calendar { Day, last_day }
+import ./fate { is_scarce }
 import ./game { Game }
 import ./goods { Good }
 
@@ -33,23 +34,21 @@ table shortage_news(good: Good) -> Str {
   :wool    => "The navy wants ten thousand stockings by Friday. Just look at the price of wool!"
 }
 
-// With a licence, a low band can pay after all, so she says the second of these instead.
-const on_low_bands =
-  "A band that’s all under the dashed line can’t pay today. Spend my breath elsewhere."
+const remark_count = 8
+type Turn = Int where 0 <= it < remark_count
 
-const on_promises =
-  "A band that’s all under the solid line is a sure promise. Even my “No” is worth money."
-
-const remarks: List<Text> = [
-  "Each market has only so much to sell. See a high price early, and you can stock up more than once.",
-  on_low_bands,
-  "Every good runs short three times a year. One question is enough to spot it.",
-  "Your clerk won’t cross the road without a guarantee. You may buy on a hunch.",
-  "Onions are dearest in spring, wool in autumn, and candles in the dark of the year.",
-  "The spirits value your question, and will answer it in the order that it was received.",
-  "My mother’s ball took until March to foresee February.",
-  "You needn’t know the price, dear. You need only know enough.",
-]
+// She goes through these in turn, one to a market. With a licence, a low band can pay after all.
+table remark(turn: Turn, is_licensed: Bool) -> Str {
+  0 | _     => "Each market has only so much to sell. See a high price early, and you can stock up more than once."
+  1 | false => "A band that’s all under the dashed line can’t pay today. Spend my breath elsewhere."
+  1 | true  => "A band that’s all under the solid line is a sure promise. Even my “No” is worth money."
+  2 | _     => "Every good runs short three times a year. One question is enough to spot it."
+  3 | _     => "Your clerk won’t cross the road without a guarantee. You may buy on a hunch."
+  4 | _     => "Onions are dearest in spring, wool in autumn, and candles in the dark of the year."
+  5 | _     => "The spirits value your question, and will answer it in the order that it was received."
+  6 | _     => "My mother’s ball took until March to foresee February."
+  7 | _     => "You needn’t know the price, dear. You need only know enough."
+}
 
 // What she says at a market before she has been asked anything.
 pub fn small_talk(game: Game) -> Text {
@@ -65,10 +64,9 @@ pub fn small_talk(game: Game) -> Text {
     return "One market to go. Whatever is in store will be sold there."
   }
 
-  scarce = Good.all.first_where(good => game.prophecy.price_today(good) * 100 > good.dearest * 54)
+  scarce = Good.all.first_where(good => is_scarce(good, game.prophecy.price_today(good)))
   if scarce is some(good) { return shortage_news(good) }
-  remark = remarks[(game.today() - 1) % remarks.size]
-  if game.is_licensed and remark == on_low_bands { on_promises } else { remark }
+  remark((game.today() - 1) % remark_count, game.is_licensed)
 }
 
 test "she spreads the details evenly, and stops when they run out" {
