@@ -5,7 +5,7 @@ import ../calendar { Year }
 import ../records { is_record_at_stake }
 import ../session
 import ../words { gain, money }
-import ./office { Profit }
+import ./parts { Profit }
 
 table Rank    | title: Str                | purse: Int {
   sweeper     | "Sweeper of Tents"        | 0

@@ -7,7 +7,7 @@ import ../calendar { Day, date }
 import ../lot { Sale, Trader }
 import ../promise { Delivery }
 import ../session
-import ./office { Profit }
+import ./parts { Profit }
 
 data Entry {
   number: Int,

@@ -5,6 +5,7 @@ import ../goods { Good }
 import ../lot { Lot, Trader }
 import ../session
 import ../words { gain, money }
+import ./parts { Profit, Stock }
 
 pub view Clerk() {
   live plan = session.game.clerk_plan()
@@ -129,15 +130,4 @@ view StoredLot(index: Int, lot: Lot) {
       "Sell now" <small>{@profit}</small>
     </button>
   </li>
-}
-
-pub view Stock(good: Good, quantity: Int, children: view()) {
-  <div class="stock {good.name}">
-    <span>{good.amount(quantity)}</span>
-    children()
-  </div>
-}
-
-pub view Profit(pennies: Int) {
-  <b class.sure={pennies > 0} class.loss={pennies < 0}>{gain(pennies)}</b>
 }

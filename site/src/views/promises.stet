@@ -6,7 +6,7 @@ import ../promise { Contract, Promise }
 import ../session
 import ../verdict { Verdict }
 import ../words { money }
-import ./office { Profit, Stock }
+import ./parts { Profit, Stock }
 import ./stall { Choice }
 
 pub view PromiseButton(good: Good) {

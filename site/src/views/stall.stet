@@ -7,7 +7,7 @@ import ../lot { Deal, Lot }
 import ../session
 import ../verdict { Verdict }
 import ../words { money }
-import ./office { Profit }
+import ./parts { Profit }
 
 pub view BuyButton(good: Good) {
   var is_open = false
