@@ -12,8 +12,7 @@ import ../seer { Question }
 import ../session
 import ../verdict { Verdict }
 import ../words { band_label, gain, money }
-import ./promises { PromiseButton }
-import ./stall { BuyButton }
+import ./trade { TradeButton }
 
 pub view Lane(good: Good) {
   live timeline = Timeline(session.game.today(), session.game.ball.amount(:reach))
@@ -30,8 +29,8 @@ pub view Lane(good: Good) {
         }
       </p>
       if not session.game.is_over() {
-        <BuyButton good={good}/>
-        if session.game.is_licensed { <PromiseButton good={good}/> }
+        <TradeButton trade={:buying} good={good}/>
+        if session.game.is_licensed { <TradeButton trade={:promising} good={good}/> }
       }
     </header>
     <div class="plot">

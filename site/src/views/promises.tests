@@ -1,4 +1,5 @@
 import test_tabs { css, wait }
+import ../goods { Good }
 import ../helpers { fill_in, known, open_game, open_licensed_game, promise_by_hand, sharpen, text }
 
 with test_tabs

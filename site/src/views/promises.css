@@ -1,1 +1,0 @@
-fieldset { display: grid; gap: 0.3rem; min-width: 0; }
