@@ -191,7 +191,7 @@ pub fn Books.sell_due(edit self, prophecy: Prophecy) {
 pub fn Books.promise(edit self, promises: [Promise]) {
   proved require deposits(promises) <= @purse
   claim @promises == old @promises + promises and @deliveries == old @deliveries
-  claim @has_trades_of(old self)
+  claim @has_trades_and_investment_of(old self)
 
   @purse -= deposits(promises)
   @promises.extend(promises)
@@ -228,7 +228,7 @@ pub fn Books.keep_due(edit self, prophecy: Prophecy) {
     promise.contract.band == prophecy.band(promise.contract.good, promise.contract.due)
   }
 
-  claim @has_kept(old @promises, prophecy, old self) and @has_trades_of(old self)
+  claim @has_kept(old @promises, prophecy, old self) and @has_trades_and_investment_of(old self)
   claim @purse >= old @purse
   claim every good: Good {
     every day: Day {
@@ -269,20 +269,20 @@ pub spec fn Books.has_taken_back(self, index: Int, earlier: Books) -> Bool {
     and @promises == earlier.promises[..index] + earlier.promises[index + 1..]
     and @purse == earlier.purse + earlier.promises[index].deposit()
     and @deliveries == earlier.deliveries
-    and @has_trades_of(earlier)
+    and @has_trades_and_investment_of(earlier)
 }
 
 pub spec fn Books.has_returned_surplus(self, prophecy: Prophecy, earlier: Books) -> Bool {
   @promises == earlier.promises.map(promise => on_todays_band(promise, prophecy))
     and @deliveries == earlier.deliveries
-    and @has_trades_of(earlier)
+    and @has_trades_and_investment_of(earlier)
 }
 
 pub spec fn Books.has_promises_of(self, other: Books) -> Bool {
   @promises == other.promises and @deliveries == other.deliveries
 }
 
-pub spec fn Books.has_trades_of(self, other: Books) -> Bool {
+pub spec fn Books.has_trades_and_investment_of(self, other: Books) -> Bool {
   @lots == other.lots and @sales == other.sales and @invested == other.invested
 }
 

@@ -130,7 +130,7 @@ spec fn Game.has_promised(self, good: Good, due: Day, quantity: Quantity, earlie
     and earlier.offers_contract(promise.contract)
     and @books.promises == earlier.books.promises + [promise]
     and @books.deliveries == earlier.books.deliveries
-    and @books.has_trades_of(earlier.books)
+    and @books.has_trades_and_investment_of(earlier.books)
     and @books.purse
       == earlier.books.purse - quantity * max(0, @prophecy.band(good, due).high - good.pays)
     and identical(self, Game { ..earlier, books: @books })
@@ -155,6 +155,8 @@ pub fn Game.has_seen_prices(self) -> Bool { @today() > 0 or @details_left < @bal
 pub fn Game.horizon(self) -> Day { min(@today() + @ball.amount(:reach), last_day) }
 
 pub fn Game.can_ask(self, good: Good, day: Day) -> Bool {
+  claim result == @allows(:ask(good, day))
+
   @details_left > 0 and @today() < day <= @horizon() and not @prophecy.band(good, day).is_exact()
 }
 
@@ -347,26 +349,21 @@ spec fn Game.can_spare(self, cost: Int) -> Bool {
   cost <= @books.purse and @books.invested + cost <= @books.profits()
 }
 
-// This is the only way to change a game. It returns false if the move isn't allowed.
+// This is the only way to change a game. It returns false if the move isn't allowed. The claims on
+// Game hold after every move, and those here say what a move does to each part of the game.
 pub fn Game.play(edit self, move: Move) -> Bool {
-  claim @prophecy.follows_from(old @prophecy)
+  // A move is accepted exactly when it's allowed, and one that's refused changes nothing.
   claim result == (old self).allows(move)
   claim result or identical(self, old self)
 
-  // A question that's allowed costs one detail, and halves its band.
-  claim if move is :ask(good, day) and (old self).can_ask(good, day) {
-    @details_left == old @details_left - 1
-      and @prophecy.band(good, day)
-        == (old @prophecy).band(good, day).half_with(@prophecy.truth(good, day))
-  }
-
-  // That's the only way for a band to narrow.
+  // A question halves its band, and that's the only way for a band to narrow.
   claim match move {
     :ask(good, day) if result => @prophecy.has_halved(good, day, old @prophecy)
     else => @prophecy.has_bands_of(old @prophecy)
   }
 
-  // Details come only with a new market or a faster ball, and unused ones are lost.
+  // A question costs one detail. More come only with a faster ball or a new market, where unused
+  // ones are lost.
   claim if result {
     @details_left == match move {
       :ask(_, _) => old @details_left - 1
@@ -376,32 +373,23 @@ pub fn Game.play(edit self, move: Move) -> Bool {
     }
   }
 
+  // The date changes only at the next market.
+  claim @today() == (old self).today() + if result and move == :next_market { 1 } else { 0 }
+
+  // The ball changes only by the grade that's bought.
+  claim every power: Power {
+    @ball.level(power)
+      == (old @ball).level(power) + if result and move == :improve(power) { 1 } else { 0 }
+  }
+
   // The clerk's orders stand until the player gives new ones.
   claim if move is :instruct(orders) { @orders == orders } else { @orders == old @orders }
 
   // A licence comes only by being bought, and lasts the year.
   claim @is_licensed == (old @is_licensed or (result and move == :buy_licence))
 
-  // The ball changes only by the grade that's bought, and the date only at the next market.
-  claim every power: Power {
-    @ball.level(power)
-      == (old @ball).level(power) + if result and move == :improve(power) { 1 } else { 0 }
-  }
-
-  claim @today() == (old self).today() + if result and move == :next_market { 1 } else { 0 }
-
-  // Just a detail or a new market shows the player more than the opening prices, and for good.
-  claim @has_seen_prices()
-    == ((old self).has_seen_prices() or (result and move is :ask(_, _) | :next_market))
-
-  // Nothing that could lose money enters the storehouse unless the player buys it.
-  claim move is :buy(_, _, _)
-    or every lot in @books.lots { (old @books.lots).has(lot) or lot.deal.worst() > 0 }
-
-  // Whoever buys a lot does so on the band that was on show.
-  claim every lot in @books.lots { (old @books.lots).has(lot) or (old self).offers(lot.deal) }
-
   // Each move does just this to the books. The purse follows, since they account for every penny.
+  // So a lot enters the store only by `:buy` or by `clerk_plan`, whose claims say on what terms.
   claim if result {
     match move {
       :buy(good, due, quantity) => @has_bought(good, due, quantity, old self)
@@ -425,6 +413,11 @@ pub fn Game.play(edit self, move: Move) -> Bool {
       :take_back(index) => @books.has_taken_back(index, old @books)
     }
   }
+
+  // The records rely on this: only a detail or a new market shows more than the opening prices, and
+  // what has been seen stays seen.
+  claim @has_seen_prices()
+    == ((old self).has_seen_prices() or (result and move is :ask(_, _) | :next_market))
 
   match move {
     :ask(good, day) => @ask(good, day)
@@ -510,10 +503,6 @@ fn Game.instruct(edit self, orders: Orders) -> Bool {
 }
 
 fn Game.next_market(edit self) -> Bool {
-  claim every lot in @books.lots {
-    (old @books.lots).has(lot) or ((old self).offers(lot.deal) and lot.deal.worst() > 0)
-  }
-
   if @is_over() { return false }
   @close_market()
   @open_market()
