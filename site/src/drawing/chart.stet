@@ -36,8 +36,10 @@ pub fn Shape.approach(edit self, goal: Shape, share: F64) {
 
 fn level(good: Good, price: Int) -> F64 { F64(price) / F64(good.dearest) }
 
-const top_margin = 20.0
-const bottom_margin = 40.0
+// The pixels over and under a chart's scale. There's room for a figure in each, and for the dates
+// at the bottom. The lane passes these on to lane.css.
+pub const top_margin = 20.0
+pub const bottom_margin = 40.0
 
 fn height_of(sheet: Sheet, share: F64) -> F64 {
   top_margin + (1.0 - share) * (sheet.height - top_margin - bottom_margin)
@@ -130,14 +132,23 @@ fn Chart.draw_ends(self, deal: Deal) {
   @sheet.box(left, top - 1.0, width, 2.0, top_color.css())
   @sheet.box(left, top + height - 1.0, width, 3.0, floor_color.css())
   if not band.is_exact() {
-    @sheet.write("{band.high}", @x(day), @figure_y(deal, top, -9.0), top_color)
+    @sheet.write("{band.high}", @x(day), @figure_y(deal, top, over_top), top_color)
   }
 
-  @sheet.write("{band.low}", @x(day), @figure_y(deal, top + height, 11.0), floor_color)
+  @sheet.write("{band.low}", @x(day), @figure_y(deal, top + height, under_floor), floor_color)
 }
 
-// A figure's middle has to be this far from a line for the two not to touch.
-const clearance = 9.0
+// These are all in pixels, from a figure's middle.
+const half_figure = F64(paint.text_size) / 2.0
+
+// Any nearer, and the dark edge around a figure would touch a line that's 2 pixels thick, as the
+// solid line and a band's top are.
+const clearance = half_figure + paint.text_edge + 1.0
+
+// Where a band's figures go, counting down from its ends. A floor is thicker than a top, so its
+// figure is given 2 pixels more.
+const over_top = -clearance
+const under_floor = clearance + 2.0
 
 // A figure goes just outside its end of the band, unless the solid line is there and would look
 // like a minus sign. Then it goes inside the band if there's room, or else beyond the line.
@@ -147,7 +158,9 @@ fn Chart.figure_y(self, deal: Deal, end: F64, offset: F64) -> F64 {
   if not @game.is_licensed or (outside - solid).abs() >= clearance { return outside }
   outward = if offset < 0.0 { -clearance } else { clearance }
   inside = end - outward
-  has_room = @area(deal.due).height >= 2.0 * clearance and (inside - dashed).abs() >= 6.0
+
+  // The dashed line may touch a figure there, but not run through it.
+  has_room = @area(deal.due).height >= 2.0 * clearance and (inside - dashed).abs() >= half_figure
   if has_room { inside } else { solid + outward }
 }
 

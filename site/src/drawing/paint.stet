@@ -67,13 +67,17 @@ pub fn Sheet.glow(self, x: F64, y: F64, radius: F64, color: Color, strength: F64
   @pen.fill_rect(x - radius, y - radius, radius * 2.0, radius * 2.0)
 }
 
+// In pixels, the usual height of text, and how far its dark edge reaches beyond it.
+pub const text_size = 12
+pub const text_edge = 2.0
+
 // Centers the text on a point, with a dark edge that keeps it readable over lines.
-pub fn Sheet.write(self, text: Str, x: F64, y: F64, color: Color, size: Int = 12) {
+pub fn Sheet.write(self, text: Str, x: F64, y: F64, color: Color, size: Int = text_size) {
   @pen.font = "600 {size}px system-ui, sans-serif"
   @pen.text_align = :center
   @pen.text_baseline = :middle
   @pen.line_join = :round
-  @pen.line_width = 4
+  @pen.line_width = 2.0 * text_edge
   @pen.stroke_style = night.css(opacity: 0.8)
   @pen.fill_style = color.css()
   Lettering.write(@pen, text, x, y)

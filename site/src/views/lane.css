@@ -59,8 +59,21 @@ button.day.loading { box-shadow: inset 0 0 18px -4px var(--good); }
   :hover > .hint { opacity: 1; }
 }
 
-/* This sits over the customer's line, which is about a third of the way up the chart's scale. */
-.pledge { position: absolute; inset: auto 0 calc(58px + (100% - 60px) / 3); text-shadow: 0 0 3px var(--card), 0 0 3px var(--card); color: var(--sure); font-size: 0.72rem; line-height: 1; font-weight: 600; text-align: center; white-space: normal; }
+/* The customer's line is about a third of the way up the chart's scale, and these words leave room
+   for a figure between it and them. The scale's margins come from drawing/chart.stet. */
+.pledge {
+  --scale-height: calc(100% - var(--top-margin) - var(--bottom-margin));
+  --room-for-figure: 18px;
+  position: absolute;
+  inset: auto 0 calc(var(--bottom-margin) + var(--scale-height) / 3 + var(--room-for-figure));
+  text-shadow: 0 0 3px var(--card), 0 0 3px var(--card);
+  color: var(--sure);
+  font-size: 0.72rem;
+  line-height: 1;
+  font-weight: 600;
+  text-align: center;
+  white-space: normal;
+}
 
 .when { position: absolute; inset: auto 0 3px; display: flex; justify-content: center; gap: 0.3rem; font-size: min(0.72rem, 14cqi); line-height: 18px; font-weight: 600; white-space: nowrap; }
 .unseen { display: grid; place-items: center; color: var(--muted-foreground); text-align: center; }

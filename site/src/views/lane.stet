@@ -39,7 +39,12 @@ pub view Lane(good: Good) {
         aria-label={history(good)}
         on.mount={await animate(element, good)}
       ></canvas>
-      <div class="days" style.left="{@timeline.future() * 100.0}%">
+      <div
+        class="days"
+        style.left="{@timeline.future() * 100.0}%"
+        style.--top-margin="{chart.top_margin}px"
+        style.--bottom-margin="{chart.bottom_margin}px"
+      >
         for deal in session.game.deals(good) key deal.due { <BandButton deal={deal}/> }
         for day in session.game.horizon() + 1..=@timeline.last_shown {
           <div class="day unseen"><em>"out of reach"</em><span class="when">{date(day)}</span></div>
