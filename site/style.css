@@ -29,6 +29,24 @@
   --customer: #c9a0ff;
 }
 
+/* The sizes that the page's frame is built from. */
+:root {
+  --page-width: 100rem;
+  --page-padding: 1rem;
+  --side-width: 17.5rem;
+  --main-gap: 0.75rem;
+  --masthead-height: 4rem;
+
+  /* What a wide window leaves for the charts, under the awning and the masthead. The awning is
+     16px, which is 1rem with ordinary text. */
+  --main-height: calc(100dvh - 1rem - var(--masthead-height) - var(--main-gap));
+
+  /* The warning about saving, in a wide window, and the space under it. */
+  --unsaved-height: 1.8rem;
+  --unsaved-gap: 0.6rem;
+  --unsaved-room: calc(var(--unsaved-height) + var(--unsaved-gap));
+}
+
 .onions { --good: #f587be; }
 .candles { --good: #ffbe5a; }
 .wool { --good: #82c8ff; }
@@ -53,8 +71,8 @@ h2 { font-family: var(--font-heading); letter-spacing: 0; }
     radial-gradient(20px 16px at 60px 0, #e3c996 96%, transparent) 0 0 / 80px 16px;
 }
 
-.masthead, main { max-width: 100rem; margin: 0 auto; padding: 0 1rem; }
-.masthead { display: flex; flex-wrap: wrap; align-items: center; gap: 0 1.5rem; min-height: 4rem; }
+.masthead, main { max-width: var(--page-width); margin: 0 auto; padding: 0 var(--page-padding); }
+.masthead { display: flex; flex-wrap: wrap; align-items: center; gap: 0 1.5rem; min-height: var(--masthead-height); }
 .masthead h1 { flex: 1; margin: 0; font-size: 1.8rem; white-space: nowrap; }
 .masthead h1 i { color: var(--primary); font-weight: 400; }
 .masthead nav { display: flex; gap: 0.1rem; }
@@ -66,14 +84,14 @@ h2 { font-family: var(--font-heading); letter-spacing: 0; }
 
 main {
   display: grid;
-  grid-template: "tent lanes office" / 17.5rem minmax(0, 1fr) 17.5rem;
+  grid-template: "tent lanes office" / var(--side-width) minmax(0, 1fr) var(--side-width);
   align-items: start;
-  gap: 0.75rem;
-  padding-bottom: 0.75rem;
+  gap: var(--main-gap);
+  padding-bottom: var(--main-gap);
 }
 
-.lanes { grid-area: lanes; display: grid; gap: 0.6rem; min-height: min(100dvh - 5.75rem, 60rem); }
-.office { grid-area: office; display: flex; flex-direction: column; gap: 0.6rem; max-height: max(100dvh - 5.75rem, 40rem); }
+.lanes { grid-area: lanes; display: grid; gap: 0.6rem; min-height: min(var(--main-height), 60rem); }
+.office { grid-area: office; display: flex; flex-direction: column; gap: 0.6rem; max-height: max(var(--main-height), 40rem); }
 .booth { grid-area: tent; display: grid; gap: 0.6rem; }
 
 /* The warning about saving stays at the top of the window. */
@@ -83,9 +101,14 @@ main {
 /* In a wide window it's one line, over the seer and the charts. The office stays where it was, so
    its buttons neither move from under the pointer nor scroll under the warning. */
 @media (width >= 68rem) {
-  #unsaved { width: calc(min(100rem, 100%) - 20.25rem); height: 1.8rem; margin: 0 0 0.6rem max(1rem, 50% - 49rem); }
-  #unsaved + main .office { margin-top: -2.4rem; }
-  #unsaved + main .lanes { min-height: min(100dvh - 8.15rem, 60rem); }
+  #unsaved {
+    width: calc(min(var(--page-width), 100%) - 2 * var(--page-padding) - var(--side-width) - var(--main-gap));
+    height: var(--unsaved-height);
+    margin: 0 0 var(--unsaved-gap) calc(max(0px, (100% - var(--page-width)) / 2) + var(--page-padding));
+  }
+
+  #unsaved + main .office { margin-top: calc(-1 * var(--unsaved-room)); }
+  #unsaved + main .lanes { min-height: min(var(--main-height) - var(--unsaved-room), 60rem); }
 }
 
 .panel { display: grid; gap: 0.5rem; padding: 0.7rem 0.8rem; border: 1px solid var(--border); border-radius: var(--radius); background: var(--card); font-size: 0.87rem; }

@@ -1,4 +1,4 @@
-.notice { display: flex; align-items: center; justify-content: space-between; gap: 0.75rem; width: min(98rem, 100% - 2rem); margin: 0 auto 0.6rem; padding-block: 0.4rem; }
+.notice { display: flex; align-items: center; justify-content: space-between; gap: 0.75rem; width: calc(min(var(--page-width), 100%) - 2 * var(--page-padding)); margin: 0 auto 0.6rem; padding-block: 0.4rem; }
 p { margin: 0; }
 button { flex: none; }
 
