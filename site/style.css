@@ -1,3 +1,5 @@
+/* The colors, the page's frame and the classes that several views share. Whatever only one file's
+   views use is in a stylesheet beside that file. */
 @import "stet/look";
 
 @palette { color: #f0c464 }
@@ -72,15 +74,6 @@ h2 { font-family: var(--font-heading); letter-spacing: 0; }
 }
 
 .masthead, main { max-width: var(--page-width); margin: 0 auto; padding: 0 var(--page-padding); }
-.masthead { display: flex; flex-wrap: wrap; align-items: center; gap: 0 1.5rem; min-height: var(--masthead-height); }
-.masthead h1 { flex: 1; margin: 0; font-size: 1.8rem; white-space: nowrap; }
-.masthead h1 i { color: var(--primary); font-weight: 400; }
-.masthead nav { display: flex; gap: 0.1rem; }
-.masthead dl { display: flex; gap: 1.75rem; margin: 0; }
-.masthead dt { color: var(--muted-foreground); font-size: 0.72rem; }
-.masthead dd { margin: 0; font: 700 1.35rem/1.1 var(--font-heading); font-variant-numeric: lining-nums; }
-#purse { color: var(--primary); }
-#hindsight { color: var(--muted-foreground); font-size: 0.85rem; font-style: italic; font-weight: 400; }
 
 main {
   display: grid;
@@ -94,19 +87,12 @@ main {
 .office { grid-area: office; display: flex; flex-direction: column; gap: 0.6rem; max-height: max(var(--main-height), 40rem); }
 .booth { grid-area: tent; display: grid; gap: 0.6rem; }
 
-/* The warning about saving stays at the top of the window. */
-#unsaved { position: sticky; z-index: 1; top: 0; margin: 0 0.5rem 0.5rem; padding: 0.3rem 0.7rem; border: 1px solid var(--primary); background: var(--popover); font-size: 0.87rem; line-height: 1.25; }
+/* Whatever gets the focus is scrolled clear of the warning about saving. */
 :root:has(#unsaved) { scroll-padding-top: 5rem; }
 
-/* In a wide window it's one line, over the seer and the charts. The office stays where it was, so
-   its buttons neither move from under the pointer nor scroll under the warning. */
+/* In a wide window, only the seer and the charts make way for the warning. The office stays where it
+   was, so its buttons neither move from under the pointer nor scroll under the warning. */
 @media (width >= 68rem) {
-  #unsaved {
-    width: calc(min(var(--page-width), 100%) - 2 * var(--page-padding) - var(--side-width) - var(--main-gap));
-    height: var(--unsaved-height);
-    margin: 0 0 var(--unsaved-gap) calc(max(0px, (100% - var(--page-width)) / 2) + var(--page-padding));
-  }
-
   #unsaved + main .office { margin-top: calc(-1 * var(--unsaved-room)); }
   #unsaved + main .lanes { min-height: min(var(--main-height) - var(--unsaved-room), 60rem); }
 }
@@ -119,9 +105,7 @@ main {
 .rows li { display: flex; align-items: center; justify-content: space-between; gap: 0.4rem; margin: 0; line-height: 1.25; }
 .rows small { display: block; color: var(--muted-foreground); font-size: 0.76rem; }
 .stock { padding-left: 0.5rem; border-left: 3px solid var(--good); }
-.figure { text-align: right; }
 .sell { display: block; flex: none; height: auto; padding: 0.15rem 0.5rem; font-size: 0.76rem; line-height: 1.2; }
-.price:not([aria-disabled="true"]) { border-color: var(--primary); color: var(--primary); font-weight: 700; }
 
 #store, #promises { min-height: 4.5rem; overflow-y: auto; }
 
@@ -131,23 +115,9 @@ main {
   .office:has(#promises) :is(#store, #promises) { max-height: 20rem; }
 }
 
-#takings { animation: ring-up 1.2s ease-out; }
-@keyframes ring-up { from { border-color: var(--primary); box-shadow: 0 0 22px -4px var(--primary); } }
-
 .controls { display: grid; flex: none; gap: 0.6rem; }
-.next { display: block; width: 100%; height: auto; padding: 0.45rem; font-size: 1.05rem; font-weight: 700; line-height: 1.3; }
-.next:not(.primary) { border-color: var(--primary); background: var(--muted); }
-.next small { display: block; color: inherit; font-size: 0.76rem; font-weight: 400; }
-
-.figures { display: grid; grid-template-columns: repeat(auto-fit, minmax(4rem, 1fr)); gap: 0.5rem; margin: 0; }
-.figures dt { color: var(--muted-foreground); font-size: 0.76rem; }
-.figures dd { margin: 0; font-weight: 700; }
 
 dialog h2 { font-size: 1.5rem; }
-dialog.ledger { width: min(52rem, 100vw - 1rem); max-width: none; }
-dialog.help { width: min(38rem, 100vw - 1rem); max-width: none; }
-dialog.help li { margin-bottom: 0.4rem; }
-dialog.help li b { color: var(--primary); }
 
 /* On a tablet or a phone, the panels go above and below the charts, and the main buttons stay in
    reach at the bottom of the window. */
@@ -161,25 +131,9 @@ dialog.help li b { color: var(--primary); }
   .controls { position: fixed; z-index: 1; inset: auto 0.5rem 0.5rem; grid-template-columns: 5fr 4fr; background: var(--background); box-shadow: 0 0 1rem 0.6rem var(--background); }
 }
 
-@media (width < 52rem) {
-  .masthead { justify-content: space-between; gap: 0.2rem 0.5rem; padding: 0.4rem 0.75rem 0.5rem; }
-  .masthead h1 { flex-basis: 8rem; font-size: 1.3rem; line-height: 1; }
-  .masthead h1 i { display: block; }
-  .masthead nav { order: 1; width: 100%; justify-content: space-between; }
-  .masthead dl { gap: 1rem; }
-  .masthead dd { font-size: 1.1rem; }
-}
-
 /* A phone is this narrow only when its text is large. Margins give way, and rows wrap. */
 @media (width < 22rem) {
   :root { --spacing: 4px; }
-  .masthead nav { flex-wrap: wrap; }
-  .masthead nav button:not(.icon) { padding-inline: 0.15rem; }
   .controls { grid-template-columns: 1fr 1fr; }
-  .next { padding: 0.15rem; font-size: 0.88rem; line-height: 1.15; white-space: normal; }
   dialog { max-width: calc(100vw - 1rem); }
-  .ledger .table-order { flex-wrap: wrap; }
-  .ledger .table-order select { flex-basis: 100%; }
-  .ledger td:not(:first-child) { padding-left: 4.5rem; }
-  .ledger td:not(:first-child)::before { width: 4rem; margin-left: -4.5rem; }
 }
