@@ -15,7 +15,7 @@ Each good has a chart, where a *band* shows the prices that are still possible o
 Your first game opens on 1 Jan 1750. Try this.
 
 1. On the candles' chart, press the band over 29 Jan. It narrows from 1–128p to 65–128p.
-2. Look at your clerk. A crate costs 17p and 2p to store, so he plans to buy ten, and is sure of at least 460p profit.
+2. Look at your clerk. A crate costs 17p, plus 2p to store it until then, so he plans to buy ten, and is sure of at least 460p profit.
 3. Press **Next market**. He spends 190p, which leaves you 10p.
 4. Press **Next market** again. It's 29 Jan, candles fetch 100p, and you have 1,010p.
 
